@@ -1,0 +1,27 @@
+// Keys, which are any bytes and sort byte by byte, and ranges of them.
+
+// The keys from `start` up to `end`, but not `end` itself. The default is every key.
+pub data Range { start: List<u8> = [], end: List<u8>? = none }
+
+// The range from `first` to `last`, including both.
+pub fn between(first: [u8], last: [u8]) -> Range {
+  // No key sorts between a key and that key with a zero byte added.
+  Range { start: first, end: concat([last, [0]]) }
+}
+
+pub fn Range.has(self, key: [u8]) -> Bool { @start <= key and not @ends_by(key) }
+
+// Whether `key`, and so every later key, is past the end of the range.
+pub fn Range.ends_by(self, key: [u8]) -> Bool { @end is some(end) and end <= key }
+
+test "a range has its start and not its end" {
+  range = Range { start: "b".bytes, end: "d".bytes }
+  expect ["a", "b", "c", "czz", "d", "da"].filter(key => range.has(key)) == ["b", "c", "czz"]
+  expect Range {}.has("") and Range {}.has([255, 255])
+}
+
+test "`between` has both of its ends, and nothing beyond them" {
+  range = between("b", "d")
+  expect range.has("b") and range.has("d")
+  expect not range.has("az") and not range.has(['d', 0])
+}
