@@ -1,0 +1,26 @@
+# File formats
+
+A *varint* is an unsigned LEB128 number. A *u32* or a *u64* is little-endian. A checksum is a
+CRC-32C, as a u32. Keys are any bytes, and compare byte by byte, with a prefix first.
+
+## A row
+
+| Field | Encoding |
+|-|-|
+| size of the key | varint |
+| 0 for a deletion, or else 1 + the size of the value | varint |
+| sequence number: write 0, since a load's own number takes its place | varint |
+| key, and then value | bytes |
+
+## A sorted file
+
+Any program may write one. It has blocks, an index and a footer, with nothing between them.
+
+- A **block** is one or more rows. Keys rise strictly through the whole file. A read fetches a
+  whole block, so about 16 KiB is a good size.
+- The **index** has an entry for each block, in order: its size (varint), its number of rows
+  (varint), its checksum, the size of its last key (varint), and that key.
+- The **footer** is 20 bytes: the offset of the index (u64), the checksum of the index, and the
+  letters `STRATA01`.
+
+A file with no rows is just a footer.
