@@ -2,7 +2,7 @@
 import crc
 import cursor
 import io
-import ./damage { Damaged }
+import ./failures { Damaged }
 import ./notation { quoted }
 import ./rows { Extent, Row }
 

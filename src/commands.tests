@@ -1,0 +1,26 @@
+// Helpers for the tests that run the real main on a simulated machine.
+import server/scenarios { CommandResult, run_command }
+
+// Runs a command that has to succeed without complaint, and returns what it printed.
+pub fn ok(arguments: Str, input: Str = "") -> Text {
+  result = run_command(arguments, input)
+  expect (arguments, result.exit_code, result.stderr[..]) == (arguments, 0, "")
+  result.stdout
+}
+
+pub fn failure(exit_code: Int, message: Str) -> CommandResult {
+  CommandResult { exit_code, stderr: "strata: {message}\n" }
+}
+
+// Turns "a=1 b" into lines of text that set a and delete b.
+pub fn lines(rows: Str) -> Text {
+  var text = ""
+  for row in rows.words() {
+    (key, value) = row.cut('=')
+    text.add("{key}\t{value else `\D`}\n")
+  }
+
+  text
+}
+
+pub fn build_file(name: Str, rows: Str) { _ = ok("build {name}", lines(rows)) }

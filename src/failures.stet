@@ -1,0 +1,11 @@
+// The ways that a command can fail, apart from an `io.Error`.
+
+// A file's contents aren't what they should be.
+pub data Damaged { file: Text, problem: Text }
+
+Damaged is Shown {
+  fn text(self) -> Text { "{@file}: {@problem}" }
+}
+
+// The user asked for something that can't be done.
+pub data Refused { reason: Text }
