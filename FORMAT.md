@@ -24,3 +24,15 @@ Any program may write one. It has blocks, an index and a footer, with nothing be
   letters `STRATA01`.
 
 A file with no rows is just a footer.
+
+## The write log
+
+A log has a record for each batch of writes: a header of 24 bytes, and then the batch's rows in the
+order that they were written.
+
+| Field of the header | Encoding |
+|-|-|
+| size of the rows | u64 |
+| the batch's sequence number | u64 |
+| checksum of the rows | u32 |
+| checksum of the log's name, the record's offset as a u64, and the 20 bytes above | u32 |

@@ -1,0 +1,123 @@
+// The write log, which holds the writes that aren't in a table yet. Each record is one batch, and
+// is synced before the next is added, so a crash can only tear the last. See FORMAT.md.
+import crc
+import ./failures { Damaged }
+import ./keys { Range }
+import ./rows { Row, Sequence }
+import ./table_writer { Writer }
+import ./tables { Summary }
+
+const header_size = 24
+
+// Rows that are written together or not at all. Of two with the same key, the later wins.
+pub type Batch { encoded: List<u8> = [], pub readonly row_count: Size = 0 }
+
+pub fn Batch.new() -> Batch { Batch {} }
+
+pub fn Batch.add(edit self, row: Row) {
+  rows.encode(row, edit @encoded)
+  @row_count += 1
+}
+
+type Record { sequence: Sequence, start: Size, end: Size, checksum: u32 }
+
+pub type WriteLog {
+  name: Text,
+  contents: List<u8> = [],  // without any torn end
+  records: List<Record> = [],
+}
+
+pub fn empty(name: Str) -> WriteLog { WriteLog { name } }
+
+pub fn parse(take contents: List<u8>, name: Str) -> WriteLog {
+  var records = List<Record>(), at = 0
+  while at < contents.size {
+    record = read_header(contents, at, name)
+    if record is some(whole) and crc.crc32c(0, contents[whole.start..whole.end]) == whole.checksum {
+      records.push(whole)
+      at = whole.end
+      continue
+    }
+
+    is_last = match record {
+      some(torn) => torn.end == contents.size
+      none => not has_header_after(contents, at, name)
+    }
+
+    if not is_last {
+      fail Damaged { file: name, problem: "the record at byte {at} is damaged" }
+    }
+
+    contents.truncate(at)
+  }
+
+  WriteLog { name, contents, records }
+}
+
+// The checksum covers where the header belongs, so that bytes from elsewhere can't pass for one.
+fn header_checksum(fields: [u8], at: Size, name: Str) -> u32 {
+  crc.crc32c(crc.crc32c(crc.crc32c(0, name), u64(at).le_bytes()), fields)
+}
+
+// Returns none unless there's a good header at `at`, with room after it for its rows.
+fn read_header(contents: [u8], at: Size, name: Str) -> Record? {
+  header = try contents.slice(at, at + header_size)
+  start = at + header_size
+  size = try Size.of(header.load_le64(0))
+  if not (0 < size <= contents.size - start) { return none }
+  if header_checksum(header[..20], at, name) != header.load_le32(20) { return none }
+  Record { sequence: header.load_le64(8), start, end: start + size, checksum: header.load_le32(16) }
+}
+
+fn has_header_after(contents: [u8], at: Size, name: Str) -> Bool {
+  for later in at + 1..contents.size {
+    if read_header(contents, later, name) is not none { return true }
+  }
+
+  false
+}
+
+pub fn WriteLog.size(self) -> Size { @contents.size }
+
+pub fn WriteLog.last_sequence(self) -> Sequence? { @records.last()?.sequence }
+
+// Adds a record once `save` has appended its bytes to the file.
+pub fn WriteLog.add<E>(edit self, batch: Batch, sequence: Sequence, save: fn([u8]) fails E) {
+  require batch.row_count > 0
+
+  checksum = crc.crc32c(0, batch.encoded)
+  fields = concat([u64(batch.encoded.size).le_bytes(), sequence.le_bytes(), checksum.le_bytes()])
+  record = concat([fields, header_checksum(fields, @size(), @name).le_bytes(), batch.encoded])
+  save(record)
+
+  start = @size() + header_size
+  @contents.extend(record)
+  @records.push(Record { sequence, start, end: @size(), checksum })
+}
+
+// The latest row for each key, as the bytes of a table. A flush saves them as they are.
+pub data Memtable { contents: List<u8>, summary: Summary }
+
+// Returns none if no key in the range has been written.
+pub fn WriteLog.memtable(self, range: Range = Range {}) -> Memtable? {
+  var written = List<Row>()
+  for record in @records {
+    var at = record.start
+    while at < record.end {
+      extent = rows.locate(@contents[..record.end], at)
+        else fail Damaged { file: @name, problem: "the row at byte {at} is malformed" }
+      row = extent.row(@contents)
+      if range.has(row.key) { written.push(Row { ..row, sequence: record.sequence }) }
+      at = extent.end
+    }
+  }
+
+  written.sort_by(row => row.key)  // The sort is stable, so a key's latest row is its last.
+  var contents = List<u8>(), writer = Writer()
+  for at, row in written {
+    if written.get(at + 1)?.key != row.key { writer.add(row, piece => contents.extend(piece)) }
+  }
+
+  summary = try writer.finish(piece => contents.extend(piece))
+  Memtable { contents, summary }
+}
