@@ -1,5 +1,5 @@
 // Helpers for the tests that run the real main on a simulated machine.
-import server/scenarios { CommandResult, run_command }
+import server/scenarios { CommandResult, read_file_bytes, run_command }
 
 // Runs a command that has to succeed without complaint, and returns what it printed.
 pub fn ok(arguments: Str, input: Str = "") -> Text {
@@ -24,3 +24,5 @@ pub fn lines(rows: Str) -> Text {
 }
 
 pub fn build_file(name: Str, rows: Str) { _ = ok("build {name}", lines(rows)) }
+
+pub fn bytes_of(path: Str) -> List<u8> { read_file_bytes(path) else panic("{path} is missing") }

@@ -3,27 +3,99 @@ import cli
 import io
 import system
 import ./failures { Damaged, Refused }
+import ./folder { StoreFolder }
+import ./keys { Range }
+import ./manifest { ByteCount, Manifest }
+import ./notation
+import ./reading
+import ./rows { Row }
+import ./store
 import ./text_files
+import ./writing
 
 // A leveled key-value store that loads sorted files without rewriting them.
 //
 // A row of text is a key, a tab and a value, or \D in place of the value to delete the key. Keys
 // and values may use the escapes \\, \t, \n, \r and \xHH.
 type Command =
+  | init(store: cli.File, Sizes)  // make an empty store
+  | put(store: cli.File, key: Text, value: Text)  // set a key
+  | delete(store: cli.File, key: Text)  // delete a key
+  | write(store: cli.File, input: cli.FileOrDash?, Batching)  // write rows of text through the log
+  | get(store: cli.File, key: Text)  // print a key's value, or exit with 1
+  | scan(store: cli.File, Bounds)  // print the rows in order
   | build(output: cli.File, input: cli.FileOrDash?)  // make a sorted file from sorted rows of text
-  | dump(file: cli.File)                             // print the rows of a sorted file
+  | dump(file: cli.File)  // print the rows of a sorted file
+
+data Sizes {
+  memtable_bytes: ByteCount = 4_194_304,  // flush the log when it's this large
+  table_bytes: ByteCount = 16_777_216,    // the size of the tables that a compaction writes
+}
+
+data Batching {
+  batch: BatchSize?,  // commit every N rows, and not all of them at once
+}
+
+type BatchSize = Int where it >= 1
+
+data Bounds {
+  start: Text?,  // start at this key
+  end: Text?,    // stop before this key
+}
 
 Command is cli.Cli
+Sizes is cli.Cli
+Batching is cli.Cli
+Bounds is cli.Cli { start as "--from KEY", end as "--to KEY" }
 
 table Outcome | code: u8 {
   done        | 0
+  not_found   | 1
   refused     | 2
   damaged     | 3
   io_failed   | 4
 }
 
+fn unescape(argument: Str) -> List<u8> {
+  notation.unescape(system.raw_name_bytes(argument)) catch mistake {
+    fail Refused { reason: mistake.message }
+  }
+}
+
+fn range_of(start: Text?, end: Text?) -> Range {
+  range = Range { start: unescape(start else ""), end: end.map(key => unescape(key)) }
+  if range.end is some(key) and key < range.start {
+    fail Refused { reason: "--from is after --to" }
+  }
+
+  range
+}
+
+fn at(folder: cli.File) -> StoreFolder { StoreFolder { path: folder.path() } }
+
+fn get(folder: StoreFolder, key: [u8]) -> Outcome {
+  value = reading.get(store.snapshot(folder), key) else return :not_found
+  var line = List<u8>()
+  notation.escape(value, edit line)
+  io.with_stdout(print => print(concat([line, "\n"])))
+  :done
+}
+
+fn scan(folder: StoreFolder, range: Range) {
+  snapshot = store.snapshot(folder)
+  text_files.print_rows(print => reading.scan(snapshot, range, print))
+}
+
 fn run(command: Command) -> Outcome {
   match command {
+    :init(folder, Sizes { memtable_bytes, table_bytes }) =>
+      store.create(at(folder), Manifest { memtable_bytes, table_bytes })
+    :put(folder, key, value) =>
+      writing.write_row(at(folder), Row { key: unescape(key), value: unescape(value) })
+    :delete(folder, key) => writing.write_row(at(folder), Row { key: unescape(key), value: none })
+    :write(folder, input, options) => writing.write_input(at(folder), input?.path(), options.batch)
+    :get(folder, key) => return get(at(folder), unescape(key))
+    :scan(folder, bounds) => scan(at(folder), range_of(bounds.start, bounds.end))
     :build(output, input) => text_files.build(output.path(), input?.path())
     :dump(file) => text_files.dump(file.path())
   }

@@ -1,5 +1,5 @@
-import server/scenarios { read_file_bytes, run_command, write_file }
-import ./commands { build_file, failure, lines, ok }
+import server/scenarios { CommandResult, read_file_bytes, run_command, write_file }
+import ./commands { build_file, bytes_of, failure, lines, ok }
 
 fn on_machine(scene: fn()) { scenarios.run(main, autostart: false, scene) }
 
@@ -24,5 +24,51 @@ test "a build refuses bad input, and leaves no file" with scenarios {
     expect run_command("dump rows")
       == failure(3, "rows: it isn't a sorted file, or it has been cut short")
     expect run_command("dump f") == failure(4, "f: no such file or folder")
+  })
+}
+
+test "writes are read back, and the latest wins" with scenarios {
+  on_machine(() => {
+    _ = ok("init db")
+    _ = ok("write db", lines("c=1 a=1 b=1 d=1 a=2"))
+    _ = ok(`put db b 'two\twords'`)
+    _ = ok("delete db c")
+    expect ok("scan db") == lines(`a=2 b=two\twords d=1`)
+    expect ok("scan db --from a0 --to d") == lines(`b=two\twords`)
+    expect ok("get db a") == "2\n"
+    expect run_command("get db {each("c", "x")}") == CommandResult { exit_code: 1 }
+    expect run_command("scan db --from b --to a") == failure(2, "--from is after --to")
+  })
+}
+
+test "a bad line stops its own batch, and keeps the earlier ones" with scenarios {
+  on_machine(() => {
+    _ = ok("init db")
+    input = lines("a=1 b=2 c=3") + "oops\n"
+    refusal = failure(2, "line 4: expected a key, a tab and a value")
+    expect run_command("write db", input) == refusal and ok("scan db") == ""
+    expect run_command("write db --batch 2", input) == refusal
+    expect ok("scan db") == lines("a=1 b=2")
+  })
+}
+
+test "only init makes a store, and only in an empty folder" with scenarios {
+  on_machine(() => {
+    expect run_command(each("put db a 1", "scan db", "write db"))
+      == failure(2, "db isn't a store. `strata init` makes one")
+    _ = ok("init db")
+    expect run_command("init db") == failure(2, "db isn't empty")
+    expect run_command("init .") == failure(2, ". isn't empty")
+  })
+}
+
+test "a write goes on after a torn record" with scenarios {
+  on_machine(() => {
+    _ = ok("init db")
+    _ = ok("write db --batch 1", lines("a=1 b=2"))
+    log = bytes_of("db/logs/000001.log")
+    write_file("db/logs/000001.log", log[..log.size - 1])
+    _ = ok("put db c 3")
+    expect ok("scan db") == lines("a=1 c=3")
   })
 }

@@ -1,0 +1,41 @@
+// The names of the files in a store's folder.
+import io
+import ./failures { Refused }
+
+// Each kind of file has a subfolder, in which the files are numbered.
+pub table Kind | subfolder: Str | extension: Str {
+  manifest     | "manifests"    | ".manifest"
+  log          | "logs"         | ".log"
+}
+
+pub fn Kind.file_name(self, number: Size) -> Text { "{number.zero_pad(6)}{@extension}" }
+
+// Returns none if this isn't the name of a file of this kind.
+pub fn Kind.number_in(self, name: Str) -> Size? {
+  number = try Size.of(try (try name.strip_suffix(@extension)).parse_digits(10))
+  if @file_name(number) == name { number } else { none }
+}
+
+pub data StoreFolder { path: Path }
+
+pub fn StoreFolder.subfolder(self, kind: Kind) -> Path { "{@path}/{kind.subfolder}" }
+
+pub fn StoreFolder.file(self, kind: Kind, number: Size) -> Path {
+  "{@subfolder(kind)}/{kind.file_name(number)}"
+}
+
+pub fn StoreFolder.numbers(self, kind: Kind) -> List<Size> {
+  names = io.list_names(@subfolder(kind)) catch io.Error { reason: :missing, .. } { return [] }
+  names.filter_map(name => kind.number_in(name))
+}
+
+// Every command holds this lock only briefly: alone to change the store, or shared to read it.
+pub fn StoreFolder.lock(self, shared: Bool = false) -> io.Lock {
+  io.lock("{@path}/", shared: shared) catch io.Error { reason: :missing | :not_folder, .. } {
+    fail @not_a_store()
+  }
+}
+
+pub fn StoreFolder.not_a_store(self) -> Refused {
+  Refused { reason: "{@path.display()} isn't a store. `strata init` makes one" }
+}

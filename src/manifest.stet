@@ -1,0 +1,40 @@
+// The manifest says which files make up the store. Each change saves a whole new one under the next
+// number, and the highest number is the current one, so a change appears all at once.
+import bytes { Bytes }
+import crc
+import ./failures { Damaged }
+import ./rows { Sequence }
+
+pub type ByteCount = Int where 1 <= it <= 1 << 56
+
+pub data Manifest {
+  memtable_bytes: ByteCount,  // the log is flushed when it reaches this size
+  table_bytes: ByteCount,     // a compaction starts a new table at this size
+  log_number: Size = 1,
+  last_sequence: Sequence = 0,  // the log may hold later ones
+}
+
+Manifest is Bytes { is_saved = true }
+
+pub fn Manifest.encode(self) -> List<u8> {
+  var contents = bytes.encode(self)
+  contents.put_le32(crc.crc32c(0, contents))
+  contents
+}
+
+pub fn decode(contents: [u8], name: Str) -> Manifest {
+  end = contents.size - 4
+  if contents.le32(end) is none or contents.le32(end) != crc.crc32c(0, contents[..end]) {
+    fail Damaged { file: name, problem: "it doesn't match its checksum" }
+  }
+
+  bytes.try_decode<Manifest>(contents[..end])
+    else fail Damaged { file: name, problem: "it isn't a manifest that this version can read" }
+}
+
+test "a manifest reads back, unless a byte has changed" (manifest: Manifest, position: u16) {
+  var contents = manifest.encode()
+  expect decode(contents, "m") == manifest
+  contents[Int(position) % contents.size] ^= 1
+  expect decode(contents, "m") fails Damaged { .. }
+}

@@ -1,0 +1,28 @@
+// Ordinary writes, which go through the log.
+import ./folder { StoreFolder }
+import ./rows { Row }
+import ./store
+import ./text_files
+import ./write_log { Batch }
+
+pub fn write_row(folder: StoreFolder, row: Row) {
+  var batch = Batch()
+  batch.add(row)
+  write(folder, batch)
+}
+
+// Commits every `batch_size` rows, or else all of them at the end. The store is free in between.
+pub fn write_input(folder: StoreFolder, input: Path?, batch_size: Int?) {
+  var batch = Batch()
+  text_files.each_input_row(input, (row, _) => {
+    batch.add(row)
+    if batch.row_count == batch_size { write(folder, replace(edit batch, Batch())) }
+  })
+
+  write(folder, batch)
+}
+
+fn write(folder: StoreFolder, batch: Batch) {
+  var turn = store.take_turn(folder)
+  if batch.row_count > 0 { turn.write(batch) }
+}
