@@ -1,4 +1,5 @@
 // The ways that a command can fail, apart from an `io.Error`.
+import io
 
 // A file's contents aren't what they should be.
 pub data Damaged { file: Text, problem: Text }
@@ -9,3 +10,6 @@ Damaged is Shown {
 
 // The user asked for something that can't be done.
 pub data Refused { reason: Text }
+
+// Reports a failure in the upkeep that follows a change. The change itself stands.
+pub fn warn(message: Str) { io.print_error("strata: warning: {message}") }

@@ -1,4 +1,5 @@
 // The names of the files in a store's folder.
+import file_trees
 import io
 import ./failures { Refused }
 
@@ -6,6 +7,7 @@ import ./failures { Refused }
 pub table Kind | subfolder: Str | extension: Str {
   manifest     | "manifests"    | ".manifest"
   log          | "logs"         | ".log"
+  sorted       | "tables"       | ".sst"
 }
 
 pub fn Kind.file_name(self, number: Size) -> Text { "{number.zero_pad(6)}{@extension}" }
@@ -27,6 +29,18 @@ pub fn StoreFolder.file(self, kind: Kind, number: Size) -> Path {
 pub fn StoreFolder.numbers(self, kind: Kind) -> List<Size> {
   names = io.list_names(@subfolder(kind)) catch io.Error { reason: :missing, .. } { return [] }
   names.filter_map(name => kind.number_in(name))
+}
+
+// Removes the other files of this kind, and the hidden drafts that interrupted saves leave.
+pub fn StoreFolder.keep_only(self, kind: Kind, kept: Set<Size>) {
+  for name in io.list_names(@subfolder(kind)) {
+    is_unused = match kind.number_in(name) {
+      some(number) => not kept.has(number)
+      none => file_trees.is_unfinished(name)
+    }
+
+    if is_unused { io.remove("{@subfolder(kind)}/{name}", durable: false) }
+  }
 }
 
 // Every command holds this lock only briefly: alone to change the store, or shared to read it.

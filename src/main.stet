@@ -8,6 +8,7 @@ import ./keys { Range }
 import ./manifest { ByteCount, Manifest }
 import ./notation
 import ./reading
+import ./reports
 import ./rows { Row }
 import ./store
 import ./text_files
@@ -24,6 +25,8 @@ type Command =
   | write(store: cli.File, input: cli.FileOrDash?, Batching)  // write rows of text through the log
   | get(store: cli.File, key: Text)  // print a key's value, or exit with 1
   | scan(store: cli.File, Bounds)  // print the rows in order
+  | levels(store: cli.File)  // list what's in each level
+  | flush(store: cli.File)  // move the log's rows into a table
   | build(output: cli.File, input: cli.FileOrDash?)  // make a sorted file from sorted rows of text
   | dump(file: cli.File)  // print the rows of a sorted file
 
@@ -73,17 +76,19 @@ fn range_of(start: Text?, end: Text?) -> Range {
 
 fn at(folder: cli.File) -> StoreFolder { StoreFolder { path: folder.path() } }
 
+fn print(output: [u8]) { io.with_stdout(add => add(output)) }
+
 fn get(folder: StoreFolder, key: [u8]) -> Outcome {
   value = reading.get(store.snapshot(folder), key) else return :not_found
   var line = List<u8>()
   notation.escape(value, edit line)
-  io.with_stdout(print => print(concat([line, "\n"])))
+  print(concat([line, "\n"]))
   :done
 }
 
 fn scan(folder: StoreFolder, range: Range) {
   snapshot = store.snapshot(folder)
-  text_files.print_rows(print => reading.scan(snapshot, range, print))
+  text_files.print_rows(print_row => reading.scan(snapshot, range, print_row))
 }
 
 fn run(command: Command) -> Outcome {
@@ -96,6 +101,8 @@ fn run(command: Command) -> Outcome {
     :write(folder, input, options) => writing.write_input(at(folder), input?.path(), options.batch)
     :get(folder, key) => return get(at(folder), unescape(key))
     :scan(folder, bounds) => scan(at(folder), range_of(bounds.start, bounds.end))
+    :levels(folder) => print(reports.levels(store.snapshot(at(folder))))
+    :flush(folder) => store.take_turn(at(folder)).flush()
     :build(output, input) => text_files.build(output.path(), input?.path())
     :dump(file) => text_files.dump(file.path())
   }

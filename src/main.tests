@@ -72,3 +72,44 @@ test "a write goes on after a torn record" with scenarios {
     expect ok("scan db") == lines("a=1 c=3")
   })
 }
+
+test "reads merge the memtable and the flushed tables, and the newest row wins" with scenarios {
+  on_machine(() => {
+    _ = ok("init db")
+    for rows in ["a=1 b=1 c=1 d=1", "b=2 c"] {
+      _ = ok("write db", lines(rows))
+      _ = ok("flush db")
+    }
+
+    _ = ok("write db", lines("d e=3"))
+    expect ok("scan db") == lines("a=1 b=2 e=3")
+    expect ok("scan db --from aa --to e") == lines("b=2")
+    expect ok("get db a") == "1\n" and ok("get db b") == "2\n"
+    expect run_command("get db {each("bb", "c", "d")}").exit_code == 1
+    expect ok("levels db").lines() == [
+      "sequence 3",
+      `memtable  "d" to "e", 2 rows`,
+      `L0 000002.sst  "b" to "c", 2 rows`,
+      `L0 000001.sst  "a" to "d", 4 rows`,
+    ]
+  })
+}
+
+test "a full log is flushed, and then removed" with scenarios {
+  on_machine(() => {
+    _ = ok("init db --memtable-bytes 50")
+    _ = ok("write db --batch 1", lines("a=1 b=2"))
+    expect ok("levels db").lines() == ["sequence 2", `L0 000001.sst  "a" to "b", 2 rows`]
+    expect read_file_bytes(each("db/logs/000001.log", "db/manifests/000001.manifest")) is none
+  })
+}
+
+test "a table that has been swapped for another isn't read" with scenarios {
+  on_machine(() => {
+    _ = ok("init db --memtable-bytes 1")
+    _ = ok("put db a 1")
+    build_file("db/tables/000001.sst", "a=2")
+    expect run_command(each("get db a", "scan db"))
+      == failure(3, "000001.sst: it isn't the file that the manifest names")
+  })
+}

@@ -3,6 +3,7 @@
 import bytes { Bytes }
 import crc
 import ./failures { Damaged }
+import ./layout { Layout }
 import ./rows { Sequence }
 
 pub type ByteCount = Int where 1 <= it <= 1 << 56
@@ -10,11 +11,17 @@ pub type ByteCount = Int where 1 <= it <= 1 << 56
 pub data Manifest {
   memtable_bytes: ByteCount,  // the log is flushed when it reaches this size
   table_bytes: ByteCount,     // a compaction starts a new table at this size
+  layout: Layout = Layout(),
   log_number: Size = 1,
+  next_table_number: Size = 1,
   last_sequence: Sequence = 0,  // the log may hold later ones
 }
 
 Manifest is Bytes { is_saved = true }
+
+pub fn Manifest.table_numbers(self) -> Set<Size> {
+  Set.of(@layout.pieces().map(piece => piece.file.number))
+}
 
 pub fn Manifest.encode(self) -> List<u8> {
   var contents = bytes.encode(self)

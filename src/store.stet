@@ -1,8 +1,11 @@
 // A store on disk. Readers take a Snapshot of it, and writers take a Turn.
+import file_trees
 import io
 import ./failures { Damaged, Refused }
 import ./folder { Kind, StoreFolder }
+import ./layout { Layout }
 import ./manifest { Manifest }
+import ./reading { Unflushed }
 import ./rows { Sequence }
 import ./write_log { Batch, WriteLog }
 
@@ -23,16 +26,17 @@ fn is_unused(folder: StoreFolder) -> Bool {
   io.list_names(folder.path).all(name => {
     kind = Kind.all.first_where(each => each.subfolder == name) else return false
     io.list(folder.subfolder(kind))
-      .all(entry => entry.name.starts_with(".") or entry.stat.size == 0)
+      .all(entry => file_trees.is_unfinished(entry.name) or entry.stat.size == 0)
   })
 }
 
-// The store as it was at one moment.
+// The store as it was at one moment. Its tables stay on disk for as long as it's held.
 pub type Snapshot {
   pub readonly folder: StoreFolder,
   pub readonly manifest: Manifest,
   pub readonly log: WriteLog,
   manifest_number: Size,
+  pin: io.File,  // the manifest's file, with a shared lock that tells `sweep` it's in use
 }
 
 pub fn snapshot(folder: StoreFolder) -> Snapshot {
@@ -51,7 +55,10 @@ fn read_snapshot(folder: StoreFolder) -> Snapshot {
     fail Damaged { file: log_name, problem: "it's missing" }
   }
 
-  Snapshot { folder, manifest: current, log: write_log.parse(contents, log_name), manifest_number }
+  pin = io.open(folder.file(:manifest, manifest_number))
+  pin.lock(shared: true)
+  log = write_log.parse(contents, log_name)
+  Snapshot { folder, manifest: current, log, manifest_number, pin }
 }
 
 fn read_manifest(folder: StoreFolder, number: Size) -> Manifest {
@@ -83,4 +90,69 @@ pub fn Turn.write(edit self, batch: Batch) {
     @appender.add(record)
     @appender.sync()
   })
+}
+
+// What a turn changes in the manifest.
+pub data Change {
+  layout: Layout,
+  next_table_number: Size,
+  last_sequence: Sequence,
+  flushed: Unflushed?,  // the whole memtable, if the layout has taken it in
+}
+
+// Makes the change by saving one manifest, and ends the turn. Any new tables, apart from the
+// flushed one, have to be durable already.
+pub fn Turn.commit(take self, change: Change) {
+  folder = @state.folder
+  var next = Manifest {
+    ..@state.manifest,
+    layout: change.layout,
+    next_table_number: change.next_table_number,
+    last_sequence: change.last_sequence,
+  }
+
+  if change.flushed is some(memtable) {
+    next.log_number += 1
+    io.save(folder.file(:sorted, memtable.number), memtable.contents)
+    io.save(folder.file(:log, next.log_number), [])
+  }
+
+  number = @state.manifest_number + 1
+  @state.pin.unlock()
+  io.save(folder.file(:manifest, number), next.encode())
+  sweep(folder, next, number) catch e { failures.warn("unused files weren't removed: {e}") }
+}
+
+pub fn Turn.flush(take self) {
+  view = reading.flushed_view(@state)
+  memtable = view.unflushed else return
+  change = Change {
+    layout: view.layout,
+    next_table_number: memtable.number + 1,
+    last_sequence: @state.last_sequence(),
+    flushed: memtable,
+  }
+
+  @commit(change)
+}
+
+// Removes the files that neither the current manifest nor any snapshot needs. The caller has to
+// hold the store's lock alone, and the current manifest has to be durable.
+fn sweep(folder: StoreFolder, current: Manifest, current_number: Size) {
+  var manifests = Set.of([current_number]), tables = current.table_numbers()
+  for number in folder.numbers(:manifest) {
+    if number != current_number and is_locked(folder.file(:manifest, number)) {
+      manifests.add(number)
+      tables.add_all(read_manifest(folder, number).table_numbers())
+    }
+  }
+
+  folder.keep_only(:manifest, manifests)
+  folder.keep_only(:sorted, tables)
+  folder.keep_only(:log, Set.of([current.log_number]))
+}
+
+fn is_locked(path: Path) -> Bool {
+  _lock = io.lock(path, 0s) catch io.Error { reason: :busy, .. } { return true }
+  false
 }

@@ -1,4 +1,5 @@
 // Ordinary writes, which go through the log.
+import ./failures
 import ./folder { StoreFolder }
 import ./rows { Row }
 import ./store
@@ -25,4 +26,8 @@ pub fn write_input(folder: StoreFolder, input: Path?, batch_size: Int?) {
 fn write(folder: StoreFolder, batch: Batch) {
   var turn = store.take_turn(folder)
   if batch.row_count > 0 { turn.write(batch) }
+  if turn.state.log.size() < turn.state.manifest.memtable_bytes { return }
+  turn.flush() catch e {
+    failures.warn("the write was saved, but the flush after it failed: {e}")
+  }
 }
