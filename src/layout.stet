@@ -4,6 +4,9 @@ import ./runs { Piece, Run }
 
 pub const bottom_level = 6
 
+// A level that's a single run.
+pub type Level = Int where 1 <= it <= bottom_level
+
 // The runs from the top down, which is the order that a read tries them in. Levels 1 to 6 are the
 // last six. Any before those make up level 0.
 pub type Layout { pub readonly runs: List<Run> }
@@ -18,10 +21,32 @@ pub fn Layout.level_0_runs(self) -> Size { @runs.size - bottom_level }
 // A run's depth is its position in `runs`.
 pub fn Layout.level_at(self, depth: Size) -> Size { max(depth - @level_0_runs() + 1, 0) }
 
+pub fn Layout.depth_of(self, level: Level) -> Size { @level_0_runs() + level - 1 }
+
+pub fn Layout.level(self, level: Level) -> read Run { @runs[@depth_of(level)] }
+
 pub fn Layout.pieces(self) -> List<Piece> { @runs.flat_map(run => run.pieces) }
 
 pub fn Layout.add_on_top(edit self, take piece: Piece) {
   var run = Run()
   run.add(piece)
   @runs.insert(0, run)
+}
+
+// The layout after a compaction that was planned on an earlier one. Returns none if a load has
+// since cut one of its inputs, or taken a place that its outputs need.
+pub fn Layout.compacted(self, inputs: [Piece], outputs: [Piece], level: Level) -> Layout? {
+  removed = Set.of(inputs)
+  if not Set.of(@pieces()).has_all(removed) { return none }
+
+  var next = copy self
+  for edit run in next.runs { run.remove_all(removed) }
+  next.runs[@depth_of(level)] = try Run.of(next.level(level).pieces + outputs)
+  next.drop_empty_runs()
+  next
+}
+
+fn Layout.drop_empty_runs(edit self) {
+  level_0 = @runs[..@level_0_runs()].filter(run => not run.pieces.is_empty())
+  @runs = level_0 + @runs[@level_0_runs()..]
 }

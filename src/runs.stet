@@ -23,6 +23,11 @@ pub fn whole_table(number: Size, summary: Summary, loaded_as: Sequence? = none) 
 
 pub fn Piece.row_count(self) -> Int { @last.row - @first.row + 1 }
 
+// The piece's share of its file, going by rows.
+pub fn Piece.estimated_bytes(self) -> Int {
+  Int(i128(@file.identity.size) * @row_count() / @file.row_count)
+}
+
 pub fn Piece.range(self) -> Range { keys.between(@first.key, @last.key) }
 
 // Whether a read of this key has to look in the piece.
@@ -82,6 +87,10 @@ pub fn Run.add(edit self, take added: Piece) {
   }
 
   @pieces.insert(@position_of(added.first.key), added)
+}
+
+pub fn Run.remove_all(edit self, removed: Set<Piece>) {
+  @pieces.retain(piece => not removed.has(piece))
 }
 
 // The pieces that a read of the range has to look in.
