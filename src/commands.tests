@@ -1,5 +1,5 @@
 // Helpers for the tests that run the real main on a simulated machine.
-import server/scenarios { CommandResult, read_file_bytes, run_command }
+import server/scenarios { CommandResult, main_host, read_file_bytes, run_command }
 
 // Runs a command that has to succeed without complaint, and returns what it printed.
 pub fn ok(arguments: Str, input: Str = "") -> Text {
@@ -26,3 +26,9 @@ pub fn lines(rows: Str) -> Text {
 pub fn build_file(name: Str, rows: Str) { _ = ok("build {name}", lines(rows)) }
 
 pub fn bytes_of(path: Str) -> List<u8> { read_file_bytes(path) else panic("{path} is missing") }
+
+// The names of the files in one of the subfolders of the store db.
+pub fn files_in(subfolder: Str) -> List<Text> {
+  paths = main_host().edit_disk((edit disk) => disk.files.keys())
+  paths.filter_map(path => path.strip_prefix("db/{subfolder}/").map(name => copy name)).sorted()
+}

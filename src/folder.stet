@@ -8,6 +8,7 @@ pub table Kind | subfolder: Str | extension: Str {
   manifest     | "manifests"    | ".manifest"
   log          | "logs"         | ".log"
   sorted       | "tables"       | ".sst"
+  staging      | "staging"      | ".staging"
 }
 
 pub fn Kind.file_name(self, number: Size) -> Text { "{number.zero_pad(6)}{@extension}" }

@@ -2,6 +2,7 @@
 import cli
 import io
 import system
+import ./compaction
 import ./failures { Damaged, Refused }
 import ./folder { StoreFolder }
 import ./keys { Range }
@@ -27,6 +28,7 @@ type Command =
   | scan(store: cli.File, Bounds)  // print the rows in order
   | levels(store: cli.File)  // list what's in each level
   | flush(store: cli.File)  // move the log's rows into a table
+  | compact(store: cli.File)  // merge everything into the bottom level
   | build(output: cli.File, input: cli.FileOrDash?)  // make a sorted file from sorted rows of text
   | dump(file: cli.File)  // print the rows of a sorted file
 
@@ -102,7 +104,8 @@ fn run(command: Command) -> Outcome {
     :get(folder, key) => return get(at(folder), unescape(key))
     :scan(folder, bounds) => scan(at(folder), range_of(bounds.start, bounds.end))
     :levels(folder) => print(reports.levels(store.snapshot(at(folder))))
-    :flush(folder) => store.take_turn(at(folder)).flush()
+    :flush(folder) => writing.flush(store.take_turn(at(folder)))
+    :compact(folder) => compaction.compact_all(at(folder))
     :build(output, input) => text_files.build(output.path(), input?.path())
     :dump(file) => text_files.dump(file.path())
   }

@@ -1,5 +1,5 @@
 import server/scenarios { CommandResult, read_file_bytes, run_command, write_file }
-import ./commands { build_file, bytes_of, failure, lines, ok }
+import ./commands { build_file, bytes_of, failure, files_in, lines, ok }
 
 fn on_machine(scene: fn()) { scenarios.run(main, autostart: false, scene) }
 
@@ -111,5 +111,30 @@ test "a table that has been swapped for another isn't read" with scenarios {
     build_file("db/tables/000001.sst", "a=2")
     expect run_command(each("get db a", "scan db"))
       == failure(3, "000001.sst: it isn't the file that the manifest names")
+  })
+}
+
+test "a compaction keeps a deletion until it reaches the row that it hides" with scenarios {
+  on_machine(() => {
+    _ = ok("init db --memtable-bytes 1")
+    _ = ok("write db", lines("a=1 b=1 c=1"))
+    _ = ok("compact db")
+    _ = ok("write db --batch 1", lines("b=2 b x=3 x"))
+    expect ok("levels db").lines()[1..]
+      == [`L1 000007.sst  "b" to "b", 1 row`, `L6 000002.sst  "a" to "c", 3 rows`]
+    expect ok("scan db") == lines("a=1 c=1")
+
+    _ = ok("compact db")
+    expect ok("levels db").lines()[1..] == [`L6 000008.sst  "a" to "c", 2 rows`]
+    expect files_in("tables") == ["000008.sst"] and files_in("staging").is_empty()
+  })
+}
+
+test "tables that don't overlap move down without being rewritten" with scenarios {
+  on_machine(() => {
+    _ = ok("init db --memtable-bytes 1")
+    _ = ok("write db --batch 1", lines("a=1 b=1 c=1 d=1"))
+    expect ok("levels db").count("L1 ") == 4
+    expect files_in("tables") == ["000001.sst", "000002.sst", "000003.sst", "000004.sst"]
   })
 }

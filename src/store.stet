@@ -65,6 +65,9 @@ fn read_manifest(folder: StoreFolder, number: Size) -> Manifest {
   manifest.decode(io.read(folder.file(:manifest, number)), Kind.manifest.file_name(number))
 }
 
+// Lets a sweep remove the snapshot's tables, so they mustn't be read after this.
+pub fn Snapshot.release(self) { @pin.unlock() }
+
 pub fn Snapshot.last_sequence(self) -> Sequence {
   max(@manifest.last_sequence, @log.last_sequence() else 0)
 }
@@ -118,7 +121,7 @@ pub fn Turn.commit(take self, change: Change) {
   }
 
   number = @state.manifest_number + 1
-  @state.pin.unlock()
+  @state.release()
   io.save(folder.file(:manifest, number), next.encode())
   sweep(folder, next, number) catch e { failures.warn("unused files weren't removed: {e}") }
 }
@@ -136,6 +139,10 @@ pub fn Turn.flush(take self) {
   @commit(change)
 }
 
+pub fn Turn.sweep(self) {
+  sweep(@state.folder, @state.manifest, @state.manifest_number)
+}
+
 // Removes the files that neither the current manifest nor any snapshot needs. The caller has to
 // hold the store's lock alone, and the current manifest has to be durable.
 fn sweep(folder: StoreFolder, current: Manifest, current_number: Size) {
@@ -150,9 +157,17 @@ fn sweep(folder: StoreFolder, current: Manifest, current_number: Size) {
   folder.keep_only(:manifest, manifests)
   folder.keep_only(:sorted, tables)
   folder.keep_only(:log, Set.of([current.log_number]))
+  for number in folder.numbers(:staging) {
+    path = folder.file(:staging, number)
+    if not is_locked("{path}/") { io.remove_tree(path, durable: false) }
+  }
 }
 
 fn is_locked(path: Path) -> Bool {
-  _lock = io.lock(path, 0s) catch io.Error { reason: :busy, .. } { return true }
+  _lock = io.lock(path, 0s) catch e {
+    if e.reason is :busy | :missing { return e.reason is :busy }
+    fail e
+  }
+
   false
 }

@@ -15,10 +15,13 @@ pub type Writer {
   first_key: List<u8> = [],
   last_key: List<u8> = [],
   row_count: Size = 0,
-  pub readonly size: Size = 0,  // of the blocks that have been passed on
+  written_bytes: Size = 0,
 }
 
 pub fn Writer.new(block_size: Size = default_block_size) -> Writer { Writer { block_size } }
+
+// The size of the rows so far.
+pub fn Writer.size(self) -> Size { @written_bytes + @block.size }
 
 // Whether a row with this key may come next.
 pub fn Writer.accepts(self, key: [u8]) -> Bool { @row_count == 0 or @last_key < key }
@@ -42,7 +45,7 @@ fn Writer.end_block<E>(edit self, write: fn([u8]) fails E) {
   leb128.put(edit @index, u64(@rows_in_block))
   @index.put_le32(crc.crc32c(0, @block))
   cursor.put_length_prefixed(edit @index, @last_key)
-  @size += @block.size
+  @written_bytes += @block.size
   @block.clear()
   @rows_in_block = 0
 }
@@ -51,10 +54,10 @@ fn Writer.end_block<E>(edit self, write: fn([u8]) fails E) {
 pub fn Writer.finish<E>(edit self, write: fn([u8]) fails E) -> Summary? {
   if @rows_in_block > 0 { @end_block(write) }
   checksum = crc.crc32c(0, @index)
-  write(concat([@index, u64(@size).le_bytes(), checksum.le_bytes(), tables.magic]))
+  write(concat([@index, u64(@written_bytes).le_bytes(), checksum.le_bytes(), tables.magic]))
   if @row_count == 0 { return none }
   Summary {
-    identity: Identity { size: @size + @index.size + tables.footer_size, checksum },
+    identity: Identity { size: @written_bytes + @index.size + tables.footer_size, checksum },
     first: Mark { key: @first_key, row: 0 },
     last: Mark { key: @last_key, row: @row_count - 1 },
   }

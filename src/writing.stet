@@ -1,8 +1,9 @@
 // Ordinary writes, which go through the log.
+import ./compaction
 import ./failures
 import ./folder { StoreFolder }
 import ./rows { Row }
-import ./store
+import ./store { Turn }
 import ./text_files
 import ./write_log { Batch }
 
@@ -27,7 +28,14 @@ fn write(folder: StoreFolder, batch: Batch) {
   var turn = store.take_turn(folder)
   if batch.row_count > 0 { turn.write(batch) }
   if turn.state.log.size() < turn.state.manifest.memtable_bytes { return }
-  turn.flush() catch e {
-    failures.warn("the write was saved, but the flush after it failed: {e}")
+  flush(turn) catch e {
+    failures.warn("the write was saved, but the upkeep after it failed: {e}")
   }
+}
+
+// Flushes the log, and then does any compaction that's due.
+pub fn flush(take turn: Turn) {
+  folder = turn.state.folder
+  turn.flush()
+  compaction.catch_up(folder)
 }

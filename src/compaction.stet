@@ -1,0 +1,111 @@
+// Merges pieces into a lower level. Only the commit holds the store's lock, so writes and loads go
+// on meanwhile, and a compaction that one of them has overtaken is planned again.
+import io
+import ./compaction_jobs { Job }
+import ./folder { StoreFolder }
+import ./keys { Range }
+import ./layout { bottom_level }
+import ./reading
+import ./runs { Piece, Run }
+import ./staging { Staging }
+import ./store { Change, Snapshot, Turn }
+import ./table_writer { Writer }
+import ./tables { Summary }
+
+// Only one compaction runs at a time.
+fn lock(folder: StoreFolder, wait: Duration) -> io.Lock {
+  io.lock("{folder.subfolder(:sorted)}/", wait)
+}
+
+// Compacts until no level is too full, unless another command is compacting already.
+pub fn catch_up(folder: StoreFolder) {
+  _lock = lock(folder, 0s) catch io.Error { reason: :busy, .. } { return }
+  loop {
+    snapshot = store.snapshot(folder)
+    unit_bytes = max(snapshot.manifest.memtable_bytes, snapshot.manifest.table_bytes)
+    job = compaction_jobs.due(snapshot.manifest.layout, unit_bytes) else return
+    if Run.of(job.pieces()) is some(run) {
+      // None of the pieces overlap, so they move down as they are.
+      turn = store.take_turn(folder)
+      _ = commit(turn, job, run.pieces, 0)
+    } else {
+      _ = rewrite(snapshot, job)
+    }
+  }
+}
+
+// Rewrites the whole store into the bottom level, which frees the space of every dead row.
+pub fn compact_all(folder: StoreFolder) {
+  store.take_turn(folder).flush()
+  _lock = lock(folder, forever)
+  loop {
+    snapshot = store.snapshot(folder)
+    job = compaction_jobs.toward_bottom(snapshot.manifest.layout)
+    if rewrite(snapshot, job) and job.level == bottom_level { return }
+  }
+}
+
+// Returns false if the job was overtaken.
+fn rewrite(snapshot: Snapshot, job: Job) -> Bool {
+  staging.with_staging(snapshot.folder, stage => {
+    written = merge(snapshot, job, stage)
+    snapshot.release()
+    turn = store.take_turn(snapshot.folder)
+    first_number = turn.state.manifest.next_table_number
+    stage.install(turn, written.size, first_number)
+    outputs = List.filled_by(written.size, at => runs.whole_table(first_number + at, written[at]))
+    commit(turn, job, outputs, outputs.size)
+  })
+}
+
+fn commit(take turn: Turn, job: Job, outputs: [Piece], new_tables: Size) -> Bool {
+  current = turn.state.manifest
+  change = Change {
+    layout: current.layout.compacted(job.pieces(), outputs, job.level) else return false,
+    next_table_number: current.next_table_number + new_tables,
+    last_sequence: current.last_sequence,
+    flushed: none,
+  }
+
+  turn.commit(change)
+  true
+}
+
+// A table that's being written.
+type Output { file: io.File, writer: Writer }
+
+fn Output.finish(take self) -> Summary {
+  Output { file, writer } = take self
+  var finishing = writer
+  summary = finishing.finish(bytes => file.add(bytes)) else panic("an output starts with a row")
+  file.sync()
+  summary
+}
+
+// Writes the job's live rows to staged tables.
+fn merge(snapshot: Snapshot, job: Job, stage: Staging) -> List<Summary> {
+  view = reading.table_view(snapshot)
+  beneath = view.layout.runs[view.layout.depth_of(job.level) + 1..]
+  var written = List<Summary>(), open: Output? = none
+  view.each_version(job.inputs, Range {}, (row, is_hidden) => {
+    if is_hidden or (row.value is none and not may_have(beneath, row.key)) { return }
+
+    var output = open.take()
+      else Output { file: io.create_new(stage.file(written.size), none), writer: Writer() }
+    output.writer.add(row, bytes => output.file.add(bytes))
+    if output.writer.size() < snapshot.manifest.table_bytes {
+      open = output
+    } else {
+      written.push(output.finish())
+    }
+  })
+
+  if open.take() is some(output) { written.push(output.finish()) }
+  written
+}
+
+// A deletion has to be kept while there may be an older row for it to hide.
+fn may_have(beneath: [Run], key: [u8]) -> Bool {
+  range = keys.between(key, key)
+  beneath.any(run => not run.within(range).is_empty())
+}
