@@ -1,6 +1,6 @@
 // How the store's pieces are arranged in levels.
 import bytes { Bytes }
-import ./runs { Piece, Run }
+import ./runs { Piece, Run, overlap }
 
 pub const bottom_level = 6
 
@@ -31,6 +31,48 @@ pub fn Layout.add_on_top(edit self, take piece: Piece) {
   var run = Run()
   run.add(piece)
   @runs.insert(0, run)
+}
+
+// Puts a loaded piece just above the first run that it overlaps, and returns its depth.
+pub fn Layout.place(edit self, loaded: Piece) -> Size {
+  claim result < @runs.size and @runs[result].pieces.has(loaded)
+
+  // Nothing above it overlaps it, and one run deeper something would.
+  claim every depth in 0..result {
+    every other in @runs[depth].pieces { not overlap(other, loaded) }
+  }
+
+  claim result == @runs.size - 1 or any other in @runs[result + 1].pieces { overlap(other, loaded) }
+
+  // A read of any of its keys reaches it before any piece that was there already.
+  claim every key: List<u8> {
+    every depth in 0..=result {
+      every other in @runs[depth].pieces {
+        if loaded.covers(key) and other.covers(key) { depth == result and other == loaded }
+      }
+    }
+  }
+
+  // It gets a new run on top or joins one, and nothing else changes.
+  claim (result == 0
+      and @runs.size == (old @runs).size + 1
+      and @runs[0].pieces == [loaded]
+      and @runs[1..] == old @runs)
+    or (@runs.size == (old @runs).size and every depth in 0..@runs.size {
+      every piece: Piece {
+        @runs[depth].pieces.has(piece)
+          == ((old @runs)[depth].pieces.has(piece) or (depth == result and piece == loaded))
+      }
+    })
+
+  blocked_at = @runs.find_where(run => run.find_overlap(loaded) is not none) else @runs.size
+  if blocked_at == 0 {
+    @add_on_top(loaded)
+    return 0
+  }
+
+  @runs[blocked_at - 1].add(loaded)
+  blocked_at - 1
 }
 
 // The layout after a compaction that was planned on an earlier one. Returns none if a load has

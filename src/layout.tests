@@ -1,0 +1,24 @@
+import ./sample_pieces { piece }
+
+fn Layout.place_at_level(edit self, loaded: Piece) -> Size {
+  depth = @place(loaded)
+  @level_at(depth)
+}
+
+test "each load of the same keys lands one level higher, and then they stack in level 0" {
+  var layout = Layout(), levels = List<Size>()
+  for number in 1..=9 { levels.push(layout.place_at_level(piece('c', 'e', number))) }
+  expect levels == [6, 5, 4, 3, 2, 1, 0, 0, 0] and layout.level_0_runs() == 3
+  expect layout.pieces().map(each => each.file.number) == [9, 8, 7, 6, 5, 4, 3, 2, 1]
+}
+
+test "one shared key stops a piece, even with free levels further down" {
+  var layout = try Layout().compacted([], [piece('c', 'e')], 3)
+  expect layout.place_at_level(each(piece('a', 'c', 2), piece('e', 'h', 2))) == 2
+}
+
+test "a piece passes the ones beside it" {
+  var layout = try Layout().compacted([], [piece('a', 'b'), piece('f', 'h')], 3)
+  layout.add_on_top(piece('a', 'a', 2))
+  expect layout.place_at_level(piece('c', 'e', 3)) == 6
+}
