@@ -1,5 +1,14 @@
 // Helpers for the tests that run the real main on a simulated machine.
 import server/scenarios { CommandResult, main_host, read_file_bytes, run_command }
+import ./main as program
+
+// Runs the scene on a machine that has an empty store named db.
+pub fn with_store(options: Str = "", scene: fn()) {
+  scenarios.run(program.main, autostart: false, () => {
+    _ = ok("init db {options}")
+    scene()
+  })
+}
 
 // Runs a command that has to succeed without complaint, and returns what it printed.
 pub fn ok(arguments: Str, input: Str = "") -> Text {

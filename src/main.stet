@@ -6,6 +6,7 @@ import ./compaction
 import ./failures { Damaged, Refused }
 import ./folder { StoreFolder }
 import ./keys { Range }
+import ./loading { Request }
 import ./manifest { ByteCount, Manifest }
 import ./notation
 import ./reading
@@ -20,17 +21,19 @@ import ./writing
 // A row of text is a key, a tab and a value, or \D in place of the value to delete the key. Keys
 // and values may use the escapes \\, \t, \n, \r and \xHH.
 type Command =
-  | init(store: cli.File, Sizes)  // make an empty store
-  | put(store: cli.File, key: Text, value: Text)  // set a key
-  | delete(store: cli.File, key: Text)  // delete a key
+  | init(store: cli.File, Sizes)                              // make an empty store
+  | put(store: cli.File, key: Text, value: Text)              // set a key
+  | delete(store: cli.File, key: Text)                        // delete a key
   | write(store: cli.File, input: cli.FileOrDash?, Batching)  // write rows of text through the log
-  | get(store: cli.File, key: Text)  // print a key's value, or exit with 1
-  | scan(store: cli.File, Bounds)  // print the rows in order
-  | levels(store: cli.File)  // list what's in each level
-  | flush(store: cli.File)  // move the log's rows into a table
-  | compact(store: cli.File)  // merge everything into the bottom level
+  | get(store: cli.File, key: Text)                           // print a key's value, or exit with 1
+  | scan(store: cli.File, Bounds)                             // print the rows in order
+  // move sorted files into the store, all at once
+  | load(store: cli.File, files: Files, LoadOptions)
+  | levels(store: cli.File)                          // list what's in each level
+  | flush(store: cli.File)                           // move the log's rows into a table
+  | compact(store: cli.File)                         // merge everything into the bottom level
   | build(output: cli.File, input: cli.FileOrDash?)  // make a sorted file from sorted rows of text
-  | dump(file: cli.File)  // print the rows of a sorted file
+  | dump(file: cli.File)                             // print the rows of a sorted file
 
 data Sizes {
   memtable_bytes: ByteCount = 4_194_304,  // flush the log when it's this large
@@ -48,7 +51,14 @@ data Bounds {
   end: Text?,    // stop before this key
 }
 
+type Files = List<cli.File> where it.size > 0
+
+data LoadOptions {
+  keeps_sources: Bool,  // copy the files, and leave them where they are
+}
+
 Command is cli.Cli
+LoadOptions is cli.Cli { keeps_sources as "--copy" }
 Sizes is cli.Cli
 Batching is cli.Cli
 Bounds is cli.Cli { start as "--from KEY", end as "--to KEY" }
@@ -93,6 +103,18 @@ fn scan(folder: StoreFolder, range: Range) {
   text_files.print_rows(print_row => reading.scan(snapshot, range, print_row))
 }
 
+fn load(folder: StoreFolder, files: [cli.File], options: LoadOptions) {
+  request = Request {
+    sources: files.map(file => file.path()),
+    keeps_sources: options.keeps_sources,
+  }
+
+  (checked, plan) = loading.load(folder, request)
+  print(reports.plan(checked, plan) + "loaded as sequence {plan.change.last_sequence}\n") catch e {
+    failures.warn("the load is done, but its report was lost: {e}")
+  }
+}
+
 fn run(command: Command) -> Outcome {
   match command {
     :init(folder, Sizes { memtable_bytes, table_bytes }) =>
@@ -103,6 +125,7 @@ fn run(command: Command) -> Outcome {
     :write(folder, input, options) => writing.write_input(at(folder), input?.path(), options.batch)
     :get(folder, key) => return get(at(folder), unescape(key))
     :scan(folder, bounds) => scan(at(folder), range_of(bounds.start, bounds.end))
+    :load(folder, files, options) => load(at(folder), files, options)
     :levels(folder) => print(reports.levels(store.snapshot(at(folder))))
     :flush(folder) => writing.flush(store.take_turn(at(folder)))
     :compact(folder) => compaction.compact_all(at(folder))

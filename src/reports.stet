@@ -1,5 +1,6 @@
 // What the commands say about the store.
 import ./folder { Kind }
+import ./load_plan { Load, Located, Placement, Plan }
 import ./notation { quoted }
 import ./runs { Piece }
 import ./store { Snapshot }
@@ -10,21 +11,57 @@ fn span_of(piece: Piece) -> Text { "{quoted(piece.first.key)} to {quoted(piece.l
 
 fn rows_of(count: Int) -> Text { count.with_noun("row", "rows") }
 
+fn contents_of(piece: Piece) -> Text { "{span_of(piece)}, {rows_of(piece.row_count())}" }
+
 // Lists the log and every piece, in the order that a read tries them.
 pub fn levels(snapshot: Snapshot) -> Text {
   var text = "sequence {snapshot.last_sequence()}\n"
   if snapshot.log.memtable() is some(memtable) {
     unflushed = runs.whole_table(0, memtable.summary)
-    text.add("memtable  {span_of(unflushed)}, {rows_of(unflushed.row_count())}\n")
+    text.add("memtable  {contents_of(unflushed)}\n")
   }
 
   layout = snapshot.manifest.layout
   for depth, run in layout.runs {
     for piece in run.pieces {
-      text.add("L{layout.level_at(depth)} {name_of(piece)}  {span_of(piece)}, ")
-      text.add("{rows_of(piece.row_count())}\n")
+      text.add("L{layout.level_at(depth)} {name_of(piece)}  {contents_of(piece)}")
+      if piece.loaded_as is some(sequence) { text.add(", loaded as sequence {sequence}") }
+      text.add("\n")
     }
   }
 
   text
+}
+
+// Explains each step of a load.
+pub fn plan(load: Load, planned: Plan) -> Text {
+  var text = ""
+  if planned.flush is some(flush) {
+    text.add(
+      "flush the memtable -> L0 as {name_of(flush.memtable)}, {contents_of(flush.memtable)}\n"
+    )
+    text.add("  it has an earlier write to {quoted(flush.key)}, in the range of {flush.cause}\n")
+  } else {
+    text.add("no flush: the memtable has no key in the load's range\n")
+  }
+
+  for at, file in load.files {
+    text.add(match planned.placements[at] {
+      some(placement) => placement_of(file.name, placement)
+      none => "skip {file.name}: it has no rows\n"
+    })
+  }
+
+  text
+}
+
+fn placement_of(name: Str, placement: Placement) -> Text {
+  Located { piece, level } = placement.placed
+  reason = match placement.blocker {
+    some(older) => "it has to stay above {name_of(older.piece)} in L{older.level}, "
+      + "which has older rows from {span_of(older.piece)}"
+    none => "nothing older overlaps it, so it goes to the bottom"
+  }
+
+  "place {name} -> L{level} as {name_of(piece)}, {contents_of(piece)}\n  {reason}\n"
 }

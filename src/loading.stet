@@ -1,0 +1,102 @@
+// Loads sorted files. They're taken in and checked while other commands go on, and the store is
+// only locked to place them and save the manifest.
+import file_details
+import io
+import unix { Metadata }
+import ./failures { Damaged, Refused }
+import ./folder { Kind, StoreFolder }
+import ./load_plan { Incoming, Load, Plan }
+import ./staging { Staging }
+import ./store
+import ./tables
+
+pub data Request {
+  sources: List<Path>,
+  keeps_sources: Bool,  // copy the files, and don't move them
+}
+
+pub fn load(folder: StoreFolder, request: Request) -> (Load, Plan) {
+  found = request.sources.map(source => inspect(folder, source))
+  done = staging.with_staging(folder, stage => {
+    var files = List<Incoming>(), staged = List<Metadata>()
+    for at, source in request.sources {
+      take_in(source, found[at], stage.file(at), request.keeps_sources)
+      staged.push(metadata(stage.file(at)))
+      files.push(check(stage.file(at), source.display()))
+    }
+
+    checked = Load(files)
+    turn = store.take_turn(folder)
+    for at, source in request.sources {
+      if not is_unchanged(stage.file(at), staged[at]) { fail io.error(source, :changed) }
+    }
+
+    plan = load_plan.plan(turn.state, checked)
+    stage.install(turn, staged.size, plan.change.next_table_number - staged.size)
+    turn.commit(plan.change)
+    (checked, plan)
+  })
+
+  if not request.keeps_sources {
+    for at, source in request.sources { remove_source(source, found[at]) }
+  }
+
+  done
+}
+
+fn metadata(path: Path) -> Metadata {
+  file_details.metadata(path, follow: false) else fail io.error(path, :missing)
+}
+
+fn is_unchanged(path: Path, was: Metadata) -> Bool {
+  file_details.metadata(path, follow: false) is some(now)
+    and (now.device, now.inode, now.size) == (was.device, was.inode, was.size)
+    and now.modified == was.modified
+}
+
+fn inspect(folder: StoreFolder, source: Path) -> Metadata {
+  if Kind.all.any(kind => io.is_within(source, folder.subfolder(kind))) {
+    fail Refused { reason: "{source.display()} is one of the store's own files" }
+  }
+
+  metadata(source)
+}
+
+// Gives the file a second name in the store, where it can. The first is kept until the commit, so
+// that a load that fails takes nothing away. A file that has other names is copied, since it could
+// be overwritten through them.
+fn take_in(source: Path, found: Metadata, staged: Path, keeps_source: Bool) {
+  can_link = not keeps_source and found.kind is :file and found.links == 1
+  if can_link and link(source, staged) {
+    if not is_unchanged(staged, found) { fail io.error(source, :changed) }
+    io.sync(staged)
+  } else {
+    io.copy_file(source, staged)
+  }
+}
+
+// Returns false if the disk can't link these two names.
+fn link(source: Path, staged: Path) -> Bool {
+  file_details.make_hard_link(source, staged) catch io.Error {
+    reason: :cross_device | :unsupported | :denied | :read_only,
+    ..,
+  } {
+    return false
+  }
+
+  true
+}
+
+fn check(path: Path, name: Str) -> Incoming {
+  summary = tables.open(path, name).check() catch Damaged(e) { fail Refused { reason: "{e}" } }
+  Incoming { name, summary }
+}
+
+// If another file has taken the name since, such as the next night's, that one stays.
+fn remove_source(source: Path, found: Metadata) {
+  {
+    if is_unchanged(source, found) { io.remove(source) }
+  } catch e {
+    failures.warn("a loaded file is still at its old name, and mustn't be written to: {e}")
+  }
+}

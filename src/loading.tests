@@ -1,0 +1,87 @@
+import server/scenarios { read_file_bytes, run_command, write_file }
+import ./commands { build_file, bytes_of, failure, files_in, lines, ok, with_store }
+
+test "a load moves its files to the bottom, byte for byte, under one number" with scenarios {
+  with_store(() => {
+    build_file("f", "m=1 n=1")
+    build_file("g", "a=1")
+    build_file("h", "")
+    contents = bytes_of("f")
+    expect ok("load db f g h").lines() == [
+      "no flush: the memtable has no key in the load's range",
+      `place f -> L6 as 000001.sst, "m" to "n", 2 rows`,
+      "  nothing older overlaps it, so it goes to the bottom",
+      `place g -> L6 as 000002.sst, "a" to "a", 1 row`,
+      "  nothing older overlaps it, so it goes to the bottom",
+      "skip h: it has no rows",
+      "loaded as sequence 1",
+    ]
+    expect ok("levels db").lines() == [
+      "sequence 1",
+      `L6 000002.sst  "a" to "a", 1 row, loaded as sequence 1`,
+      `L6 000001.sst  "m" to "n", 2 rows, loaded as sequence 1`,
+    ]
+    expect bytes_of("db/tables/000001.sst") == contents and files_in("tables").size == 2
+    expect read_file_bytes(each("f", "g", "h")) is none
+  })
+}
+
+test "a load overrides earlier writes, and yields to later ones" with scenarios {
+  with_store(() => {
+    _ = ok("write db", lines("a=old b=old c=old d=old"))
+    build_file("f", "b=load c e=load f=load")
+    expect ok("load db f").lines() == [
+      `flush the memtable -> L0 as 000001.sst, "a" to "d", 4 rows`,
+      `  it has an earlier write to "b", in the range of f`,
+      `place f -> L0 as 000002.sst, "b" to "f", 4 rows`,
+      `  it has to stay above 000001.sst in L0, which has older rows from "a" to "d"`,
+      "loaded as sequence 2",
+    ]
+    _ = ok("write db", lines("e=new f"))
+    for command in ["levels", "flush", "compact"] {
+      _ = ok("{command} db")
+      expect ok("scan db") == lines("a=old b=load d=old e=new")
+    }
+  })
+}
+
+test "writes on both sides of a file, or between two files, force no flush" with scenarios {
+  with_store(() => {
+    _ = ok("write db", lines("a=1 m=1 z=1"))
+    build_file("f", "b=2 c=2")
+    build_file("g", "n=2")
+    expect ok("load db f g").starts_with("no flush")
+    expect ok("scan db") == lines("a=1 b=2 c=2 m=1 n=2 z=1")
+  })
+}
+
+test "a file that's copied can be overwritten afterward" with scenarios {
+  with_store(() => {
+    build_file("f", "a=1")
+    _ = ok("load db f --copy")
+    expect ok("dump f") == lines("a=1")
+    write_file("f", "something else")
+    expect ok("scan db") == lines("a=1")
+  })
+}
+
+test "one bad file refuses the whole load, and every file stays" with scenarios {
+  with_store(() => {
+    build_file("f", "a=1 c=1")
+    build_file("g", "c=2 d=2")
+    var damaged = bytes_of("g")
+    damaged[3] = 'x'
+    write_file("bad", damaged)
+    expect run_command("load db g f") == failure(2, `f and g overlap at "c"`)
+    expect run_command("load db f f") == failure(2, `f and f overlap at "a"`)
+    expect run_command("load db f bad")
+      == failure(2, "bad: the block at byte 0 doesn't match its checksum")
+    expect run_command("load db f x") == failure(4, "x: no such file or folder")
+    expect ok("levels db") == "sequence 0\n" and files_in("staging").is_empty()
+
+    _ = ok("load db f")
+    expect ok("dump g") == lines("c=2 d=2")
+    expect run_command("load db db/tables/000001.sst")
+      == failure(2, "db/tables/000001.sst is one of the store's own files")
+  })
+}
