@@ -36,8 +36,10 @@ pub fn build_file(name: Str, rows: Str) { _ = ok("build {name}", lines(rows)) }
 
 pub fn bytes_of(path: Str) -> List<u8> { read_file_bytes(path) else panic("{path} is missing") }
 
+pub fn all_files() -> Map<Text, List<u8>> { main_host().edit_disk((edit disk) => copy disk.files) }
+
 // The names of the files in one of the subfolders of the store db.
 pub fn files_in(subfolder: Str) -> List<Text> {
-  paths = main_host().edit_disk((edit disk) => disk.files.keys())
+  paths = all_files().keys()
   paths.filter_map(path => path.strip_prefix("db/{subfolder}/").map(name => copy name)).sorted()
 }

@@ -15,6 +15,16 @@ pub data Request {
   keeps_sources: Bool,  // copy the files, and don't move them
 }
 
+// Checks the files where they are, and plans the load as `load` would.
+pub fn preview(folder: StoreFolder, request: Request) -> (Load, Plan) {
+  // A preview only reads files. It takes shared locks, to see the store at one moment.
+  claim never uses files except [files.read, io.lock, io.File.lock]
+
+  for source in request.sources { _ = inspect(folder, source) }
+  checked = Load(request.sources.map(source => check(source, source.display())))
+  (checked, load_plan.plan(store.snapshot(folder), checked))
+}
+
 pub fn load(folder: StoreFolder, request: Request) -> (Load, Plan) {
   found = request.sources.map(source => inspect(folder, source))
   done = staging.with_staging(folder, stage => {

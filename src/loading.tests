@@ -1,5 +1,5 @@
 import server/scenarios { read_file_bytes, run_command, write_file }
-import ./commands { build_file, bytes_of, failure, files_in, lines, ok, with_store }
+import ./commands { all_files, build_file, bytes_of, failure, files_in, lines, ok, with_store }
 
 test "a load moves its files to the bottom, byte for byte, under one number" with scenarios {
   with_store(() => {
@@ -83,5 +83,30 @@ test "one bad file refuses the whole load, and every file stays" with scenarios 
     expect ok("dump g") == lines("c=2 d=2")
     expect run_command("load db db/tables/000001.sst")
       == failure(2, "db/tables/000001.sst is one of the store's own files")
+  })
+}
+
+test "a preview says what the load then does, and changes no file" with scenarios {
+  with_store(() => {
+    _ = ok("put db a 1")
+    _ = ok("compact db")
+    _ = ok("put db x 1")
+    build_file("f", "a=2 b=2")
+    build_file("g", each("y=2", "x=2"))
+    before = all_files()
+    previewed = ok("load db f g --preview")
+    expect all_files() == before
+    expect previewed.contains("place f -> L5")
+    expect previewed.replace("would load as", "loaded as") == ok("load db f g")
+  })
+}
+
+test "a preview refuses what the load would" with scenarios {
+  with_store(() => {
+    build_file("f", "a=1")
+    write_file("bad", "a\t1\n")
+    arguments = each("db f f", "db bad", "db missing", "nowhere f")
+    previewed = run_command("load {arguments} --preview")
+    expect previewed.exit_code != 0 and previewed == run_command("load {arguments}")
   })
 }

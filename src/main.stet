@@ -54,6 +54,7 @@ data Bounds {
 type Files = List<cli.File> where it.size > 0
 
 data LoadOptions {
+  preview: Bool,        // say what the load would do, and change nothing
   keeps_sources: Bool,  // copy the files, and leave them where they are
 }
 
@@ -107,6 +108,12 @@ fn load(folder: StoreFolder, files: [cli.File], options: LoadOptions) {
   request = Request {
     sources: files.map(file => file.path()),
     keeps_sources: options.keeps_sources,
+  }
+
+  if options.preview {
+    (checked, plan) = loading.preview(folder, request)
+    print(reports.plan(checked, plan) + "would load as sequence {plan.change.last_sequence}\n")
+    return
   }
 
   (checked, plan) = loading.load(folder, request)
