@@ -9,7 +9,15 @@ pub fn between(first: [u8], last: [u8]) -> Range {
   Range { start: first, end: concat([last, [0]]) }
 }
 
-pub fn Range.has(self, key: [u8]) -> Bool { @start <= key and not @ends_by(key) }
+pub fn Range.has(self, key: [u8]) -> Bool {
+  claim result
+    == (@start <= key and match @end {
+      some(end) => key < end
+      none => true
+    })
+
+  @start <= key and not @ends_by(key)
+}
 
 // Whether `key`, and so every later key, is past the end of the range.
 pub fn Range.ends_by(self, key: [u8]) -> Bool { @end is some(end) and end <= key }

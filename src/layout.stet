@@ -1,6 +1,8 @@
 // How the store's pieces are arranged in levels.
 import bytes { Bytes }
+import ./keys { Range }
 import ./runs { Piece, Run, overlap }
+import ./tables { Gap }
 
 pub const bottom_level = 6
 
@@ -75,6 +77,34 @@ pub fn Layout.place(edit self, loaded: Piece) -> Size {
   blocked_at - 1
 }
 
+pub fn Layout.split(edit self, depth: Size, boundary: [u8], gap: Gap) {
+  claim @runs.size == (old @runs).size
+  claim every other in 0..@runs.size { other == depth or @runs[other] == (old @runs)[other] }
+
+  @runs[depth].split(boundary, gap)
+}
+
+// Drops the pieces inside the range, once those that cross its ends have been split.
+pub fn Layout.clear(edit self, range: Range) {
+  require @runs.all(run => run.is_split_at(range))
+
+  // A read inside the range finds no piece, and one outside it finds the same ones in the same
+  // order.
+  claim @runs.size == (old @runs).size
+  claim every depth in 0..@runs.size {
+    every key: List<u8> {
+      every piece: Piece {
+        if piece.covers(key) {
+          @runs[depth].pieces.has(piece)
+            == ((old @runs)[depth].pieces.has(piece) and not range.has(key))
+        }
+      }
+    }
+  }
+
+  for edit run in @runs { run.clear(range) }
+}
+
 // The layout after a compaction that was planned on an earlier one. Returns none if a load has
 // since cut one of its inputs, or taken a place that its outputs need.
 pub fn Layout.compacted(self, inputs: [Piece], outputs: [Piece], level: Level) -> Layout? {
@@ -88,7 +118,7 @@ pub fn Layout.compacted(self, inputs: [Piece], outputs: [Piece], level: Level) -
   next
 }
 
-fn Layout.drop_empty_runs(edit self) {
+pub fn Layout.drop_empty_runs(edit self) {
   level_0 = @runs[..@level_0_runs()].filter(run => not run.pieces.is_empty())
   @runs = level_0 + @runs[@level_0_runs()..]
 }

@@ -70,7 +70,7 @@ fn RunReader.row(self) -> Row {
 
 // Returns false if there are no more rows.
 fn RunReader.advance(edit self, view: View) -> Bool {
-  if @position.row_number < @pieces[0].last.row {
+  if @row().key < @pieces[0].last.key {
     @source.advance(edit @position)
   } else if @pieces.size > 1 {
     self = start_reading(view, @pieces[1..], [], @depth)

@@ -2,7 +2,7 @@
 import bytes { Bytes }
 import ./keys { Range }
 import ./rows { Sequence }
-import ./tables { Identity, Mark, Summary }
+import ./tables { Gap, Identity, Mark, Summary }
 
 // One of the store's table files, which never changes once it's there.
 pub data TableFile { number: Size, identity: Identity, row_count: Size }
@@ -32,6 +32,16 @@ pub fn Piece.range(self) -> Range { keys.between(@first.key, @last.key) }
 
 // Whether a read of this key has to look in the piece.
 pub spec fn Piece.covers(self, key: [u8]) -> Bool { @first.key <= key and key <= @last.key }
+
+// Whether the piece has keys both before `boundary` and from there on.
+pub fn Piece.straddles(self, boundary: [u8]) -> Bool {
+  @first.key < boundary and boundary <= @last.key
+}
+
+// Whether a key that both pieces cover reads the same from either.
+pub spec fn same_source(a: Piece, b: Piece) -> Bool {
+  a.file == b.file and a.loaded_as == b.loaded_as
+}
 
 pub spec fn overlap(a: Piece, b: Piece) -> Bool {
   a.first.key <= b.last.key and b.first.key <= a.last.key
@@ -87,6 +97,68 @@ pub fn Run.add(edit self, take added: Piece) {
   }
 
   @pieces.insert(@position_of(added.first.key), added)
+}
+
+pub fn Run.find_straddling(self, boundary: [u8]) -> read Piece? {
+  from self
+  claim (result is none) == every piece in @pieces { not piece.straddles(boundary) }
+  claim if result is some(found) { @pieces.has(found) and found.straddles(boundary) }
+
+  piece = try @pieces.get(@position_of(boundary))
+  if piece.first.key < boundary { piece } else { none }
+}
+
+// Cuts the piece that straddles `boundary` in two, at the gap between its rows there.
+pub fn Run.split(edit self, boundary: [u8], gap: Gap) {
+  require @find_straddling(boundary) is some(piece)
+    and piece.first.key <= gap.before.key
+    and gap.after.key <= piece.last.key
+  require gap.before.key < boundary and boundary <= gap.after.key
+
+  claim every piece in @pieces { not piece.straddles(boundary) }
+
+  // Every key outside the gap is still read from the same file.
+  claim every key: List<u8> {
+    every was in old @pieces {
+      if was.covers(key) and (key <= gap.before.key or gap.after.key <= key) {
+        any piece in @pieces { piece.covers(key) and same_source(piece, was) }
+      }
+    }
+  }
+
+  // No row comes back that had been cut away.
+  claim every piece in @pieces {
+    any was in old @pieces {
+      same_source(piece, was) and was.covers(piece.first.key) and was.covers(piece.last.key)
+    }
+  }
+
+  at = @position_of(boundary)
+  whole = copy @pieces[at]
+  @pieces[at] = Piece { ..whole, last: gap.before }
+  @pieces.insert(at + 1, Piece { ..whole, first: gap.after })
+}
+
+// Whether each piece is wholly inside the range or wholly outside it.
+pub fn Run.is_split_at(self, range: Range) -> Bool {
+  @find_straddling(range.start) is none
+    and (if range.end is some(end) { @find_straddling(end) is none } else { true })
+}
+
+// Drops the pieces inside the range.
+pub fn Run.clear(edit self, range: Range) {
+  require @is_split_at(range)
+
+  // Nothing is left inside the range, and nothing changes outside it.
+  claim every key: List<u8> {
+    every piece: Piece {
+      if piece.covers(key) {
+        @pieces.has(piece) == ((old @pieces).has(piece) and not range.has(key))
+      }
+    }
+  }
+
+  @pieces.retain(piece => not range.has(piece.first.key))
 }
 
 pub fn Run.remove_all(edit self, removed: Set<Piece>) {

@@ -1,4 +1,4 @@
-import ./sample_pieces { piece }
+import ./sample_pieces { mark, piece }
 
 test "a run sorts its pieces, and refuses two that share even one key" {
   expect Run.of([piece('e', 'f'), piece('a', 'b')])?.pieces == [piece('a', 'b'), piece('e', 'f')]
@@ -17,4 +17,14 @@ test "saved pieces that overlap aren't read as a run" {
   run = try Run.of([piece('a', 'b'), piece('d', 'e')])
   expect bytes.try_decode<Run>(bytes.encode(run)) == run
   expect Run.from_stand_in([piece('a', 'd'), piece('d', 'e')]) is none
+}
+
+test "clearing the middle of a piece leaves its two ends" {
+  var run = try Run.of([piece('a', 'h')])
+  range = Range { start: "c".bytes, end: "f".bytes }
+  run.split("c", Gap { before: mark('b'), after: mark('d') })
+  expect not run.is_split_at(range)
+  run.split("f", Gap { before: mark('e'), after: mark('f') })
+  run.clear(range)
+  expect run.pieces == [piece('a', 'b'), piece('f', 'h')]
 }

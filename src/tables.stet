@@ -18,6 +18,9 @@ pub data Mark { key: List<u8>, row: Size }
 // What the store has to know about a table that isn't empty, to place it.
 pub data Summary { identity: Identity, first: Mark, last: Mark }
 
+// Two rows that are next to each other in a table.
+pub data Gap { before: Mark, after: Mark }
+
 type Source = file(io.File) | memory(List<u8>)
 type Block { offset: Size, size: Size, checksum: u32, first_row: Size, last: Mark }
 
@@ -115,6 +118,23 @@ pub fn Table.seek(self, key: [u8]) -> Position {
   var position = @start_of_block(@blocks.partition_point(block => block.last.key < key))
   while position.row() is some(row) and row.key < key { @advance(edit position) }
   position
+}
+
+// The rows on either side of `key`, which has to be after the first row and not after the last.
+pub fn Table.gap_at(self, key: [u8]) -> Gap {
+  block_number = @blocks.partition_point(block => block.last.key < key)
+  var before: Mark? = @blocks.get(block_number - 1)?.last
+  var position = @start_of_block(block_number)
+  loop {
+    row = position.row() else panic("the key isn't after the last row")
+    mark = Mark { key: row.key, row: position.row_number }
+    if key <= mark.key {
+      return Gap { before: before else panic("the key is after the first row"), after: mark }
+    }
+
+    before = mark
+    @advance(edit position)
+  }
 }
 
 pub fn Table.advance(self, edit position: Position) {

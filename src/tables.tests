@@ -35,6 +35,12 @@ test "a table has the rows that were written, and finds any key" (
     position = opened.seek(key)
     expect position.row_number == keys.count(other => other < key)
     expect position.row()?.key == keys.get(position.row_number)
+
+    row = position.row_number
+    if 0 < row < keys.size {
+      before = Mark { key: keys[row - 1], row: row - 1 }
+      expect opened.gap_at(key) == Gap { before, after: Mark { key: keys[row], row } }
+    }
   }
 }
 
