@@ -5,6 +5,7 @@ import io
 import unix { Metadata }
 import ./failures { Damaged, Refused }
 import ./folder { Kind, StoreFolder }
+import ./keys { Range }
 import ./load_plan { Incoming, Load, Plan }
 import ./staging { Staging }
 import ./store
@@ -12,6 +13,7 @@ import ./tables
 
 pub data Request {
   sources: List<Path>,
+  replaced: Range?,
   keeps_sources: Bool,  // copy the files, and don't move them
 }
 
@@ -21,7 +23,7 @@ pub fn preview(folder: StoreFolder, request: Request) -> (Load, Plan) {
   claim never uses files except [files.read, io.lock, io.File.lock]
 
   for source in request.sources { _ = inspect(folder, source) }
-  checked = Load(request.sources.map(source => check(source, source.display())))
+  checked = Load(request.sources.map(source => check(source, source.display())), request.replaced)
   (checked, load_plan.plan(store.snapshot(folder), checked))
 }
 
@@ -35,7 +37,7 @@ pub fn load(folder: StoreFolder, request: Request) -> (Load, Plan) {
       files.push(check(stage.file(at), source.display()))
     }
 
-    checked = Load(files)
+    checked = Load(files, request.replaced)
     turn = store.take_turn(folder)
     for at, source in request.sources {
       if not is_unchanged(stage.file(at), staged[at]) { fail io.error(source, :changed) }

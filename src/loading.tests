@@ -110,3 +110,56 @@ test "a preview refuses what the load would" with scenarios {
     expect previewed.exit_code != 0 and previewed == run_command("load {arguments}")
   })
 }
+
+test "a replacement clips older files by reference, and keeps every other key" with scenarios {
+  with_store(() => {
+    _ = ok("write db", lines("a=1 b=1 c=1 d=1 e=1 f=1"))
+    _ = ok("compact db")
+    build_file("f", "c=2 d=2")
+    _ = ok("load db f")
+    _ = ok("write db", lines("d=3 f"))
+    clipped = bytes_of("db/tables/000002.sst")
+
+    build_file("g", "c=4")
+    expect ok("load db g --replace --from b --to e").lines() == [
+      `flush the memtable -> L0 as 000004.sst, "d" to "f", 2 rows`,
+      `  it has an earlier write to "d", in the range to replace`,
+      "clip 000004.sst in L0, dropping 1 row",
+      `  it keeps "f" to "f"`,
+      `drop 000003.sst from L5, "c" to "d", 2 rows`,
+      "clip 000002.sst in L6, dropping 3 rows",
+      `  it keeps "a" to "a" and "e" to "f"`,
+      `place g -> L6 as 000005.sst, "c" to "c", 1 row`,
+      "  nothing older overlaps it, so it goes to the bottom",
+      "loaded as sequence 4",
+    ]
+    expect bytes_of("db/tables/000002.sst") == clipped and not files_in("tables").has("000003.sst")
+    for command in ["levels", "compact"] {
+      _ = ok("{command} db")
+      expect ok("scan db") == lines("a=1 c=4 e=1") and run_command("get db b").exit_code == 1
+    }
+  })
+}
+
+test "an empty file clears a range, and either end may be left open" with scenarios {
+  with_store(() => {
+    (bounds, left) =
+      each(("--from b", "a=1"), ("--to b", "b=1 c=1"), ("--from b --to b", "a=1 b=1 c=1"), ("", ""))
+    _ = ok("write db", lines("a=1 b=1 c=1"))
+    build_file("f", "")
+    _ = ok("load db f --replace {bounds}")
+    expect ok("scan db") == lines(left)
+  })
+}
+
+test "a replacement can't reach outside its range" with scenarios {
+  with_store(() => {
+    build_file("f", "b=1 d")
+    expect run_command("load db f --replace --from c")
+      == failure(2, `f has "b", which is outside the range to replace`)
+    expect run_command("load db f --replace --to d")
+      == failure(2, `f has "d", which is outside the range to replace`)
+    expect run_command("load db f --to z").stderr.contains("--from and --to need --replace")
+    expect run_command("load db --replace").exit_code == 2
+  })
+}

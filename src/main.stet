@@ -54,12 +54,22 @@ data Bounds {
 type Files = List<cli.File> where it.size > 0
 
 data LoadOptions {
+  replaces: Bool,       // drop every older row from --from to --to
+  start: Text?,         // the first key to replace (default: from the start)
+  end: Text?,           // the first key not to replace (default: to the end)
   preview: Bool,        // say what the load would do, and change nothing
   keeps_sources: Bool,  // copy the files, and leave them where they are
-}
+} where replaces or (start is none and end is none), "--from and --to need --replace"
 
 Command is cli.Cli
-LoadOptions is cli.Cli { keeps_sources as "--copy" }
+
+LoadOptions is cli.Cli {
+  replaces as "--replace"
+  start as "--from KEY"
+  end as "--to KEY"
+  keeps_sources as "--copy"
+}
+
 Sizes is cli.Cli
 Batching is cli.Cli
 Bounds is cli.Cli { start as "--from KEY", end as "--to KEY" }
@@ -107,6 +117,7 @@ fn scan(folder: StoreFolder, range: Range) {
 fn load(folder: StoreFolder, files: [cli.File], options: LoadOptions) {
   request = Request {
     sources: files.map(file => file.path()),
+    replaced: if options.replaces { range_of(options.start, options.end) } else { none },
     keeps_sources: options.keeps_sources,
   }
 

@@ -1,6 +1,6 @@
 // What the commands say about the store.
 import ./folder { Kind }
-import ./load_plan { Load, Located, Placement, Plan }
+import ./load_plan { Clip, Load, Located, Placement, Plan }
 import ./notation { quoted }
 import ./runs { Piece }
 import ./store { Snapshot }
@@ -40,11 +40,13 @@ pub fn plan(load: Load, planned: Plan) -> Text {
     text.add(
       "flush the memtable -> L0 as {name_of(flush.memtable)}, {contents_of(flush.memtable)}\n"
     )
-    text.add("  it has an earlier write to {quoted(flush.key)}, in the range of {flush.cause}\n")
+    reach = if flush.cause is some(name) { "of {name}" } else { "to replace" }
+    text.add("  it has an earlier write to {quoted(flush.key)}, in the range {reach}\n")
   } else {
     text.add("no flush: the memtable has no key in the load's range\n")
   }
 
+  for clip in planned.clips { text.add(clip_of(clip)) }
   for at, file in load.files {
     text.add(match planned.placements[at] {
       some(placement) => placement_of(file.name, placement)
@@ -53,6 +55,17 @@ pub fn plan(load: Load, planned: Plan) -> Text {
   }
 
   text
+}
+
+fn clip_of(clip: Clip) -> Text {
+  Located { piece, level } = clip.older
+  if clip.kept.is_empty() {
+    return "drop {name_of(piece)} from L{level}, {contents_of(piece)}\n"
+  }
+
+  dropped = piece.row_count() - clip.kept.sum(part => part.row_count())
+  kept = clip.kept.map(part => span_of(part)).join(" and ")
+  "clip {name_of(piece)} in L{level}, dropping {rows_of(dropped)}\n  it keeps {kept}\n"
 }
 
 fn placement_of(name: Str, placement: Placement) -> Text {
