@@ -49,8 +49,14 @@ pub data Located { piece: Piece, level: Size }
 // A piece that reached into the range to replace, and the parts of it that are left.
 pub data Clip { older: Located, kept: List<Piece> }
 
-// `blocker` is the piece that it can't go beneath. There's none if it reaches the bottom.
-pub data Placement { placed: Located, blocker: Located? }
+// The highest piece that has a row in a loaded file's range, and the first such row's key.
+pub data Blocker { older: Located, key: List<u8> }
+
+pub data Placement {
+  placed: Located,
+  splits: List<Located>,  // the pieces that were cut in two to let it through
+  blocker: Blocker?,      // none if it reached the bottom
+}
 
 pub data Plan {
   flush: ForcedFlush?,
@@ -147,10 +153,24 @@ fn Planner.clear(edit self, range: Range) -> List<Clip> {
 }
 
 fn Planner.place(edit self, loaded: Piece) -> Placement {
-  edit layout = @view.layout
-  depth = layout.place(loaded)
-  placed = Located { piece: loaded, level: layout.level_at(depth) }
-  below = layout.runs.get(depth + 1) else return Placement { placed, blocker: none }
-  piece = below.find_overlap(loaded) else panic("a piece only stops above one that it overlaps")
-  Placement { placed, blocker: Located { piece, level: layout.level_at(depth + 1) } }
+  var splits = List<Located>(), blocker: Blocker? = none
+  for depth in 0..@view.layout.runs.size {
+    piece = copy (@view.layout.runs[depth].find_overlap(loaded) else continue)
+    older = Located { piece, level: @view.layout.level_at(depth) }
+    if @first_key_in(piece, loaded.range()) is some(key) {
+      blocker = Blocker { older, key }
+      break
+    }
+
+    // A piece begins and ends with a row, so this one has rows on both sides and none in between.
+    @split(depth, loaded.first.key)
+    splits.push(older)
+  }
+
+  depth = @view.layout.place(loaded)
+  Placement {
+    placed: Located { piece: loaded, level: @view.layout.level_at(depth) },
+    splits,
+    blocker,
+  }
 }

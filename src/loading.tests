@@ -34,7 +34,7 @@ test "a load overrides earlier writes, and yields to later ones" with scenarios 
       `flush the memtable -> L0 as 000001.sst, "a" to "d", 4 rows`,
       `  it has an earlier write to "b", in the range of f`,
       `place f -> L0 as 000002.sst, "b" to "f", 4 rows`,
-      `  it has to stay above 000001.sst in L0, which has older rows from "a" to "d"`,
+      `  it has to stay above 000001.sst in L0, which has an older row for "b"`,
       "loaded as sequence 2",
     ]
     _ = ok("write db", lines("e=new f"))
@@ -161,5 +161,26 @@ test "a replacement can't reach outside its range" with scenarios {
       == failure(2, `f has "d", which is outside the range to replace`)
     expect run_command("load db f --to z").stderr.contains("--from and --to need --replace")
     expect run_command("load db --replace").exit_code == 2
+  })
+}
+
+test "a file passes through an older one that has no row in its range" with scenarios {
+  with_store(() => {
+    _ = ok("write db", lines("a=1 z=1"))
+    _ = ok("compact db")
+    _ = ok("write db", lines("b=2 n y=2"))
+    _ = ok("flush db")
+    build_file("f", "c=3 d=3")
+    build_file("g", "m=3 o=3")
+    expect ok("load db f g").lines()[1..] == [
+      `place f -> L6 as 000004.sst, "c" to "d", 2 rows`,
+      "  000003.sst in L0 has no row in its range, and is split around it",
+      "  000002.sst in L6 has no row in its range, and is split around it",
+      "  nothing older overlaps it, so it goes to the bottom",
+      `place g -> L0 as 000005.sst, "m" to "o", 2 rows`,
+      `  it has to stay above 000003.sst in L0, which has an older row for "n"`,
+      "loaded as sequence 3",
+    ]
+    expect ok("scan db") == lines("a=1 b=2 c=3 d=3 m=3 o=3 y=2 z=1")
   })
 }

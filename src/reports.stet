@@ -1,11 +1,13 @@
 // What the commands say about the store.
 import ./folder { Kind }
-import ./load_plan { Clip, Load, Located, Placement, Plan }
+import ./load_plan { Blocker, Clip, Load, Located, Placement, Plan }
 import ./notation { quoted }
 import ./runs { Piece }
 import ./store { Snapshot }
 
 fn name_of(piece: Piece) -> Text { Kind.sorted.file_name(piece.file.number) }
+
+fn where_is(located: Located) -> Text { "{name_of(located.piece)} in L{located.level}" }
 
 fn span_of(piece: Piece) -> Text { "{quoted(piece.first.key)} to {quoted(piece.last.key)}" }
 
@@ -65,16 +67,19 @@ fn clip_of(clip: Clip) -> Text {
 
   dropped = piece.row_count() - clip.kept.sum(part => part.row_count())
   kept = clip.kept.map(part => span_of(part)).join(" and ")
-  "clip {name_of(piece)} in L{level}, dropping {rows_of(dropped)}\n  it keeps {kept}\n"
+  "clip {where_is(clip.older)}, dropping {rows_of(dropped)}\n  it keeps {kept}\n"
 }
 
 fn placement_of(name: Str, placement: Placement) -> Text {
   Located { piece, level } = placement.placed
-  reason = match placement.blocker {
-    some(older) => "it has to stay above {name_of(older.piece)} in L{older.level}, "
-      + "which has older rows from {span_of(older.piece)}"
-    none => "nothing older overlaps it, so it goes to the bottom"
+  var text = "place {name} -> L{level} as {name_of(piece)}, {contents_of(piece)}\n"
+  for older in placement.splits {
+    text.add("  {where_is(older)} has no row in its range, and is split around it\n")
   }
 
-  "place {name} -> L{level} as {name_of(piece)}, {contents_of(piece)}\n  {reason}\n"
+  text + match placement.blocker {
+    some(Blocker { older, key }) =>
+      "  it has to stay above {where_is(older)}, which has an older row for {quoted(key)}\n"
+    none => "  nothing older overlaps it, so it goes to the bottom\n"
+  }
 }
