@@ -14,6 +14,7 @@ import ./reports
 import ./rows { Row }
 import ./store
 import ./text_files
+import ./verifying
 import ./writing
 
 // A leveled key-value store that loads sorted files without rewriting them.
@@ -29,11 +30,12 @@ type Command =
   | scan(store: cli.File, Bounds)                             // print the rows in order
   // move sorted files into the store, all at once
   | load(store: cli.File, files: Files, LoadOptions)
-  | levels(store: cli.File)                          // list what's in each level
-  | flush(store: cli.File)                           // move the log's rows into a table
-  | compact(store: cli.File)                         // merge everything into the bottom level
+  | levels(store: cli.File)  // list what's in each level
+  | flush(store: cli.File)  // move the log's rows into a table
+  | compact(store: cli.File)  // merge everything into the bottom level
+  | verify(store: cli.File)  // check every file, and that no row is beneath an older one
   | build(output: cli.File, input: cli.FileOrDash?)  // make a sorted file from sorted rows of text
-  | dump(file: cli.File)                             // print the rows of a sorted file
+  | dump(file: cli.File)  // print the rows of a sorted file
 
 data Sizes {
   memtable_bytes: ByteCount = 4_194_304,  // flush the log when it's this large
@@ -133,6 +135,11 @@ fn load(folder: StoreFolder, files: [cli.File], options: LoadOptions) {
   }
 }
 
+fn verify(folder: StoreFolder) {
+  live_keys = verifying.verify(store.snapshot(folder))
+  print("ok: {live_keys.with_noun("key", "keys")}\n")
+}
+
 fn run(command: Command) -> Outcome {
   match command {
     :init(folder, Sizes { memtable_bytes, table_bytes }) =>
@@ -147,6 +154,7 @@ fn run(command: Command) -> Outcome {
     :levels(folder) => print(reports.levels(store.snapshot(at(folder))))
     :flush(folder) => writing.flush(store.take_turn(at(folder)))
     :compact(folder) => compaction.compact_all(at(folder))
+    :verify(folder) => verify(at(folder))
     :build(output, input) => text_files.build(output.path(), input?.path())
     :dump(file) => text_files.dump(file.path())
   }
