@@ -34,14 +34,13 @@ pub fn StoreFolder.numbers(self, kind: Kind) -> List<Size> {
 
 // Removes the other files of this kind, and the hidden drafts that interrupted saves leave.
 pub fn StoreFolder.keep_only(self, kind: Kind, kept: Set<Size>) {
-  for name in io.list_names(@subfolder(kind)) {
-    is_unused = match kind.number_in(name) {
-      some(number) => not kept.has(number)
-      none => file_trees.is_unfinished(name)
-    }
+  unused = io.list_names(@subfolder(kind)).filter(name => match kind.number_in(name) {
+    some(number) => not kept.has(number)
+    none => file_trees.is_unfinished(name)
+  })
 
-    if is_unused { io.remove("{@subfolder(kind)}/{name}", durable: false) }
-  }
+  for name in unused { io.remove("{@subfolder(kind)}/{name}", durable: false) }
+  if not unused.is_empty() { io.sync(@subfolder(kind)) }
 }
 
 // Every command holds this lock only briefly: alone to change the store, or shared to read it.

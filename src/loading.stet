@@ -19,8 +19,8 @@ pub data Request {
 
 // Checks the files where they are, and plans the load as `load` would.
 pub fn preview(folder: StoreFolder, request: Request) -> (Load, Plan) {
-  // A preview only reads files. It takes shared locks, to see the store at one moment.
-  claim never uses files except [files.read, io.lock, io.File.lock]
+  // A preview only reads files. Like any reader, it takes shared locks and syncs what it sees.
+  claim never uses files except [files.read, io.lock, io.File.lock, io.sync]
 
   for source in request.sources { _ = inspect(folder, source) }
   checked = Load(request.sources.map(source => check(source, source.display())), request.replaced)

@@ -57,7 +57,7 @@ test "only init makes a store, and only in an empty folder" with scenarios {
     expect run_command(each("put db a 1", "scan db", "write db"))
       == failure(2, "db isn't a store. `strata init` makes one")
     _ = ok("init db")
-    expect run_command("init db") == failure(2, "db isn't empty")
+    expect run_command("init db") == failure(2, "db is a store already")
     expect run_command("init .") == failure(2, ". isn't empty")
   })
 }

@@ -28,7 +28,7 @@ fn start(folder: StoreFolder) -> (Staging, io.Lock) {
 }
 
 fn Staging.remove(self) {
-  io.remove_tree(@path, durable: false) catch e { failures.warn("staging wasn't removed: {e}") }
+  io.remove_tree(@path) catch e { failures.warn("staging wasn't removed: {e}") }
 }
 
 // Staged tables are numbered from 0, and each has to be synced before it's installed.

@@ -12,6 +12,12 @@ import ./write_log { Batch, WriteLog }
 pub fn create(folder: StoreFolder, first: Manifest) {
   io.make_folders(folder.path)
   _lock = folder.lock()
+  if not folder.numbers(:manifest).is_empty() {
+    // An earlier `create` may have stopped just short of this.
+    io.sync(folder.subfolder(:manifest))
+    fail Refused { reason: "{folder.path.display()} is a store already" }
+  }
+
   if not is_unused(folder) {
     fail Refused { reason: "{folder.path.display()} isn't empty" }
   }
@@ -47,6 +53,10 @@ pub fn snapshot(folder: StoreFolder) -> Snapshot {
 // The caller has to hold the store's lock.
 fn read_snapshot(folder: StoreFolder) -> Snapshot {
   manifest_number = folder.numbers(:manifest).max() else fail folder.not_a_store()
+
+  // A command that was killed may have left a manifest that shows but isn't synced. Once anyone has
+  // seen it, or written after it, a power cut mustn't undo it.
+  io.sync(folder.subfolder(:manifest))
   current = read_manifest(folder, manifest_number)
   log_name = Kind.log.file_name(current.log_number)
   contents = io.read(
@@ -79,9 +89,8 @@ pub fn take_turn(folder: StoreFolder) -> Turn {
   lock = folder.lock()
   state = read_snapshot(folder)
 
-  // A writer that was killed may have left a torn record, or a change that shows but isn't synced.
-  // Nothing may be built on those until they're settled.
-  io.sync(folder.subfolder(:manifest))
+  // A writer that was killed may have left a torn record, or a whole one that isn't synced. Those
+  // are settled first, so that only the log's last record can ever be torn.
   var appender = io.open_appender(folder.file(:log, state.manifest.log_number))
   if appender.size > state.log.size() { appender.cut_to(state.log.size()) }
   appender.sync()
@@ -159,7 +168,7 @@ fn sweep(folder: StoreFolder, current: Manifest, current_number: Size) {
   folder.keep_only(:log, Set.of([current.log_number]))
   for number in folder.numbers(:staging) {
     path = folder.file(:staging, number)
-    if not is_locked("{path}/") { io.remove_tree(path, durable: false) }
+    if not is_locked("{path}/") { io.remove_tree(path) }
   }
 }
 

@@ -1,0 +1,117 @@
+// Runs commands through kills, power cuts and failing disks, and at the same time as each other.
+import server/scenarios {
+  check_all_or_nothing, check_concurrent, power_loss, read_file_bytes, run_command,
+}
+import sim
+import tasks
+import ./commands { build_file, files_in, lines, ok, with_store }
+import ./folder { Kind }
+
+// A store with rows at the bottom, in level 0 and in the log, and two files that overlap them all.
+fn with_busy_store(scene: fn()) {
+  with_store("--memtable-bytes 100", () => {
+    for (rows, command) in [
+      ("a=1 c=1 e=1 h=1", "compact"),
+      ("b=2 e", "flush"),
+      ("c=3 g=3", "scan"),
+    ] {
+      _ = ok("write db", lines(rows))
+      _ = ok("{command} db")
+    }
+
+    build_file("f", "c=4 d=4")
+    build_file("g", "f=4")
+    scene()
+  })
+}
+
+const before = "a=1 b=2 c=3 g=3 h=1"
+
+table Command | arguments: Str | input: Str = "" {
+  put         | "put db d 5"
+  full_log    | "write db"     | "a\t5\nd\ta value that is long enough to fill up the log, and flush it\n"
+  flush       | "flush db"
+  compact     | "compact db"
+  add         | "load db f g --copy"
+  replace     | "load db f g --copy --replace --from b --to h"
+  scan        | "scan db"
+}
+
+// A second run may leave the same rows in files with other numbers, so only the rows are compared.
+fn numbered_files() -> List<Text> {
+  Kind.all.flat_map(
+    kind => List.filled_by(20, number => "db/{kind.subfolder}/{kind.file_name(number)}")
+  )
+}
+
+test "whatever fails, a command happens completely or not at all" with scenarios {
+  set_time_limit(120s)
+  command = each(Command.all.filter(command => command is not :scan))
+  with_busy_store(
+    () => check_all_or_nothing(
+      command.arguments,
+      input: command.input,
+      reads: ["scan db", "verify db"],
+      ignored_files: numbered_files(),
+    )
+  )
+}
+
+test "whatever fails, init can be run again" with scenarios {
+  with_store(() => {
+    _ = simulate(() => run_command("init new"))
+    _ = run_command("init new")  // This is refused if the first one finished.
+    _ = ok("put new a 1")
+    power_loss()
+    expect ok("scan new") == lines("a=1")
+  })
+}
+
+test "whatever fails, a load has either taken effect or left its files" with scenarios {
+  set_time_limit(120s)
+  with_busy_store(() => {
+    result = simulate(() => run_command("load db f g --replace --from b --to h"))
+    if ok("scan db") == lines(before) {
+      expect result.exit_code != 0
+      _ = ok("load db f g --replace --from b --to h")
+    }
+
+    // A later write mustn't rest on anything that the failure left unsynced.
+    _ = ok("put db d 5")
+    power_loss()
+    expect ok("scan db") == lines("a=1 c=4 d=5 f=4 h=1")
+    expect ok("verify db") == "ok: 5 keys\n"
+
+    _ = ok("compact db")
+    expect files_in("tables").size == 1 and files_in("staging").is_empty()
+  })
+}
+
+test "a write, a load and a compaction at once leave a result of some order" with scenarios {
+  set_time_limit(120s)
+  with_busy_store(() => {
+    arguments = ["put db d 5", "load db f g --replace --from b --to h", "compact db", "scan db"]
+    printed = simulate(only: [], () => tasks.map_index(4, at => ok(arguments[at])))
+    (put_first, put_last) = ("a=1 c=4 d=4 f=4 h=1", "a=1 c=4 d=5 f=4 h=1")
+    seen = [before, "a=1 b=2 c=3 d=5 g=3 h=1", put_first, put_last]
+    expect seen.any(rows => lines(rows) == printed[3])
+
+    // The load's sequence number says which of the two came first.
+    expected = if printed[1].ends_with("loaded as sequence 4\n") { put_last } else { put_first }
+    expect ok("scan db") == lines(expected) and ok("verify db") == "ok: 5 keys\n"
+  })
+}
+
+test "two commands at once act as if one ran after the other" with scenarios {
+  set_time_limit(120s)
+  (first, second) = (each(Command.all), each(Command.all))
+  with_busy_store(
+    () => check_concurrent(
+      first.arguments,
+      second.arguments,
+      reads: ["scan db", "verify db"],
+      first_input: first.input,
+      second_input: second.input,
+    )
+  )
+}
