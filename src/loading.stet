@@ -28,8 +28,13 @@ pub fn preview(folder: StoreFolder, request: Request) -> (Load, Plan) {
 }
 
 pub fn load(folder: StoreFolder, request: Request) -> (Load, Plan) {
-  found = request.sources.map(source => inspect(folder, source))
+  // A file is only removed from its old name once the load has been committed.
+  claim before remove_source(_, _) { store.Turn.commit returned _ }
+
+  var found = List<Metadata>()
   done = staging.with_staging(folder, stage => {
+    // By now any links that an interrupted load made to these files have been swept away.
+    found = request.sources.map(source => inspect(folder, source))
     var files = List<Incoming>(), staged = List<Metadata>()
     for at, source in request.sources {
       take_in(source, found[at], stage.file(at), request.keeps_sources)

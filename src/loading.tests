@@ -1,4 +1,4 @@
-import server/scenarios { read_file_bytes, run_command, write_file }
+import server/scenarios { main_host, read_file_bytes, run_command, write_file }
 import ./commands { all_files, build_file, bytes_of, failure, files_in, lines, ok, with_store }
 
 test "a load moves its files to the bottom, byte for byte, under one number" with scenarios {
@@ -182,5 +182,20 @@ test "a file passes through an older one that has no row in its range" with scen
       "loaded as sequence 3",
     ]
     expect ok("scan db") == lines("a=1 b=2 c=3 d=3 m=3 o=3 y=2 z=1")
+  })
+}
+
+test "a load that's run again after a crash still moves its file, and doesn't copy it"
+    with scenarios {
+  with_store(() => {
+    build_file("f", "a=1")
+    main_host().run_function(() => {
+      io.make_folders("db/staging/000001.staging")
+      file_details.make_hard_link("f", "db/staging/000001.staging/0")
+    })
+
+    inode = main_host().run_function(() => metadata("f").inode)
+    _ = ok("load db f")
+    expect main_host().run_function(() => metadata("db/tables/000001.sst").inode) == inode
   })
 }
