@@ -39,9 +39,13 @@ fn cost_of_moving(piece: Piece, below: Run) -> F64 {
   F64(overlapped) / F64(piece.estimated_bytes())
 }
 
+// Whether level 0 is so deep that even a load should stop to compact it. Without this, a store
+// that's only ever loaded would come to have more runs than a scan can open.
+pub fn is_overdue(layout: Layout) -> Bool { layout.level_0_runs() > most_level_0_runs }
+
 // The job that merges everything into the bottom level, or else one that has to come before it.
 pub fn toward_bottom(layout: Layout) -> Job {
-  if layout.level_0_runs() > most_level_0_runs { return out_of_level_0(layout) }
+  if is_overdue(layout) { return out_of_level_0(layout) }
   Job { inputs: layout.runs, level: bottom_level }
 }
 

@@ -3,6 +3,8 @@
 import file_details
 import io
 import unix { Metadata }
+import ./compaction
+import ./compaction_jobs
 import ./failures { Damaged, Refused }
 import ./folder { Kind, StoreFolder }
 import ./keys { Range }
@@ -56,6 +58,12 @@ pub fn load(folder: StoreFolder, request: Request) -> (Load, Plan) {
 
   if not request.keeps_sources {
     for at, source in request.sources { remove_source(source, found[at]) }
+  }
+
+  if compaction_jobs.is_overdue(done.1.change.layout) {
+    compaction.catch_up(folder) catch e {
+      failures.warn("the load is done, but the compaction after it failed: {e}")
+    }
   }
 
   done

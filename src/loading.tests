@@ -199,3 +199,15 @@ test "a load that's run again after a crash still moves its file, and doesn't co
     expect main_host().run_function(() => metadata("db/tables/000001.sst").inode) == inode
   })
 }
+
+test "loads alone can't stack up in level 0 without end" with scenarios {
+  with_store(() => {
+    for night in 1..=39 {
+      build_file("f", "a={night} k{night}=1")
+      expect ok("load db f").contains("then compact: L0 is 33 runs deep") == (night == 39)
+    }
+
+    expect ok("levels db").count("L0 ") == 1
+    expect ok("get db a") == "39\n" and ok("verify db") == "ok: 40 keys\n"
+  })
+}

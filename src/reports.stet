@@ -1,4 +1,5 @@
 // What the commands say about the store.
+import ./compaction_jobs
 import ./folder { Kind }
 import ./load_plan { Blocker, Clip, Load, Located, Placement, Plan }
 import ./notation { quoted }
@@ -54,6 +55,11 @@ pub fn plan(load: Load, planned: Plan) -> Text {
       some(placement) => placement_of(file.name, placement)
       none => "skip {file.name}: it has no rows\n"
     })
+  }
+
+  layout = planned.change.layout
+  if compaction_jobs.is_overdue(layout) {
+    text.add("then compact: L0 is {layout.level_0_runs()} runs deep\n")
   }
 
   text
