@@ -1,7 +1,36 @@
 #!/bin/sh
-# Tries the built program on a real disk. It runs in an empty folder.
+# Tries the built program on a real disk, where links and inodes show. It runs in an empty folder.
 set -eu
+
+inode() { ls -i "$1" | awk '{ print $1 }'; }
+expect_equal() { [ "$1" = "$2" ] || { echo "expected '$2', but got '$1'"; exit 1; }; }
 
 printf 'a\t1\nb\t2\n' > rows
 "$PROGRAM" build night.sst rows
 "$PROGRAM" dump night.sst | diff rows -
+
+# The store's table is the very file that was given.
+"$PROGRAM" init db
+given=$(inode night.sst)
+"$PROGRAM" load db night.sst > /dev/null
+expect_equal "$(inode db/tables/000001.sst)" "$given"
+[ ! -e night.sst ]
+
+# Replacing a part of it doesn't rewrite it.
+printf 'b\t3\n' | "$PROGRAM" build night.sst
+"$PROGRAM" load db night.sst --replace --from b > /dev/null
+expect_equal "$(inode db/tables/000001.sst)" "$given"
+
+# A file with another name is copied, so that a write through that name can't reach the store.
+for link in 'ln' 'ln -s'; do
+  printf 'c\t%s\n' "$link" | "$PROGRAM" build original.sst
+  $link original.sst linked.sst
+  "$PROGRAM" load db linked.sst > /dev/null
+  echo overwritten >> original.sst
+  expect_equal "$("$PROGRAM" get db c)" "$link"
+done
+
+# Arguments may be any bytes.
+"$PROGRAM" put db "$(printf '\377')" ''
+expect_equal "$("$PROGRAM" scan db --from '\xff')" "$(printf '\\xff\t')"
+expect_equal "$("$PROGRAM" verify db)" 'ok: 4 keys'
