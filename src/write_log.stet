@@ -23,11 +23,9 @@ type Record { sequence: Sequence, start: Size, end: Size, checksum: u32 }
 
 pub type WriteLog {
   name: Text,
-  contents: List<u8> = [],  // without any torn end
-  records: List<Record> = [],
+  contents: List<u8>,  // without any torn end
+  records: List<Record>,
 }
-
-pub fn empty(name: Str) -> WriteLog { WriteLog { name } }
 
 pub fn parse(take contents: List<u8>, name: Str) -> WriteLog {
   var records = List<Record>(), at = 0

@@ -3,7 +3,7 @@ import ./tables
 
 // Returns a log's bytes, and where each of its records ends.
 fn log_of(batches: [Str]) -> (List<u8>, List<Size>) {
-  var log = empty("log"), file = List<u8>(), ends = List<Size>()
+  var log = parse([], "log"), file = List<u8>(), ends = List<Size>()
   for at, words in batches {
     var batch = Batch()
     for word in words.words() {
