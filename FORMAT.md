@@ -36,3 +36,15 @@ order that they were written.
 | the batch's sequence number | u64 |
 | checksum of the rows | u32 |
 | checksum of the log's name, the record's offset as a u64, and the 20 bytes above | u32 |
+
+## A store's folder
+
+| Subfolder | What's in it |
+|-|-|
+| manifests/ | The highest number is the current manifest. An older one stays, with its tables, while a reader has it locked. Each is the record in src/manifest.stet, and then a checksum. |
+| logs/ | The write log. A flush starts a new one. |
+| tables/ | Sorted files, whether they were flushed, compacted or loaded. They never change. |
+| staging/ | A folder for each load or compaction that's under way. |
+
+The manifest lists *pieces*. A piece is a table's rows from one key to another, and has the load's
+sequence number if the table was loaded. Clipping a table only changes its pieces.

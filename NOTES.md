@@ -17,3 +17,23 @@
 5. A write or a load that was reported as done is never lost.
 6. A file that's unsorted or damaged is refused, and is never served as data.
 7. A preview changes nothing, and says what the load would do to the store as it is.
+
+## Other rules
+- "Overlaps" goes by rows. A file is stopped by an older row or deletion between its first and last
+  keys. An older file that only spans those keys is split by reference, and the new one passes.
+- A load forces a flush only if the memtable has a key in a file's range, or in the range to replace.
+- A replacement's files have to be inside its range. To clear a range, load a file with no rows.
+- A file is copied into the store, and then removed, if it's on another disk or has another name.
+  For a symbolic link, only the link is removed.
+- A load that's killed, or whose disk fails as it commits, may have taken effect, which `levels`
+  shows. A file that's still at its old name may then be the store's table too. Remove it or load it
+  again, but don't write into it.
+- A write that wasn't reported as done may or may not be kept, even if a reader has seen it.
+- Damage to the log's last record can't be told from a torn write, so that record is dropped. Damage
+  to any other stops every command on the store.
+- A batch of writes is held in memory, so a large `write` needs `--batch`.
+- There's no background process. The write that fills the log flushes it, and does any compaction
+  that's due, before it exits. A load only compacts if it leaves level 0 more than 32 runs deep.
+- If that upkeep fails, the command warns and exits with 0, since its own change is saved.
+- Clipped rows take up space until their file is compacted or wholly dropped. A file that a reader
+  still needed is removed by a later flush, load or compaction.
