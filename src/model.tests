@@ -73,7 +73,7 @@ fn Model.take_step(edit self, step: Step, number: Int) {
 fn load(options: Str) {
   previewed = ok("load db g f --preview {options}")
   expect ok("load db g f {options}") == previewed.replace("would load as", "loaded as")
-  check_depths()
+  check_depths(was_compacted: previewed.contains("then compact"))
 }
 
 // A line of `strata levels`.
@@ -98,15 +98,19 @@ fn Listed.has_row_between(self, first: u8, last: u8) -> Bool {
   low <= high and ok("dump db/tables/{@file}").lines().any(row => low <= row[0] <= high)
 }
 
-// Each file that was just loaded is one level above the highest row in its range.
-fn check_depths() {
+// Each file that was just loaded is one level above the highest row in its range. If a
+// compaction followed the load, that row may have sunk further since.
+fn check_depths(was_compacted: Bool) {
   pieces = listed_pieces()
   for at, piece in pieces {
     if not piece.is_new { continue }
     match pieces.find_where(
       old => not old.is_new and old.has_row_between(piece.first, piece.last)
     ) {
-      some(highest) => expect at < highest and piece.level == max(pieces[highest].level - 1, 0)
+      some(highest) => {
+        expect at < highest
+        expect was_compacted or piece.level == max(pieces[highest].level - 1, 0)
+      }
       none => expect piece.level == 6
     }
   }
@@ -164,4 +168,8 @@ test "long runs with sparse files agree with a plain map" with scenarios {
   }
 
   run_steps(steps, each(Sizes.all).options)
+}
+
+test "loads that stack up until one of them compacts agree with a plain map" with scenarios {
+  run_steps(List.filled(42, Step.load([Cell.set; 12], 1)), Sizes.tiny.options)
 }
