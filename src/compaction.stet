@@ -26,6 +26,7 @@ pub fn catch_up(folder: StoreFolder) {
     job = compaction_jobs.due(snapshot.manifest.layout, unit_bytes) else return
     if Run.of(job.pieces()) is some(run) {
       // None of the pieces overlap, so they move down as they are.
+      snapshot.release()
       turn = store.take_turn(folder)
       _ = commit(turn, job, run.pieces, 0)
     } else {

@@ -136,5 +136,6 @@ test "tables that don't overlap move down without being rewritten" with scenario
     _ = ok("write db --batch 1", lines("a=1 b=1 c=1 d=1"))
     expect ok("levels db").count("L1 ") == 4
     expect files_in("tables") == ["000001.sst", "000002.sst", "000003.sst", "000004.sst"]
+    expect files_in("manifests").size == 1
   })
 }
