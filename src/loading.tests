@@ -211,3 +211,18 @@ test "loads alone can't stack up in level 0 without end" with scenarios {
     expect ok("get db a") == "39\n" and ok("verify db") == "ok: 40 keys\n"
   })
 }
+
+test "a file stays above an older deletion, even one that's compacted away next" with scenarios {
+  with_store(() => {
+    build_file("f", "a")
+    for _ in 0..38 { _ = ok("load db f --copy") }
+    build_file("g", "a=1")
+    expect ok("load db g").lines()[1..] == [
+      `place g -> L0 as 000039.sst, "a" to "a", 1 row`,
+      `  it has to stay above 000038.sst in L0, which has an older row for "a"`,
+      "then compact: L0 is 33 runs deep",
+      "loaded as sequence 39",
+    ]
+    expect ok("scan db") == lines("a=1")
+  })
+}

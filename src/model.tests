@@ -99,7 +99,8 @@ fn Listed.has_row_between(self, first: u8, last: u8) -> Bool {
 }
 
 // Each file that was just loaded is one level above the highest row in its range. If a
-// compaction followed the load, that row may have sunk further since.
+// compaction followed the load, that row may have sunk further since, or if it was a deletion,
+// gone.
 fn check_depths(was_compacted: Bool) {
   pieces = listed_pieces()
   for at, piece in pieces {
@@ -111,7 +112,7 @@ fn check_depths(was_compacted: Bool) {
         expect at < highest
         expect was_compacted or piece.level == max(pieces[highest].level - 1, 0)
       }
-      none => expect piece.level == 6
+      none => expect was_compacted or piece.level == 6
     }
   }
 }
