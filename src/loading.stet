@@ -31,9 +31,8 @@ pub fn preview(folder: StoreFolder, request: Request) -> (Load, Plan) {
 
 pub fn load(folder: StoreFolder, request: Request) -> (Load, Plan) {
   // A file is only removed from its old name once the load has been committed.
-  claim before remove_source(_, _) { store.Turn.commit returned _ }
+  claim before remove_source(_, _, _) { store.Turn.commit returned _ }
 
-  var found = List<Metadata>()
   done = staging.with_staging(folder, stage => {
     // By now any links that an interrupted load made to these files have been swept away.
     found = request.sources.map(source => inspect(folder, source))
@@ -53,12 +52,12 @@ pub fn load(folder: StoreFolder, request: Request) -> (Load, Plan) {
     plan = load_plan.plan(turn.state, checked)
     stage.install(turn, staged.size, plan.change.next_table_number - staged.size)
     turn.commit(plan.change)
+    if not request.keeps_sources {
+      for at, source in request.sources { remove_source(source, found[at], stage.aside(at)) }
+    }
+
     (checked, plan)
   })
-
-  if not request.keeps_sources {
-    for at, source in request.sources { remove_source(source, found[at]) }
-  }
 
   if compaction_jobs.is_overdue(done.1.change.layout) {
     compaction.catch_up(folder) catch e {
@@ -117,10 +116,29 @@ fn check(path: Path, name: Str) -> Incoming {
   Incoming { name, summary }
 }
 
-// If another file has taken the name since, such as the next night's, that one stays.
-fn remove_source(source: Path, found: Metadata) {
+// A name can't be checked and removed in one step. So it's moved to where no other program will
+// take it, and checked there. If another file had taken it, such as the next night's, that goes
+// back.
+fn set_aside(source: Path, found: Metadata, aside: Path) {
+  if not is_unchanged(source, found) { return }
+
+  // A name that can't be moved, as on another disk, is left for `remove_source`.
+  io.rename(source, aside, durable: false) catch io.Error(_) {}
+  if not is_unchanged(aside, found) { put_back(source, aside) }
+}
+
+fn put_back(source: Path, aside: Path) {
+  if file_details.metadata(aside, follow: false) is none { return }
+
+  // A still newer file would have replaced this one anyway.
+  io.rename_new(aside, source) catch io.Error { reason: :exists, .. } {}
+}
+
+fn remove_source(source: Path, found: Metadata, aside: Path) {
   {
-    if is_unchanged(source, found) { io.remove(source) }
+    set_aside(source, found, aside)
+    io.sync_parent(aside)  // A move only lasts once both folders are synced, the new one first.
+    if is_unchanged(source, found) { io.remove(source) } else { io.sync_parent(source) }
   } catch e {
     failures.warn("a loaded file is still at its old name, and mustn't be written to: {e}")
   }

@@ -65,6 +65,14 @@ test "a file that's copied can be overwritten afterward" with scenarios {
   })
 }
 
+test "a file on another disk is copied in, and then removed" with scenarios {
+  with_store(() => {
+    build_file("/tmp/f", "a=1")
+    _ = ok("load db /tmp/f")
+    expect ok("scan db") == lines("a=1") and read_file_bytes("/tmp/f") is none
+  })
+}
+
 test "one bad file refuses the whole load, and every file stays" with scenarios {
   with_store(() => {
     build_file("f", "a=1 c=1")

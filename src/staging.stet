@@ -34,6 +34,9 @@ fn Staging.remove(self) {
 // Staged tables are numbered from 0, and each has to be synced before it's installed.
 pub fn Staging.file(self, index: Size) -> Path { "{@path}/{index}" }
 
+// Where a loaded file's old name is moved to, so that it's removed with the folder.
+pub fn Staging.aside(self, index: Size) -> Path { "{@path}/{index}.old" }
+
 // Moves the staged tables in among the store's, as `first_number` and up. They don't count until a
 // manifest names them.
 pub fn Staging.install(self, turn: Turn, count: Size, first_number: Size) {

@@ -1,0 +1,65 @@
+// Plays a job that changes a file while it's being loaded, before each file operation in turn.
+import file_details
+import io
+import sim
+import server/scenarios { CommandResult, main_host, power_loss, run_command }
+import ./commands { build_file, failure, files_in, lines, ok, with_store }
+
+const most_operations = 220
+
+const before = "a=0 b=0 m=0 z=0"
+const tonight = "a=1 m=1 z=0"
+const tomorrow = "a=2 m=1 z=0"
+
+// The load is of f and g. The job has tomorrow's f ready, under the name "next".
+fn with_files(scene: fn()) {
+  with_store(() => {
+    _ = ok("write db", lines("a=0 b=0"))
+    _ = ok("flush db")
+    _ = ok("write db", lines("m=0 z=0"))
+    build_file("f", "a=1")
+    build_file("g", "m=1")
+    build_file("next", "a=2")
+    scene()
+  })
+}
+
+// Returns none if the load ended before that operation. What it did has to outlast a power cut.
+fn load_during(operation: Int, job: concurrent fn() fails io.Error) -> CommandResult? {
+  (result, done) = sim.pause_at_file_operation(
+    operation,
+    1m,
+    () => run_command("load db g f --replace --to z"),
+    _ => main_host().run_function(() => job() catch e { panic("the job failed: {e}") }),
+  )
+
+  if operation == most_operations { expect done is none }
+  power_loss()
+  done.map(_ => copy result)
+}
+
+// The number of names that the file has, which is 0 if it's missing.
+fn names_of(path: Path) -> Int {
+  main_host().run_function(() => file_details.metadata(path, follow: false)?.links else 0)
+}
+
+test "a new file that takes the old name is either loaded or left there" with scenarios {
+  with_files(() => {
+    result = load_during(each(1..=most_operations), () => io.rename("next", "f")) else return
+    rows = ok("scan db")
+    expect files_in("staging").is_empty()
+    if result.exit_code != 0 {
+      expect result == failure(4, "f: it has changed since it was read")
+      expect rows == lines(before) and names_of("g") == 1
+    } else {
+      expect result.stderr == "" and names_of("g") == 0
+      expect rows == lines(tonight) or rows == lines(tomorrow)
+    }
+
+    if rows == lines(tomorrow) {
+      expect names_of("f") == 0
+    } else {
+      expect ok("dump f") == lines("a=2") and names_of("f") == 1
+    }
+  })
+}
