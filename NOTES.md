@@ -25,6 +25,11 @@
 - A replacement's files have to be inside its range. To clear a range, load a file with no rows.
 - A file is copied into the store, and then removed, if it's on another disk or has another name.
   For a symbolic link, only the link is removed.
+- A load fails, and changes nothing, if one of its files is written into before it has lost its old
+  name. That goes by the file's size and time. A job that keeps the file open, or renames or links
+  it during the load, can still write into the store's table later. Checksums only detect that.
+- A new file that takes a loaded file's name stays there. It can be lost if it arrives just as the
+  name is removed, and then only if it's on another disk, or the load is killed or its disk fails.
 - A load that's killed, or whose disk fails as it commits, may have taken effect, which `levels`
   shows. A file that's still at its old name may then be the store's table too. Remove it or load it
   again, but don't write into it.

@@ -25,11 +25,15 @@ fn with_files(scene: fn()) {
 }
 
 // Returns none if the load ended before that operation. What it did has to outlast a power cut.
-fn load_during(operation: Int, job: concurrent fn() fails io.Error) -> CommandResult? {
+fn load_during(
+  operation: Int,
+  options: Str,
+  job: concurrent fn() fails io.Error,
+) -> CommandResult? {
   (result, done) = sim.pause_at_file_operation(
     operation,
     1m,
-    () => run_command("load db g f --replace --to z"),
+    () => run_command("load db g f --replace --to z {options}"),
     _ => main_host().run_function(() => job() catch e { panic("the job failed: {e}") }),
   )
 
@@ -45,7 +49,7 @@ fn names_of(path: Path) -> Int {
 
 test "a new file that takes the old name is either loaded or left there" with scenarios {
   with_files(() => {
-    result = load_during(each(1..=most_operations), () => io.rename("next", "f")) else return
+    result = load_during(each(1..=most_operations), "", () => io.rename("next", "f")) else return
     rows = ok("scan db")
     expect files_in("staging").is_empty()
     if result.exit_code != 0 {
@@ -61,5 +65,48 @@ test "a new file that takes the old name is either loaded or left there" with sc
     } else {
       expect ok("dump f") == lines("a=2") and names_of("f") == 1
     }
+  })
+}
+
+// Ways to write into f, as `cp` or a shell's `>` would.
+type Edit = overwrite | empty | extend
+
+fn Edit.apply(self) {
+  file = io.open_to_write("f")
+  match self {
+    :overwrite => file.write_at(0, io.read("next"))
+    :empty => file.resize(0)
+    :extend => file.write_at(file.size(), "more")
+  }
+
+  file.sync()
+}
+
+test "a file that's written into is loaded whole, or else the load changes nothing" with scenarios {
+  set_time_limit(120s)
+  with_files(() => {
+    (change, options) = (each(Edit.all), each("", "--copy"))
+    result = load_during(each(1..=most_operations), options, () => change.apply()) else return
+    rows = ok("scan db")
+    expect files_in("staging").is_empty()
+    expect files_in("tables").all(name => names_of("db/tables/{name}") == 1) and names_of("f") <= 1
+    if result.exit_code != 0 {
+      expect [
+        failure(4, "f: it has changed since it was read"),
+        failure(2, "f: it isn't a sorted file, or it has been cut short"),
+        failure(2, "f: it has been cut short"),
+        failure(2, "f: its index is damaged"),
+        failure(2, "f: the block at byte 0 doesn't match its checksum"),
+      ].has(result)
+      expect rows == lines(before) and ok("dump g") == lines("m=1") and names_of("g") == 1
+    } else {
+      expect result.stderr == "" and names_of("g") == Int(options == "--copy")
+      expect rows == lines(tonight) or (rows == lines(tomorrow) and change is :overwrite)
+    }
+
+    if change is :overwrite and rows != lines(tomorrow) { expect ok("dump f") == lines("a=2") }
+    _ = ok("put db zz 3")
+    _ = ok("compact db")
+    expect ok("scan db") == rows + lines("zz=3")
   })
 }

@@ -30,32 +30,42 @@ pub fn preview(folder: StoreFolder, request: Request) -> (Load, Plan) {
 }
 
 pub fn load(folder: StoreFolder, request: Request) -> (Load, Plan) {
-  // A file is only removed from its old name once the load has been committed.
-  claim before remove_source(_, _, _) { store.Turn.commit returned _ }
+  // A file only loses its old name once the load has been saved.
+  claim before set_aside(_, _, _) { store.Turn.save returned _ }
+  claim before remove_source(_, _, _) { store.Turn.save returned _ }
+  claim before remove_source(_, _, _) { store.SavedChange.undo never called }
 
   done = staging.with_staging(folder, stage => {
     // By now any links that an interrupted load made to these files have been swept away.
     found = request.sources.map(source => inspect(folder, source))
     var files = List<Incoming>(), staged = List<Metadata>()
     for at, source in request.sources {
-      take_in(source, found[at], stage.file(at), request.keeps_sources)
-      staged.push(metadata(stage.file(at)))
+      staged.push(take_in(source, found[at], stage.file(at), request.keeps_sources))
       files.push(check(stage.file(at), source.display()))
     }
 
     checked = Load(files, request.replaced)
     turn = store.take_turn(folder)
-    for at, source in request.sources {
-      if not is_unchanged(stage.file(at), staged[at]) { fail io.error(source, :changed) }
+    if find_changed(staged, at => stage.file(at)) is some(changed) {
+      fail io.error(request.sources[changed], :changed)
     }
 
     plan = load_plan.plan(turn.state, checked)
-    stage.install(turn, staged.size, plan.change.next_table_number - staged.size)
-    turn.commit(plan.change)
-    if not request.keeps_sources {
-      for at, source in request.sources { remove_source(source, found[at], stage.aside(at)) }
+    first_number = plan.change.next_table_number - staged.size
+    stage.install(turn, staged.size, first_number)
+    saved = turn.save(plan.change)
+
+    // A table can be overwritten through its old name until that's gone, so it's checked once more.
+    moved: [Path] = if request.keeps_sources { [] } else { request.sources }
+    for at, source in moved { set_aside(source, found[at], stage.aside(at)) }
+    if find_changed(staged, at => folder.file(:sorted, first_number + at)) is some(changed) {
+      saved.undo()
+      for at, source in moved { put_back(source, stage.aside(at)) }
+      fail io.error(request.sources[changed], :changed)
     }
 
+    saved.keep()
+    for at, source in moved { remove_source(source, found[at], stage.aside(at)) }
     (checked, plan)
   })
 
@@ -78,6 +88,15 @@ fn is_unchanged(path: Path, was: Metadata) -> Bool {
     and now.modified == was.modified
 }
 
+// The position among the load's files of one that has been written to since it was taken in.
+fn find_changed(staged: [Metadata], path_of: fn(Size) -> Path) -> Size? {
+  for at, was in staged {
+    if not is_unchanged(path_of(at), was) { return at }
+  }
+
+  none
+}
+
 fn inspect(folder: StoreFolder, source: Path) -> Metadata {
   if Kind.all.any(kind => io.is_within(source, folder.subfolder(kind))) {
     fail Refused { reason: "{source.display()} is one of the store's own files" }
@@ -88,14 +107,20 @@ fn inspect(folder: StoreFolder, source: Path) -> Metadata {
 
 // Gives the file a second name in the store, where it can. The first is kept until the commit, so
 // that a load that fails takes nothing away. A file that has other names is copied, since it could
-// be overwritten through them.
-fn take_in(source: Path, found: Metadata, staged: Path, keeps_source: Bool) {
+// be overwritten through them. Returns what the staged file has to go on matching.
+fn take_in(source: Path, found: Metadata, staged: Path, keeps_source: Bool) -> Metadata {
   can_link = not keeps_source and found.kind is :file and found.links == 1
   if can_link and link(source, staged) {
     if not is_unchanged(staged, found) { fail io.error(source, :changed) }
     io.sync(staged)
+    found
   } else {
-    io.copy_file(source, staged)
+    // A copy fails with `busy` if the file changes as it's read.
+    io.copy_file(source, staged) catch io.Error { reason: :busy, .. } {
+      fail io.error(source, :changed)
+    }
+
+    metadata(staged)
   }
 }
 
@@ -134,9 +159,9 @@ fn put_back(source: Path, aside: Path) {
   io.rename_new(aside, source) catch io.Error { reason: :exists, .. } {}
 }
 
+// Makes the loss of the old name durable, and removes one that couldn't be set aside.
 fn remove_source(source: Path, found: Metadata, aside: Path) {
   {
-    set_aside(source, found, aside)
     io.sync_parent(aside)  // A move only lasts once both folders are synced, the new one first.
     if is_unchanged(source, found) { io.remove(source) } else { io.sync_parent(source) }
   } catch e {

@@ -112,9 +112,15 @@ pub data Change {
   flushed: Unflushed?,  // the whole memtable, if the layout has taken it in
 }
 
-// Makes the change by saving one manifest, and ends the turn. Any new tables, apart from the
-// flushed one, have to be durable already.
-pub fn Turn.commit(take self, change: Change) {
+// Makes the change, and ends the turn.
+pub fn Turn.commit(take self, change: Change) { @save(change).keep() }
+
+// A change that's durable, but that no other command has seen, since its turn hasn't ended.
+pub unique type SavedChange { turn: Turn, manifest: Manifest, manifest_number: Size }
+
+// Makes the change by saving one manifest. Any new tables, apart from the flushed one, have to be
+// durable already.
+pub fn Turn.save(take self, change: Change) -> SavedChange {
   folder = @state.folder
   var next = Manifest {
     ..@state.manifest,
@@ -132,7 +138,21 @@ pub fn Turn.commit(take self, change: Change) {
   number = @state.manifest_number + 1
   @state.release()
   io.save(folder.file(:manifest, number), next.encode())
-  sweep(folder, next, number) catch e { failures.warn("unused files weren't removed: {e}") }
+  SavedChange { turn: self, manifest: next, manifest_number: number }
+}
+
+pub fn SavedChange.keep(take self) {
+  sweep(@turn.state.folder, @manifest, @manifest_number) catch e {
+    failures.warn("unused files weren't removed: {e}")
+  }
+}
+
+// Saves the earlier manifest again. Its tables and its log haven't been swept yet.
+pub fn SavedChange.undo(take self) {
+  manifest = copy @turn.state.manifest
+  manifest_number = @manifest_number + 1
+  io.save(@turn.state.folder.file(:manifest, manifest_number), manifest.encode())
+  SavedChange { turn: take @turn, manifest, manifest_number }.keep()
 }
 
 pub fn Turn.flush(take self) {
