@@ -1,71 +1,99 @@
 // Compares the whole program with a plain map, which is written from the spec's words.
 import random
-import server/scenarios { CommandResult, run_command }
-import ./commands { build_file, lines, ok, with_store }
+import server/scenarios { CommandResult, run_command, write_file }
+import ./commands { ok, with_store }
+import ./notation
+import ./table_writer { Writer }
 
-const letters = "abcdefghijkl"
+// In order, and as they're printed. Some are prefixes of the next, and some have no key at all
+// between them and the next.
+const keys: List<Text> = [
+  "",
+  `\x00`,
+  `\x00\x00`,
+  "a",
+  `a\x00`,
+  "aa",
+  `a\xff`,
+  "b",
+  "m",
+  `\xff`,
+  `\xff\x00`,
+  `\xff\xff`,
+]
 
-// A position in `letters`.
+// A position in `keys`.
 type Slot = u8 where it < 12
 type Cell = untouched | set | deleted
 
-type Step =
-  | put(Slot)
-  | delete(Slot)
-  | flush
-  | compact
-  | load(cells: [Cell; 12], second_file_from: Slot)
-  | replace(cells: [Cell; 12], second_file_from: Slot, Slot, Slot)
+// The size of a loaded file's blocks, which is up to whoever builds it.
+table Blocks | bytes: Size {
+  one_row    | 1
+  few_rows   | 12
+  usual      | 16_384
+}
 
-fn key_at(slot: Int) -> Text { letters[slot..slot + 1] }
+data Files { cells: [Cell; 12], second_file_from: Slot, blocks: Blocks }
 
-// Each key's value, which is the number of the step that set it.
-type Model { values: [Int?; 12] = [none; 12] }
+type Step = put(Slot) | delete(Slot) | flush | compact | load(Files) | replace(Files, Slot?, Slot?)
+
+// Each key's value, which names the step that set it.
+type Model { values: List<Text?> = List.filled(12, none) }
 
 fn Model.rows(self, low: Int, high: Int) -> Text {
   var text = ""
   for slot in low..high {
-    if @values[slot] is some(value) { text.add("{key_at(slot)}\t{value}\n") }
+    if @values[slot] is some(value) { text.add("{keys[slot]}\t{value}\n") }
   }
 
   text
 }
 
 // Builds a file from the cells from `low` up to `high`, and applies them to the model.
-fn Model.build(edit self, name: Str, cells: [Cell], low: Int, high: Int, value: Int) {
-  var rows = ""
+fn Model.build(edit self, name: Str, files: Files, low: Int, high: Int, value: Str) {
+  var contents = List<u8>(), writer = Writer(files.blocks.bytes)
   for slot in low..high {
-    if cells[slot] is :untouched { continue }
-    @values[slot] = if cells[slot] is :set { value } else { none }
-    rows.add(if cells[slot] is :set { " {key_at(slot)}={value}" } else { " {key_at(slot)}" })
+    if files.cells[slot] is :untouched { continue }
+    @values[slot] = if files.cells[slot] is :set { value } else { none }
+    parsed = notation.parse_line("{keys[slot]}\t{@values[slot] else `\D`}")
+    writer.add(parsed.row(), bytes => contents.extend(bytes))
   }
 
-  build_file(name, rows)
+  _ = writer.finish(bytes => contents.extend(bytes))
+  write_file(name, contents)
 }
 
-fn Model.take_step(edit self, step: Step, number: Int) {
+fn Model.build_both(edit self, files: Files, low: Int, high: Int, value: Str) {
+  middle = Int(files.second_file_from).clamp(low, high)
+  @build("f", files, low, middle, value)
+  @build("g", files, middle, high, value)
+}
+
+fn Model.take_step(edit self, step: Step, value: Str) {
   match step {
     :put(slot) => {
-      @values[slot] = number
-      _ = ok("put db {key_at(slot)} {number}")
+      @values[slot] = value
+      _ = ok("put db '{keys[slot]}' {value}")
     }
     :delete(slot) => {
       @values[slot] = none
-      _ = ok("delete db {key_at(slot)}")
+      _ = ok("delete db '{keys[slot]}'")
     }
     :flush => _ = ok("flush db")
     :compact => _ = ok("compact db")
-    :load(cells, middle) => {
-      @build("f", cells, 0, middle, number)
-      @build("g", cells, middle, 12, number)
+    :load(files) => {
+      @build_both(files, 0, 12, value)
       load("")
     }
-    :replace(cells, middle, a, b) => {
+    :replace(files, start, end) => {
+      (a, b) = (Int(start else 0), if end is some(slot) { Int(slot) } else { 12 })
       (low, high) = (min(a, b), max(a, b))
       for slot in low..high { @values[slot] = none }
-      @build("f", cells, low, min(middle, high), number)
-      @build("g", cells, max(middle, low), high, number)
-      load("--replace --from {key_at(low)} --to {key_at(high)}")
+      @build_both(files, low, high, value)
+      var options = "--replace"
+      if start is not none { options.add(" --from '{keys[low]}'") }
+      if end is not none { options.add(" --to '{keys[high]}'") }
+      load(options)
     }
   }
 }
@@ -77,7 +105,13 @@ fn load(options: Str) {
 }
 
 // A line of `strata levels`.
-type Listed { level: Int, file: Text, first: u8, last: u8, is_new: Bool }
+type Listed { level: Int, file: Text, first: Int, last: Int, is_new: Bool }
+
+const punctuation = ascii_set(`",`)
+
+fn slot_of(key: Str) -> Int {
+  keys.find_where(each => each == key) else panic("an unknown key")
+}
 
 fn listed_pieces() -> List<Listed> {
   listing = ok("levels db").lines().map(line => copy line)
@@ -86,16 +120,17 @@ fn listed_pieces() -> List<Listed> {
     Listed {
       level: Int(line[1] - '0'),
       file: words[1],
-      first: words[2][1],
-      last: words[4][1],
+      first: slot_of(words[2].trim_chars(punctuation)),
+      last: slot_of(words[4].trim_chars(punctuation)),
       is_new: line.ends_with("loaded as {listing[0]}"),
     }
   })
 }
 
-fn Listed.has_row_between(self, first: u8, last: u8) -> Bool {
+fn Listed.has_row_between(self, first: Int, last: Int) -> Bool {
   (low, high) = (max(first, @first), min(last, @last))
-  low <= high and ok("dump db/tables/{@file}").lines().any(row => low <= row[0] <= high)
+  low <= high
+    and ok("dump db/tables/{@file}").lines().any(row => low <= slot_of(row.cut('\t').0) <= high)
 }
 
 // Each file that was just loaded is one level above the highest row in its range. If a
@@ -117,35 +152,39 @@ fn check_depths(was_compacted: Bool) {
   }
 }
 
-fn run_steps(steps: [Step], sizes: Str) {
-  with_store(sizes, () => {
+fn run_steps(steps: [Step], sizes: Sizes) {
+  with_store(sizes.options, () => {
     var model = Model {}
     for number, step in steps {
-      model.take_step(step, number)
+      model.take_step(step, number.zero_pad(sizes.value_bytes))
       expect ok("scan db") == model.rows(0, 12)
     }
 
     expect ok("verify db").starts_with("ok: {model.values.count(value => value is not none)} key")
-    expect ok("scan db --from d --to i") == model.rows(3, 8)
+    expect ok("scan db --from a --to m") == model.rows(3, 8)
     for slot, value in model.values {
-      expect run_command("get db {key_at(slot)}") == match value {
-        some(number) => CommandResult { stdout: "{number}\n" }
+      expect ok("scan db --to '{keys[slot]}'") == model.rows(0, slot)
+      expect ok("scan db --from '{keys[slot]}'") == model.rows(slot, 12)
+      expect run_command("get db '{keys[slot]}'") == match value {
+        some(text) => CommandResult { stdout: "{text}\n" }
         none => CommandResult { exit_code: 1 }
       }
     }
   })
 }
 
-// These sizes flush after every write, after every few, or only when asked.
-table Sizes | options: Str {
+// The first three flush after every write, after every few, or only when asked. With the last, two
+// rows fill a block, so the tables that the store writes have several blocks too.
+table Sizes | options: Str                                 | value_bytes: Size = 1 {
   tiny      | "--memtable-bytes 1 --table-bytes 1"
   small     | "--memtable-bytes 80 --table-bytes 12"
   usual     | ""
+  wide      | "--memtable-bytes 50000 --table-bytes 50000" | 8200
 }
 
 test "any steps agree with a plain map" (steps: List<Step>, sizes: Sizes) with scenarios {
   set_time_limit(120s)
-  run_steps(steps, sizes.options)
+  run_steps(steps, sizes)
 }
 
 // Generated lists are short, and their files dense. These runs fill every level.
@@ -159,18 +198,22 @@ test "long runs with sparse files agree with a plain map" with scenarios {
     }
 
     (a, b, c) = (u8(rng.below(12)), u8(rng.below(12)), u8(rng.below(12)))
+    files = Files { cells, second_file_from: a, blocks: Blocks.all[rng.below(3)] }
+    start: Slot? = if rng.below(4) == 0 { none } else { b }
+    end: Slot? = if rng.below(4) == 0 { none } else { c }
     steps.push(match rng.below(12) {
       0..=4 => :put(a)
       5..=6 => :delete(a)
-      7..=9 => :load(cells, a)
-      10 => :replace(cells, a, b, c)
+      7..=9 => :load(files)
+      10 => :replace(files, start, end)
       else => :flush
     })
   }
 
-  run_steps(steps, each(Sizes.all).options)
+  run_steps(steps, each(Sizes.all))
 }
 
 test "loads that stack up until one of them compacts agree with a plain map" with scenarios {
-  run_steps(List.filled(42, Step.load([Cell.set; 12], 1)), Sizes.tiny.options)
+  files = Files { cells: [Cell.set; 12], second_file_from: 1, blocks: :usual }
+  run_steps(List.filled(42, Step.load(files)), :tiny)
 }
