@@ -38,8 +38,10 @@ pub fn bytes_of(path: Str) -> List<u8> { read_file_bytes(path) else panic("{path
 
 pub fn all_files() -> Map<Text, List<u8>> { main_host().edit_disk((edit disk) => copy disk.files) }
 
-// The names of the files in one of the subfolders of the store db.
-pub fn files_in(subfolder: Str) -> List<Text> {
+// The names of the files in one of the subfolders of a store.
+pub fn files_in(subfolder: Str, store: Str = "db") -> List<Text> {
   paths = all_files().keys()
-  paths.filter_map(path => path.strip_prefix("db/{subfolder}/").map(name => copy name)).sorted()
+  paths
+    .filter_map(path => path.strip_prefix("{store}/{subfolder}/").map(name => copy name))
+    .sorted()
 }

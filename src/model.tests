@@ -1,7 +1,9 @@
 // Compares the whole program with a plain map, which is written from the spec's words.
+import io
 import random
-import server/scenarios { CommandResult, run_command, write_file }
-import ./commands { ok, with_store }
+import server/scenarios { CommandResult, main_host, run_command, write_file }
+import ./commands { all_files, ok, with_store }
+import ./load_model { Bounds, listed_pieces, manifest_of }
 import ./notation
 import ./table_writer { Writer }
 
@@ -37,8 +39,13 @@ data Files { cells: [Cell; 12], second_file_from: Slot, blocks: Blocks }
 
 type Step = put(Slot) | delete(Slot) | flush | compact | load(Files) | replace(Files, Slot?, Slot?)
 
-// Each key's value, which names the step that set it.
-type Model { values: List<Text?> = List.filled(12, none) }
+fn key_at(slot: Int) -> List<u8> { notation.unescape(keys[slot]) }
+
+type Model {
+  values: List<Text?> = List.filled(12, none),  // each names the step that set it
+  logged: Set<Slot> = Set(),  // the keys that have been written since the last flush
+  sequence: Int = 0,
+}
 
 fn Model.rows(self, low: Int, high: Int) -> Text {
   var text = ""
@@ -74,82 +81,85 @@ fn Model.take_step(edit self, step: Step, value: Str) {
     :put(slot) => {
       @values[slot] = value
       _ = ok("put db '{keys[slot]}' {value}")
+      @note_write(slot)
     }
     :delete(slot) => {
       @values[slot] = none
       _ = ok("delete db '{keys[slot]}'")
+      @note_write(slot)
     }
     :flush => _ = ok("flush db")
     :compact => _ = ok("compact db")
     :load(files) => {
       @build_both(files, 0, 12, value)
-      load("")
+      @load(none, "")
     }
     :replace(files, start, end) => {
       (a, b) = (Int(start else 0), if end is some(slot) { Int(slot) } else { 12 })
       (low, high) = (min(a, b), max(a, b))
       for slot in low..high { @values[slot] = none }
       @build_both(files, low, high, value)
-      var options = "--replace"
-      if start is not none { options.add(" --from '{keys[low]}'") }
-      if end is not none { options.add(" --to '{keys[high]}'") }
-      load(options)
-    }
-  }
-}
-
-fn load(options: Str) {
-  previewed = ok("load db g f --preview {options}")
-  expect ok("load db g f {options}") == previewed.replace("would load as", "loaded as")
-  check_depths(was_compacted: previewed.contains("then compact"))
-}
-
-// A line of `strata levels`.
-type Listed { level: Int, file: Text, first: Int, last: Int, is_new: Bool }
-
-const punctuation = ascii_set(`",`)
-
-fn slot_of(key: Str) -> Int {
-  keys.find_where(each => each == key) else panic("an unknown key")
-}
-
-fn listed_pieces() -> List<Listed> {
-  listing = ok("levels db").lines().map(line => copy line)
-  listing.filter(line => line.starts_with("L")).map(line => {
-    words = line.words().list()
-    Listed {
-      level: Int(line[1] - '0'),
-      file: words[1],
-      first: slot_of(words[2].trim_chars(punctuation)),
-      last: slot_of(words[4].trim_chars(punctuation)),
-      is_new: line.ends_with("loaded as {listing[0]}"),
-    }
-  })
-}
-
-fn Listed.has_row_between(self, first: Int, last: Int) -> Bool {
-  (low, high) = (max(first, @first), min(last, @last))
-  low <= high
-    and ok("dump db/tables/{@file}").lines().any(row => low <= slot_of(row.cut('\t').0) <= high)
-}
-
-// Each file that was just loaded is one level above the highest row in its range. If a
-// compaction followed the load, that row may have sunk further since, or if it was a deletion,
-// gone.
-fn check_depths(was_compacted: Bool) {
-  pieces = listed_pieces()
-  for at, piece in pieces {
-    if not piece.is_new { continue }
-    match pieces.find_where(
-      old => not old.is_new and old.has_row_between(piece.first, piece.last)
-    ) {
-      some(highest) => {
-        expect at < highest
-        expect was_compacted or piece.level == max(pieces[highest].level - 1, 0)
+      var options = "--replace", bounds = Bounds { start: none, end: none }
+      if start is not none {
+        options.add(" --from '{keys[low]}'")
+        bounds.start = key_at(low)
       }
-      none => expect was_compacted or piece.level == 6
+
+      if end is not none {
+        options.add(" --to '{keys[high]}'")
+        bounds.end = key_at(high)
+      }
+
+      @load(bounds, options)
     }
   }
+
+  if not ok("levels db").contains("memtable") { @logged.clear() }
+}
+
+fn Model.note_write(edit self, slot: Slot) {
+  @logged.add(slot)
+  @sequence += 1
+}
+
+fn Model.load(edit self, replaced: Bounds?, options: Str) {
+  @sequence += 1
+  logged = @logged.keys().sorted().map(slot => key_at(slot))
+  var expected = load_model.expected_load(["g", "f"], replaced, logged, @sequence)
+  previewed = ok("load db g f --preview {options}")
+
+  // A compaction would move the pieces before they could be checked, so then a copy is checked.
+  store = if previewed.contains("then compact") { "copy{@sequence}" } else { "db" }
+  if store != "db" { load_uncompacted_copy(store, options) }
+  expect ok("load db g f {options}") == previewed.replace("would load as", "loaded as")
+  expect Set.of(listed_pieces(store)) == Set.of(expected.pieces)
+
+  depth = manifest_of(store).layout.level_0_runs()
+  if depth > 32 {
+    expected.report.add("then compact: L0 is {depth} runs deep\n")
+  }
+
+  expect previewed == expected.report + "would load as sequence {@sequence}\n"
+  expect manifest_of("db").layout.level_0_runs() <= 32
+
+  // Nothing that's above a new file has a row in its range.
+  pieces = listed_pieces("db")
+  for at, piece in pieces {
+    if piece.loaded_as != @sequence { continue }
+    expect pieces[..at].all(above => above.first_row_in(piece) is none)
+  }
+}
+
+// Holds the lock that a compaction takes, so that the load leaves its own undone.
+fn load_uncompacted_copy(name: Str, options: Str) {
+  for path, contents in all_files() {
+    if path.strip_prefix("db/") is some(rest) { write_file("{name}/{rest}", contents) }
+  }
+
+  main_host().run_function(() => {
+    _lock = io.lock("./{name}/tables/")
+    _ = ok("load {name} g f --copy {options}")
+  })
 }
 
 fn run_steps(steps: [Step], sizes: Sizes) {
@@ -216,4 +226,14 @@ test "long runs with sparse files agree with a plain map" with scenarios {
 test "loads that stack up until one of them compacts agree with a plain map" with scenarios {
   files = Files { cells: [Cell.set; 12], second_file_from: 1, blocks: :usual }
   run_steps(List.filled(42, Step.load(files)), :tiny)
+}
+
+test "a load that compacts is placed exactly, even where the compaction moves what stopped it"
+    with scenarios {
+  var first_key = [Cell.untouched; 12], both_ends = [Cell.untouched; 12]
+  first_key[0] = :set
+  (both_ends[0], both_ends[11]) = (:set, each(Cell.set, :deleted))
+  narrow = Step.load(Files { cells: first_key, second_file_from: 1, blocks: :usual })
+  wide = Step.load(Files { cells: both_ends, second_file_from: 1, blocks: :usual })
+  run_steps(List.filled(each(2, 5), wide) + List.filled(32, narrow) + List.filled(5, wide), :tiny)
 }
