@@ -24,15 +24,15 @@ pub fn catch_up(folder: StoreFolder) {
     snapshot = store.snapshot(folder)
     unit_bytes = max(snapshot.manifest.memtable_bytes, snapshot.manifest.table_bytes)
     job = compaction_jobs.due(snapshot.manifest.layout, unit_bytes) else return
-    if Run.of(job.pieces()) is some(run) {
-      // None of the pieces overlap, so they move down as they are.
-      snapshot.release()
-      turn = store.take_turn(folder)
-      _ = commit(turn, job, run.pieces, 0)
-    } else {
-      _ = rewrite(snapshot, job)
-    }
+    _ = move_down(snapshot, job)
   }
+}
+
+// Pieces that don't overlap move as they are. Returns false if the job was overtaken.
+fn move_down(snapshot: Snapshot, job: Job) -> Bool {
+  run = Run.of(job.pieces()) else return rewrite(snapshot, job)
+  snapshot.release()
+  commit(store.take_turn(snapshot.folder), job, run.pieces, 0)
 }
 
 // Rewrites the whole store into the bottom level, which frees the space of every dead row.
