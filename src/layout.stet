@@ -29,6 +29,17 @@ pub fn Layout.level(self, level: Level) -> read Run { @runs[@depth_of(level)] }
 
 pub fn Layout.pieces(self) -> List<Piece> { @runs.flat_map(run => run.pieces) }
 
+pub spec fn has_piece(runs: [Run], piece: Piece) -> Bool {
+  any run in runs { run.pieces.has(piece) }
+}
+
+// Whether a read tries `upper` before `lower`.
+pub spec fn is_above(runs: [Run], upper: Piece, lower: Piece) -> Bool {
+  any j in 0..runs.size {
+    runs[j].pieces.has(lower) and any i in 0..j { runs[i].pieces.has(upper) }
+  }
+}
+
 pub fn Layout.add_on_top(edit self, take piece: Piece) {
   var run = Run()
   run.add(piece)
@@ -118,7 +129,58 @@ pub fn Layout.compacted(self, inputs: [Piece], outputs: [Piece], level: Level) -
   next
 }
 
+// Drops the runs of level 0 that have no pieces.
 pub fn Layout.drop_empty_runs(edit self) {
+  claim @runs == nonempty((old @runs)[..old @level_0_runs()]) + (old @runs)[old @level_0_runs()..]
+
+  // No piece is lost or added, and they stay in order.
+  claim every piece: Piece { has_piece(@runs, piece) == has_piece(old @runs, piece) } by {
+    nonempty_keeps_pieces(old @runs, old @level_0_runs(), piece)
+  }
+
+  claim every upper: Piece {
+    every lower: Piece {
+      if is_above(old @runs, upper, lower) { is_above(@runs, upper, lower) }
+    }
+  } by {
+    nonempty_keeps_order(old @runs, old @level_0_runs(), upper, lower)
+  }
+
   level_0 = @runs[..@level_0_runs()].filter(run => not run.pieces.is_empty())
   @runs = level_0 + @runs[@level_0_runs()..]
+}
+
+pub spec fn nonempty(runs: [Run]) -> [Run] { runs.filter(run => not run.pieces.is_empty()) }
+
+proof fn nonempty_keeps_pieces(runs: [Run], count: Int, piece: Piece) {
+  require 0 <= count <= runs.size
+  claim has_piece(nonempty(runs[..count]) + runs[count..], piece) == has_piece(runs, piece)
+}
+
+proof fn nonempty_keeps_order(runs: [Run], count: Int, upper: Piece, lower: Piece) {
+  require 0 <= count <= runs.size, is_above(runs, upper, lower)
+  claim is_above(nonempty(runs[..count]) + runs[count..], upper, lower)
+  decreases count
+
+  if count > 0 {
+    nonempty_keeps_order(runs, count - 1, upper, lower)
+    kept = nonempty(runs[..count - 1])
+    if runs[count - 1].pieces.is_empty() {
+      prove nonempty(runs[..count]) == kept
+      removal_keeps_order(kept + runs[count - 1..], kept.size, upper, lower)
+      prove (kept + runs[count - 1..]).without(kept.size) == kept + runs[count..]
+    } else {
+      prove nonempty(runs[..count]) == kept + [runs[count - 1]]
+      prove nonempty(runs[..count]) + runs[count..] == kept + runs[count - 1..]
+    }
+  }
+}
+
+proof fn removal_keeps_order(runs: [Run], at: Int, upper: Piece, lower: Piece) {
+  require 0 <= at < runs.size, runs[at].pieces.is_empty(), is_above(runs, upper, lower)
+  claim is_above(runs.without(at), upper, lower)
+
+  prove every i in 0..runs.size {
+    i == at or runs[i] == runs.without(at)[if i < at { i } else { i - 1 }]
+  }
 }

@@ -33,6 +33,11 @@ pub fn Piece.range(self) -> Range { keys.between(@first.key, @last.key) }
 // Whether a read of this key has to look in the piece.
 pub spec fn Piece.covers(self, key: [u8]) -> Bool { @first.key <= key and key <= @last.key }
 
+// Whether the piece is neither wholly before the range nor wholly past it.
+pub spec fn Piece.reaches(self, range: Range) -> Bool {
+  range.start <= @last.key and (if range.end is some(end) { @first.key < end } else { true })
+}
+
 // Whether the piece has keys both before `boundary` and from there on.
 pub fn Piece.straddles(self, boundary: [u8]) -> Bool {
   @first.key < boundary and boundary <= @last.key
@@ -45,6 +50,12 @@ pub spec fn same_source(a: Piece, b: Piece) -> Bool {
 
 pub spec fn overlap(a: Piece, b: Piece) -> Bool {
   a.first.key <= b.last.key and b.first.key <= a.last.key
+}
+
+pub spec fn are_apart(pieces: [Piece]) -> Bool {
+  every j in 0..pieces.size {
+    every i in 0..j { not overlap(pieces[i], pieces[j]) }
+  }
 }
 
 // Pieces in the order of their keys.
@@ -66,10 +77,21 @@ pub fn Run.new() -> Run { Run {} }
 
 // Returns none if any of the pieces overlap.
 pub fn Run.of(take pieces: List<Piece>) -> Run? {
+  claim (result is not none) == are_apart(old pieces)
+  claim if result is some(made) {
+    every piece: Piece { made.pieces.has(piece) == (old pieces).has(piece) }
+  }
+
   var run = Run {}
+  spec var at = 0
   for piece in take pieces {
+    invariant 0 <= at <= (old pieces).size and at == run.pieces.size
+    invariant are_apart((old pieces)[..at])
+    invariant every other: Piece { run.pieces.has(other) == (old pieces)[..at].has(other) }
+
     if run.find_overlap(piece) is not none { return none }
     run.add(piece)
+    spec at += 1
   }
 
   run
@@ -168,6 +190,18 @@ pub fn Run.remove_all(edit self, removed: Set<Piece>) {
 // The pieces that a read of the range has to look in.
 pub fn Run.within(self, range: Range) -> [Piece] {
   from self
+  claim every piece: Piece {
+    result.has(piece) == (@pieces.has(piece) and piece.reaches(range))
+  }
+
+  claim every at in 1..result.size { result[at - 1].last.key < result[at].first.key }
+
+  // A read misses no piece that could have one of its keys.
+  claim every key: List<u8> {
+    every piece in @pieces {
+      if range.has(key) and piece.covers(key) { result.has(piece) }
+    }
+  }
 
   rest = @pieces[@position_of(range.start)..]
   rest[..rest.partition_point(piece => not range.ends_by(piece.first.key))]
