@@ -1,7 +1,7 @@
 // How the store's pieces are arranged in levels.
 import bytes { Bytes }
 import ./keys { Range }
-import ./runs { Piece, Run, overlap }
+import ./runs { Piece, Run, are_apart, overlap }
 import ./tables { Gap }
 
 pub const bottom_level = 6
@@ -27,7 +27,11 @@ pub fn Layout.depth_of(self, level: Level) -> Size { @level_0_runs() + level - 1
 
 pub fn Layout.level(self, level: Level) -> read Run { @runs[@depth_of(level)] }
 
-pub fn Layout.pieces(self) -> List<Piece> { @runs.flat_map(run => run.pieces) }
+pub fn Layout.pieces(self) -> List<Piece> {
+  claim every piece: Piece { result.has(piece) == has_piece(@runs, piece) }
+
+  @runs.flat_map(run => run.pieces)
+}
 
 pub spec fn has_piece(runs: [Run], piece: Piece) -> Bool {
   any run in runs { run.pieces.has(piece) }
@@ -119,13 +123,117 @@ pub fn Layout.clear(edit self, range: Range) {
 // The layout after a compaction that was planned on an earlier one. Returns none if a load has
 // since cut one of its inputs, or taken a place that its outputs need.
 pub fn Layout.compacted(self, inputs: [Piece], outputs: [Piece], level: Level) -> Layout? {
+  claim (result is not none)
+    == ((every input in inputs { has_piece(@runs, input) })
+      and are_apart(@level(level).pieces.filter(piece => not inputs.has(piece)) + outputs))
+
+  // The outputs take the place of the inputs, and no other piece is lost or added.
+  claim if result is some(after) {
+    every piece: Piece {
+      has_piece(after.runs, piece)
+        == (outputs.has(piece) or (has_piece(@runs, piece) and not inputs.has(piece)))
+    }
+  }
+
+  claim if result is some(after) {
+    every output in outputs { after.level(level).pieces.has(output) }
+  }
+
+  // The other pieces stay in order.
+  claim if result is some(after) {
+    every upper: Piece {
+      every lower: Piece {
+        if is_above(@runs, upper, lower) and not inputs.has(upper) and not inputs.has(lower) {
+          is_above(after.runs, upper, lower)
+        }
+      }
+    }
+  }
+
+  // No row that's merged rises above a newer one.
+  claim if result is some(after) {
+    every input in inputs {
+      every other: Piece {
+        if is_above(@runs, other, input) and not inputs.has(other) {
+          every output in outputs { is_above(after.runs, other, output) }
+        }
+      }
+    }
+  }
+
+  // Nor does it sink beneath an older one.
+  claim if result is some(after) {
+    every input in inputs {
+      every other: Piece {
+        if is_above(@runs, input, other) and overlap(input, other) and not inputs.has(other) {
+          every output in outputs { is_above(after.runs, output, other) }
+        }
+      }
+    }
+  }
+
   removed = Set.of(inputs)
   if not Set.of(@pieces()).has_all(removed) { return none }
+  depth = @depth_of(level)
+  if not @can_sink(removed, depth) { panic("a compaction takes every piece that's in its way") }
+
+  var next = try @replaced(removed, outputs, depth)
+  next.drop_empty_runs()
+  next
+}
+
+// Whether the pieces can go down to this depth, without meeting any other that they overlap.
+fn Layout.can_sink(self, moving: Set<Piece>, target: Size) -> Bool {
+  require target < @runs.size
+  claim result == every depth in 0..@runs.size {
+    every piece in @runs[depth].pieces {
+      if moving.has(piece) {
+        depth <= target and every lower in depth + 1..=target {
+          every other in @runs[lower].pieces {
+            if overlap(piece, other) { moving.has(other) }
+          }
+        }
+      }
+    }
+  }
+
+  for depth, run in @runs {
+    for piece in run.pieces {
+      if not moving.has(piece) { continue }
+      if depth > target { return false }
+      for lower in depth + 1..target + 1 {
+        if not @runs[lower].overlaps_only(piece, moving) { return false }
+      }
+    }
+  }
+
+  true
+}
+
+fn Layout.replaced(self, removed: Set<Piece>, added: [Piece], target: Size) -> Layout? {
+  require target < @runs.size
+  claim (result is not none) == are_apart(@runs[target].without(removed) + added)
+  claim if result is some(after) {
+    after.runs.size == @runs.size and every depth in 0..@runs.size {
+      every piece: Piece {
+        after.runs[depth].pieces.has(piece)
+          == ((@runs[depth].pieces.has(piece) and not removed.has(piece))
+            or (depth == target and added.has(piece)))
+      }
+    }
+  }
 
   var next = copy self
-  for edit run in next.runs { run.remove_all(removed) }
-  next.runs[@depth_of(level)] = try Run.of(next.level(level).pieces + outputs)
-  next.drop_empty_runs()
+  for depth in 0..@runs.size {
+    invariant next.runs.size == @runs.size
+    invariant every later in depth..@runs.size { next.runs[later] == @runs[later] }
+    invariant every done in 0..depth { next.runs[done].pieces == @runs[done].without(removed) }
+
+    next.runs[depth].remove_all(removed)
+  }
+
+  joined = try Run.of(next.runs[target].pieces + added)
+  next.runs[target] = joined
   next
 }
 

@@ -22,3 +22,13 @@ test "a piece passes the ones beside it" {
   layout.add_on_top(piece('a', 'a', 2))
   expect layout.place_at_level(piece('c', 'e', 3)) == 6
 }
+
+test "a compaction may pass a piece beside its inputs, but not one that shares a key" {
+  (upper, lower, beside) = (piece('c', 'e', 3), piece('e', 'h', 2), piece('a', 'b'))
+  var layout = try Layout().compacted([], [beside, lower], 2)
+  layout.add_on_top(upper)
+  expect layout.can_sink(Set.of([upper]), layout.depth_of(1))
+  expect layout.can_sink(Set.of([upper, lower]), layout.depth_of(3))
+  expect not layout.can_sink(Set.of([upper]), layout.depth_of(each(2, 3)))
+  expect not layout.can_sink(Set.of([upper, lower]), layout.depth_of(1))
+}

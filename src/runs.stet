@@ -183,8 +183,32 @@ pub fn Run.clear(edit self, range: Range) {
   @pieces.retain(piece => not range.has(piece.first.key))
 }
 
+pub spec fn Run.without(self, removed: Set<Piece>) -> [Piece] {
+  claim every piece: Piece {
+    result.has(piece) == (@pieces.has(piece) and not removed.has(piece))
+  }
+
+  @pieces.filter(piece => not removed.has(piece))
+}
+
 pub fn Run.remove_all(edit self, removed: Set<Piece>) {
+  claim @pieces == (old self).without(removed)
+
   @pieces.retain(piece => not removed.has(piece))
+}
+
+// Whether all of the run's pieces that overlap `other` are among `allowed`.
+pub fn Run.overlaps_only(self, other: Piece, allowed: Set<Piece>) -> Bool {
+  claim result == every piece in @pieces {
+    if overlap(other, piece) { allowed.has(piece) }
+  }
+
+  for piece in @pieces[@position_of(other.first.key)..] {
+    if other.last.key < piece.first.key { return true }
+    if not allowed.has(piece) { return false }
+  }
+
+  true
 }
 
 // The pieces that a read of the range has to look in.
