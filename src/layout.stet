@@ -3,6 +3,7 @@ import bytes { Bytes }
 import ./keys { Range }
 import ./runs { Piece, Run, are_apart, overlap }
 import ./tables { Gap }
+import ./versions { Probe }
 
 pub const bottom_level = 6
 
@@ -45,6 +46,11 @@ pub spec fn is_above(runs: [Run], upper: Piece, lower: Piece) -> Bool {
 }
 
 pub fn Layout.add_on_top(edit self, take piece: Piece) {
+  claim @runs[0].pieces == [old piece] and @runs[1..] == old @runs
+  claim every probe: Probe {
+    probe.versions(@runs) == probe.in_piece(old piece) + probe.versions(old @runs)
+  }
+
   var run = Run()
   run.add(piece)
   @runs.insert(0, run)
@@ -82,6 +88,11 @@ pub fn Layout.place(edit self, loaded: Piece) -> Size {
       }
     })
 
+  // Each of its rows comes before every older version of its key, and hides nothing else.
+  claim every probe: Probe {
+    probe.versions(@runs) == probe.in_piece(loaded) + probe.versions(old @runs)
+  }
+
   blocked_at = @runs.find_where(run => run.find_overlap(loaded) is not none) else @runs.size
   if blocked_at == 0 {
     @add_on_top(loaded)
@@ -89,12 +100,28 @@ pub fn Layout.place(edit self, loaded: Piece) -> Size {
   }
 
   @runs[blocked_at - 1].add(loaded)
+  prove every probe: Probe {
+    probe.versions(@runs) == probe.in_piece(loaded) + probe.versions(old @runs)
+  } by {
+    versions.added_comes_first(probe, old @runs, @runs, blocked_at - 1, loaded)
+  }
+
   blocked_at - 1
 }
 
 pub fn Layout.split(edit self, depth: Size, boundary: [u8], gap: Gap) {
   claim @runs.size == (old @runs).size
   claim every other in 0..@runs.size { other == depth or @runs[other] == (old @runs)[other] }
+
+  // Every key keeps its versions, as long as the table has no row for it in the gap.
+  claim every probe: Probe {
+    if (old @runs)[depth].find_straddling(boundary) is some(cut)
+        and not probe.is_in_gap(cut.file, gap) {
+      probe.versions(@runs) == probe.versions(old @runs)
+    }
+  } by {
+    versions.same_in_each_run(probe, old @runs, @runs)
+  }
 
   @runs[depth].split(boundary, gap)
 }
@@ -115,6 +142,18 @@ pub fn Layout.clear(edit self, range: Range) {
         }
       }
     }
+  }
+
+  claim every probe: Probe {
+    if range.has(probe.key) { probe.versions(@runs).size == 0 }
+  } by {
+    versions.none_in_any_run(probe, @runs)
+  }
+
+  claim every probe: Probe {
+    if not range.has(probe.key) { probe.versions(@runs) == probe.versions(old @runs) }
+  } by {
+    versions.same_in_each_run(probe, old @runs, @runs)
   }
 
   for edit run in @runs { run.clear(range) }
@@ -254,6 +293,10 @@ pub fn Layout.drop_empty_runs(edit self) {
     nonempty_keeps_order(old @runs, old @level_0_runs(), upper, lower)
   }
 
+  claim every probe: Probe { probe.versions(@runs) == probe.versions(old @runs) } by {
+    nonempty_keeps_versions(old @runs, old @level_0_runs(), probe)
+  }
+
   level_0 = @runs[..@level_0_runs()].filter(run => not run.pieces.is_empty())
   @runs = level_0 + @runs[@level_0_runs()..]
 }
@@ -263,6 +306,26 @@ pub spec fn nonempty(runs: [Run]) -> [Run] { runs.filter(run => not run.pieces.i
 proof fn nonempty_keeps_pieces(runs: [Run], count: Int, piece: Piece) {
   require 0 <= count <= runs.size
   claim has_piece(nonempty(runs[..count]) + runs[count..], piece) == has_piece(runs, piece)
+}
+
+proof fn nonempty_keeps_versions(runs: [Run], count: Int, probe: Probe) {
+  require 0 <= count <= runs.size
+  claim probe.versions(nonempty(runs[..count]) + runs[count..]) == probe.versions(runs)
+  decreases count
+
+  if count > 0 {
+    nonempty_keeps_versions(runs, count - 1, probe)
+    kept = nonempty(runs[..count - 1])
+    if runs[count - 1].pieces.is_empty() {
+      prove nonempty(runs[..count]) == kept
+      prove probe.versions(runs[count - 1..]) == probe.versions(runs[count..])
+      versions.versions_of_join(probe, kept, runs[count - 1..])
+      versions.versions_of_join(probe, kept, runs[count..])
+    } else {
+      prove nonempty(runs[..count]) == kept + [runs[count - 1]]
+      prove nonempty(runs[..count]) + runs[count..] == kept + runs[count - 1..]
+    }
+  }
 }
 
 proof fn nonempty_keeps_order(runs: [Run], count: Int, upper: Piece, lower: Piece) {

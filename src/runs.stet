@@ -3,6 +3,7 @@ import bytes { Bytes }
 import ./keys { Range }
 import ./rows { Sequence }
 import ./tables { Gap, Identity, Mark, Summary }
+import ./versions { Probe }
 
 // One of the store's table files, which never changes once it's there.
 pub data TableFile { number: Size, identity: Identity, row_count: Size }
@@ -152,6 +153,12 @@ pub fn Run.split(edit self, boundary: [u8], gap: Gap) {
   claim every piece in @pieces {
     any was in old @pieces {
       same_source(piece, was) and was.covers(piece.first.key) and was.covers(piece.last.key)
+    }
+  }
+
+  claim every probe: Probe {
+    if (old self).find_straddling(boundary) is some(cut) and not probe.is_in_gap(cut.file, gap) {
+      probe.in_run(self) == probe.in_run(old self)
     }
   }
 

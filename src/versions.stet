@@ -1,0 +1,98 @@
+// The terms in which claims say what a read finds. Nothing here is built into the program.
+import ./rows { Sequence }
+import ./runs { Piece, Run, TableFile }
+import ./tables { Gap }
+
+// A key's row in one table. The same version reads the same, whichever piece it's reached through.
+pub data Version { file: TableFile, loaded_as: Sequence? }
+
+// Two rows that a table was found to have nothing between.
+pub data FoundGap { file: TableFile, gap: Gap }
+
+// A key, and the tables that have a row for it. A proof can't see into the tables, so a claim is
+// made for every probe that agrees with what was read from them.
+pub data Probe { key: List<u8>, holders: List<TableFile> }
+
+pub spec fn Probe.is_in_gap(self, file: TableFile, gap: Gap) -> Bool {
+  @holders.has(file) and gap.before.key < @key and @key < gap.after.key
+}
+
+pub spec fn Probe.agrees_with(self, gaps: [FoundGap]) -> Bool {
+  every found in gaps { not @is_in_gap(found.file, found.gap) }
+}
+
+pub spec fn Probe.is_in(self, piece: Piece) -> Bool {
+  piece.covers(@key) and @holders.has(piece.file)
+}
+
+pub spec fn Probe.in_piece(self, piece: Piece) -> [Version] {
+  if @is_in(piece) { [Version { file: piece.file, loaded_as: piece.loaded_as }] } else { [] }
+}
+
+pub spec fn Probe.in_run(self, run: Run) -> [Version] {
+  opaque
+
+  claim every piece in run.pieces {
+    if @is_in(piece) { result == @in_piece(piece) }
+  }
+
+  claim result.size == 0 or any piece in run.pieces { @is_in(piece) }
+
+  if run.pieces.first_where(piece => @is_in(piece)) is some(piece) { @in_piece(piece) } else { [] }
+}
+
+// The key's versions from the top down. A read returns the first.
+pub spec fn Probe.versions(self, stack: [Run]) -> [Version] {
+  opaque
+  if stack.size == 0 { [] } else { @in_run(stack[0]) + @versions(stack[1..]) }
+}
+
+pub proof fn same_in_each_run(probe: Probe, was: [Run], now: [Run]) {
+  require was.size == now.size
+  require every depth in 0..was.size { probe.in_run(now[depth]) == probe.in_run(was[depth]) }
+  claim probe.versions(now) == probe.versions(was)
+
+  if was.size > 0 { same_in_each_run(probe, was[1..], now[1..]) }
+}
+
+pub proof fn none_in_any_run(probe: Probe, stack: [Run]) {
+  require every depth in 0..stack.size { probe.in_run(stack[depth]).size == 0 }
+  claim probe.versions(stack).size == 0
+
+  if stack.size > 0 { none_in_any_run(probe, stack[1..]) }
+}
+
+pub proof fn versions_of_join(probe: Probe, upper: [Run], lower: [Run]) {
+  claim probe.versions(upper + lower) == probe.versions(upper) + probe.versions(lower)
+
+  if upper.size > 0 {
+    prove (upper + lower)[1..] == upper[1..] + lower
+    versions_of_join(probe, upper[1..], lower)
+  }
+}
+
+// A piece that joins a run comes first, if nothing down to there overlaps it.
+pub proof fn added_comes_first(probe: Probe, was: [Run], now: [Run], at: Int, added: Piece) {
+  require was.size == now.size, 0 <= at < was.size
+  require every depth in 0..was.size { depth == at or now[depth] == was[depth] }
+  require every piece: Piece {
+    now[at].pieces.has(piece) == (was[at].pieces.has(piece) or piece == added)
+  }
+
+  require every depth in 0..=at {
+    every other in was[depth].pieces { not runs.overlap(other, added) }
+  }
+
+  claim probe.versions(now) == probe.in_piece(added) + probe.versions(was)
+
+  prove not probe.is_in(added) or probe.in_run(was[0]).size == 0
+
+  if at > 0 {
+    added_comes_first(probe, was[1..], now[1..], at - 1, added)
+  } else {
+    prove now[1..] == was[1..]
+    prove now[0].pieces.has(added)
+    prove probe.in_run(now[0])
+      == if probe.is_in(added) { probe.in_piece(added) } else { probe.in_run(was[0]) }
+  }
+}
