@@ -6,6 +6,7 @@ import ./reading { View }
 import ./runs { Piece }
 import ./store { Change, Snapshot }
 import ./tables { Gap, Summary, Table }
+import ./versions { FoundGap, Probe, Version }
 
 const most_open_tables = 64
 
@@ -63,13 +64,81 @@ pub data Plan {
   clips: List<Clip>,
   placements: List<Placement?>,  // for each file of the load, or none if it has no rows
   change: Change,
+  gaps: ProofOnly<List<FoundGap>>,  // all that the planner read from the tables
+}
+
+// The key's versions in the files that have been placed.
+spec fn loaded_versions(placements: [Placement?], probe: Probe) -> [Version] {
+  if placements.size == 0 { return [] }
+  earlier = loaded_versions(placements[..placements.size - 1], probe)
+  if placements[placements.size - 1] is some(last) {
+    probe.in_piece(last.placed.piece) + earlier
+  } else {
+    earlier
+  }
+}
+
+// The key's versions in the store's tables, counting the memtable if the load flushes it.
+spec fn older_versions(snapshot: Snapshot, flush: ForcedFlush?, probe: Probe) -> [Version] {
+  in_tables = probe.versions(snapshot.manifest.layout.runs)
+  if flush is some(forced) { probe.in_piece(forced.memtable) + in_tables } else { in_tables }
+}
+
+spec fn Load.replaces(self, key: [u8]) -> Bool {
+  @replaced is some(range)
+    and range.start <= key
+    and (if range.end is some(end) { key < end } else { true })
+}
+
+// Whether the placement is of all the file's rows, as this table and under this sequence number.
+spec fn is_placed(file: Incoming, placement: Placement?, number: Int, sequence: Int) -> Bool {
+  rows = file.summary else return placement is none
+  made = placement else return false
+  piece = made.placed.piece
+  piece.first == rows.first
+    and piece.last == rows.last
+    and piece.file.identity == rows.identity
+    and piece.file.number == number
+    and piece.loaded_as is some(given)
+    and given == sequence
 }
 
 // The load's files get table numbers in order, ending just before `change.next_table_number`.
 pub fn plan(snapshot: Snapshot, load: Load) -> Plan {
+  // The load's rows come before every older version. A key in the range to replace has no other
+  // version left, and any other key keeps all of its own, in order.
+  claim if succeeds {
+    every probe: Probe {
+      if probe.agrees_with(result.gaps) {
+        probe.versions(result.change.layout.runs)
+          == loaded_versions(result.placements, probe)
+            + if load.replaces(probe.key) {
+              []
+            } else {
+              older_versions(snapshot, result.flush, probe)
+            }
+      }
+    }
+  }
+
+  // Every file is placed whole, under one sequence number, which is later than any so far.
+  claim if succeeds { result.change.last_sequence > snapshot.last_sequence() }
+  claim if succeeds {
+    result.placements.size == load.files.size and every at, file in load.files {
+      is_placed(
+        file,
+        result.placements[at],
+        result.change.next_table_number - load.files.size + at,
+        result.change.last_sequence,
+      )
+    }
+  }
+
   var planner = Planner { view: reading.flushed_view(snapshot) }
   flush = planner.forced_flush(load)
-  if flush is none { planner = Planner { view: reading.table_view(snapshot) } }
+  if flush is none {
+    planner = Planner { view: reading.table_view(snapshot), gaps: planner.gaps }
+  }
 
   clips: List<Clip> = if load.replaced is some(range) { planner.clear(range) } else { [] }
 
@@ -77,6 +146,19 @@ pub fn plan(snapshot: Snapshot, load: Load) -> Plan {
   first_number = snapshot.manifest.next_table_number + Int(flush is not none)
   var placements = List<Placement?>()
   for at, file in load.files {
+    invariant placements.size == at
+    invariant every done in 0..at {
+      is_placed(load.files[done], placements[done], first_number + done, sequence)
+    }
+
+    invariant every probe: Probe {
+      if probe.agrees_with(planner.gaps) {
+        planner.versions(probe)
+          == loaded_versions(placements, probe)
+            + if load.replaces(probe.key) { [] } else { older_versions(snapshot, flush, probe) }
+      }
+    }
+
     placements.push(
       file.summary.map(rows => planner.place(runs.whole_table(first_number + at, rows, sequence)))
     )
@@ -89,13 +171,43 @@ pub fn plan(snapshot: Snapshot, load: Load) -> Plan {
     flushed: planner.view.unflushed,
   }
 
-  Plan { flush, clips, placements, change }
+  Plan { flush, clips, placements, change, gaps: planner.gaps }
 }
 
 // The store as the plan so far would leave it.
-type Planner { view: View, open_tables: Map<Size, Table> = Map() }
+type Planner {
+  view: View,
+  open_tables: Map<Size, Table> = Map(),
+  gaps: ProofOnly<List<FoundGap>> = proof_only([]),
+}
 
+spec fn Planner.versions(self, probe: Probe) -> [Version] { probe.versions(@view.layout.runs) }
+
+// Whether every key has the versions that it had in an earlier state of the plan.
+spec fn Planner.reads_like(self, earlier: Planner) -> Bool {
+  every probe: Probe {
+    if probe.agrees_with(@gaps) {
+      probe.agrees_with(earlier.gaps) and @versions(probe) == earlier.versions(probe)
+    }
+  }
+}
+
+// This is the only way that the planner learns of a table's rows.
 fn Planner.gap_at(edit self, piece: Piece, boundary: [u8]) -> Gap {
+  claim identical(@view, old @view)
+  claim if succeeds {
+    every probe: Probe {
+      probe.agrees_with(@gaps)
+        == (probe.agrees_with(old @gaps) and not probe.is_in_gap(piece.file, result))
+    }
+  }
+
+  gap = @read_gap(piece, boundary)
+  @gaps = proof_only(@gaps + [FoundGap { file: piece.file, gap }])
+  gap
+}
+
+fn Planner.read_gap(edit self, piece: Piece, boundary: [u8]) -> Gap {
   if @open_tables.get(piece.file.number) is some(source) { return source.gap_at(boundary) }
   if @open_tables.size == most_open_tables { @open_tables.clear() }
   @open_tables.get_or_insert(piece.file.number, @view.open(piece)).gap_at(boundary)
@@ -126,14 +238,27 @@ fn Planner.forced_flush(edit self, load: Load) -> ForcedFlush? {
 }
 
 fn Planner.split(edit self, depth: Size, boundary: [u8]) {
+  claim if succeeds { @reads_like(old self) }
+
   piece = copy (@view.layout.runs[depth].find_straddling(boundary) else return)
   gap = @gap_at(piece, boundary)
   @view.layout.split(depth, boundary, gap)
 }
 
 fn Planner.clear(edit self, range: Range) -> List<Clip> {
+  claim if succeeds {
+    every probe: Probe {
+      if probe.agrees_with(@gaps) {
+        probe.agrees_with(old @gaps)
+          and @versions(probe) == if range.has(probe.key) { [] } else { (old self).versions(probe) }
+      }
+    }
+  }
+
   before = copy @view.layout
   for depth in 0..before.runs.size {
+    invariant @reads_like(old self)
+
     @split(depth, range.start)
     if range.end is some(end) { @split(depth, end) }
   }
@@ -153,8 +278,20 @@ fn Planner.clear(edit self, range: Range) -> List<Clip> {
 }
 
 fn Planner.place(edit self, loaded: Piece) -> Placement {
+  claim if succeeds { result.placed.piece == loaded }
+  claim if succeeds {
+    every probe: Probe {
+      if probe.agrees_with(@gaps) {
+        probe.agrees_with(old @gaps)
+          and @versions(probe) == probe.in_piece(loaded) + (old self).versions(probe)
+      }
+    }
+  }
+
   var splits = List<Located>(), blocker: Blocker? = none
   for depth in 0..@view.layout.runs.size {
+    invariant @reads_like(old self)
+
     piece = copy (@view.layout.runs[depth].find_overlap(loaded) else continue)
     older = Located { piece, level: @view.layout.level_at(depth) }
     if @first_key_in(piece, loaded.range()) is some(key) {
