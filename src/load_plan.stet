@@ -13,9 +13,21 @@ const most_open_tables = 64
 // A file that has been checked. It has no summary if it has no rows.
 pub data Incoming { name: Text, summary: Summary? }
 
+// Whether the key is from the file's first to its last.
+spec fn Incoming.spans(self, key: [u8]) -> Bool {
+  @summary is some(rows) and rows.first.key <= key and key <= rows.last.key
+}
+
+spec fn Incoming.is_inside(self, range: Range) -> Bool {
+  if @summary is some(rows) { range.has(rows.first.key) and range.has(rows.last.key) } else { true }
+}
+
 // Files that can be loaded under one sequence number, since no two of them overlap.
-// A load that replaces a range has all of its rows inside it.
 pub type Load { pub readonly files: List<Incoming>, pub readonly replaced: Range? }
+  // A load that replaces a range has all of its rows inside it.
+  claim if @replaced is some(range) {
+    every file in @files { file.is_inside(range) }
+  }
 
 pub fn Load.new(take files: List<Incoming>, take replaced: Range?) -> Load {
   var spans = files.filter_map(file => file.summary.map(rows => (copy file.name, copy rows)))
@@ -78,6 +90,14 @@ spec fn loaded_versions(placements: [Placement?], probe: Probe) -> [Version] {
   }
 }
 
+proof fn none_loaded(placements: [Placement?], probe: Probe) {
+  require every placement in placements {
+    if placement is some(made) { not probe.is_in(made.placed.piece) }
+  }
+
+  claim loaded_versions(placements, probe).size == 0
+}
+
 // The key's versions in the store's tables, counting the memtable if the load flushes it.
 spec fn older_versions(snapshot: Snapshot, flush: ForcedFlush?, probe: Probe) -> [Version] {
   in_tables = probe.versions(snapshot.manifest.layout.runs)
@@ -88,6 +108,10 @@ spec fn Load.replaces(self, key: [u8]) -> Bool {
   @replaced is some(range)
     and range.start <= key
     and (if range.end is some(end) { key < end } else { true })
+}
+
+spec fn Load.reaches(self, key: [u8]) -> Bool {
+  @replaces(key) or any file in @files { file.spans(key) }
 }
 
 // Whether the placement is of all the file's rows, as this table and under this sequence number.
@@ -119,6 +143,39 @@ pub fn plan(snapshot: Snapshot, load: Load) -> Plan {
             }
       }
     }
+  }
+
+  // Replacing a range leaves every key outside it exactly as it was.
+  claim every probe: Probe {
+    if succeeds
+        and probe.agrees_with(result.gaps)
+        and load.replaced is not none
+        and not load.replaces(probe.key) {
+      probe.versions(result.change.layout.runs) == older_versions(snapshot, result.flush, probe)
+    }
+  } by {
+    none_loaded(result.placements, probe)
+  }
+
+  // Either the whole memtable is flushed, or it has no row that could hide what the load does.
+  claim if succeeds and snapshot.log.memtable() returns some(memtable) {
+    piece = runs.whole_table(snapshot.manifest.next_table_number, memtable.summary)
+    if result.flush is some(forced) {
+      forced.memtable == piece
+        and result.change.flushed is some(saved)
+        and saved.number == piece.file.number
+        and saved.contents == memtable.contents
+    } else {
+      result.change.flushed is none and every probe: Probe {
+        if probe.agrees_with(result.gaps) and probe.is_in(piece) { not load.reaches(probe.key) }
+      }
+    }
+  }
+
+  // The files' numbers are new, and aren't the flushed table's.
+  claim if succeeds {
+    result.change.next_table_number - load.files.size
+      == snapshot.manifest.next_table_number + Int(result.change.flushed is not none)
   }
 
   // Every file is placed whole, under one sequence number, which is later than any so far.
@@ -215,19 +272,51 @@ fn Planner.read_gap(edit self, piece: Piece, boundary: [u8]) -> Gap {
 
 // The key of the piece's first row in the range.
 fn Planner.first_key_in(edit self, piece: Piece, range: Range) -> List<u8>? {
+  claim identical(@view, old @view)
+  claim if succeeds {
+    every probe: Probe {
+      if probe.agrees_with(@gaps) {
+        probe.agrees_with(old @gaps)
+          and if probe.is_in(piece) and range.has(probe.key) {
+            result is some(key) and key <= probe.key
+          }
+      }
+    }
+  }
+
   first = if piece.straddles(range.start) { @gap_at(piece, range.start).after } else { piece.first }
   if range.has(first.key) { first.key } else { none }
 }
 
 // A read tries the memtable first, so its rows would hide the load's if they stayed there.
 fn Planner.forced_flush(edit self, load: Load) -> ForcedFlush? {
+  claim identical(@view, old @view)
+  claim if succeeds and result is some(forced) {
+    @view.unflushed is not none and forced.memtable == @view.layout.runs[0].pieces[0]
+  }
+
+  claim if succeeds and result is none and @view.unflushed is not none {
+    every probe: Probe {
+      if probe.agrees_with(@gaps) and probe.is_in(@view.layout.runs[0].pieces[0]) {
+        not load.reaches(probe.key)
+      }
+    }
+  }
+
   if @view.unflushed is none { return none }
   memtable = copy @view.layout.runs[0].pieces[0]
   if load.replaced is some(range) {
     return ForcedFlush { memtable, key: try @first_key_in(memtable, range), cause: none }
   }
 
-  for file in load.files {
+  for at, file in load.files {
+    invariant identical(@view, old @view)
+    invariant every probe: Probe {
+      if probe.agrees_with(@gaps) and probe.is_in(memtable) {
+        every earlier in load.files[..at] { not earlier.spans(probe.key) }
+      }
+    }
+
     rows = file.summary else continue
     if @first_key_in(memtable, keys.between(rows.first.key, rows.last.key)) is some(key) {
       return ForcedFlush { memtable, key, cause: file.name }
