@@ -22,8 +22,10 @@ spec fn Incoming.is_inside(self, range: Range) -> Bool {
   if @summary is some(rows) { range.has(rows.first.key) and range.has(rows.last.key) } else { true }
 }
 
-// Files that can be loaded under one sequence number, since no two of them overlap.
+// Files that can be loaded under one sequence number.
 pub type Load { pub readonly files: List<Incoming>, pub readonly replaced: Range? }
+  // No two of its files overlap.
+  claim every key: List<u8> { @files.count(file => file.spans(key)) <= 1 }
   // A load that replaces a range has all of its rows inside it.
   claim if @replaced is some(range) {
     every file in @files { file.is_inside(range) }
@@ -31,7 +33,15 @@ pub type Load { pub readonly files: List<Incoming>, pub readonly replaced: Range
 
 pub fn Load.new(take files: List<Incoming>, take replaced: Range?) -> Load {
   var spans = files.filter_map(file => file.summary.map(rows => (copy file.name, copy rows)))
+  prove every key: List<u8> {
+    files.count(file => file.spans(key)) == count_spanning(spans, key)
+  }
+
   spans.sort_by(((_, rows)) => rows.first.key[..])
+  prove every key: List<u8> {
+    files.count(file => file.spans(key)) == count_spanning(spans, key)
+  }
+
   for at in 1..spans.size {
     ((earlier_name, earlier), (later_name, later)) = (spans[at - 1], spans[at])
     if later.first.key <= earlier.last.key {
@@ -41,6 +51,7 @@ pub fn Load.new(take files: List<Incoming>, take replaced: Range?) -> Load {
     }
   }
 
+  prove every key: List<u8> { count_spanning(spans, key) <= 1 } by { one_at_most(spans, key) }
   if replaced is some(range) {
     for (name, rows) in spans {
       stray =
@@ -50,6 +61,25 @@ pub fn Load.new(take files: List<Incoming>, take replaced: Range?) -> Load {
   }
 
   Load { files, replaced }
+}
+
+spec fn count_spanning(spans: [(Text, Summary)], key: [u8]) -> Int {
+  spans.count(span => span.1.first.key <= key and key <= span.1.last.key)
+}
+
+proof fn one_at_most(spans: [(Text, Summary)], key: [u8]) {
+  require every j in 0..spans.size {
+    every i in 0..j { spans[i].1.first.key <= spans[j].1.first.key }
+  }
+
+  require every at in 1..spans.size { spans[at - 1].1.last.key < spans[at].1.first.key }
+  claim count_spanning(spans, key) <= 1
+
+  if spans.size > 1 {
+    one_at_most(spans[1..], key)
+    prove spans[0].1.last.key < spans[1].1.first.key
+    prove if key <= spans[0].1.last.key { count_spanning(spans[1..], key) == 0 }
+  }
 }
 
 // The memtable has to be flushed, because it has `key`. That's in the range of the file named
@@ -176,6 +206,10 @@ pub fn plan(snapshot: Snapshot, load: Load) -> Plan {
   claim if succeeds {
     result.change.next_table_number - load.files.size
       == snapshot.manifest.next_table_number + Int(result.change.flushed is not none)
+  }
+
+  claim if succeeds and result.change.flushed is some(saved) {
+    saved.number == snapshot.manifest.next_table_number
   }
 
   // Every file is placed whole, under one sequence number, which is later than any so far.

@@ -35,40 +35,7 @@ pub fn load(folder: StoreFolder, request: Request) -> (Load, Plan) {
   claim before remove_source(_, _, _) { store.Turn.save returned _ }
   claim before remove_source(_, _, _) { store.SavedChange.undo never called }
 
-  done = staging.with_staging(folder, stage => {
-    // By now any links that an interrupted load made to these files have been swept away.
-    found = request.sources.map(source => inspect(folder, source))
-    var files = List<Incoming>(), staged = List<Metadata>()
-    for at, source in request.sources {
-      staged.push(take_in(source, found[at], stage.file(at), request.keeps_sources))
-      files.push(check(stage.file(at), source.display()))
-    }
-
-    checked = Load(files, request.replaced)
-    turn = store.take_turn(folder)
-    if find_changed(staged, at => stage.file(at)) is some(changed) {
-      fail io.error(request.sources[changed], :changed)
-    }
-
-    plan = load_plan.plan(turn.state, checked)
-    first_number = plan.change.next_table_number - staged.size
-    stage.install(turn, staged.size, first_number)
-    saved = turn.save(plan.change)
-
-    // A table can be overwritten through its old name until that's gone, so it's checked once more.
-    moved: [Path] = if request.keeps_sources { [] } else { request.sources }
-    for at, source in moved { set_aside(source, found[at], stage.aside(at)) }
-    if find_changed(staged, at => folder.file(:sorted, first_number + at)) is some(changed) {
-      saved.undo()
-      for at, source in moved { put_back(source, stage.aside(at)) }
-      fail io.error(request.sources[changed], :changed)
-    }
-
-    saved.keep()
-    for at, source in moved { remove_source(source, found[at], stage.aside(at)) }
-    (checked, plan)
-  })
-
+  done = staging.with_staging(folder, stage => adopt(folder, request, stage))
   if compaction_jobs.is_overdue(done.1.change.layout) {
     compaction.catch_up(folder) catch e {
       failures.warn("the load is done, but the compaction after it failed: {e}")
@@ -76,6 +43,51 @@ pub fn load(folder: StoreFolder, request: Request) -> (Load, Plan) {
   }
 
   done
+}
+
+fn adopt(folder: StoreFolder, request: Request, stage: Staging) -> (Load, Plan) {
+  // All of a load goes into one change, which is the one that's planned and reported.
+  claim store.Turn.save.calls.size <= 1
+  claim before store.Turn.save(_, change) {
+    last load_plan.plan returned planned and identical(planned.change, change)
+  }
+
+  claim if succeeds {
+    store.SavedChange.undo never called
+      and any store.Turn.save(_, change) returned _ { identical(change, result.1.change) }
+  }
+
+  // By now any links that an interrupted load made to these files have been swept away.
+  found = request.sources.map(source => inspect(folder, source))
+  var files = List<Incoming>(), staged = List<Metadata>()
+  for at, source in request.sources {
+    staged.push(take_in(source, found[at], stage.file(at), request.keeps_sources))
+    files.push(check(stage.file(at), source.display()))
+  }
+
+  checked = Load(files, request.replaced)
+  turn = store.take_turn(folder)
+  if find_changed(staged, at => stage.file(at)) is some(changed) {
+    fail io.error(request.sources[changed], :changed)
+  }
+
+  plan = load_plan.plan(turn.state, checked)
+  first_number = plan.change.next_table_number - staged.size
+  stage.install(turn, staged.size, first_number)
+  saved = turn.save(plan.change)
+
+  // A table can be overwritten through its old name until that's gone, so it's checked once more.
+  moved: [Path] = if request.keeps_sources { [] } else { request.sources }
+  for at, source in moved { set_aside(source, found[at], stage.aside(at)) }
+  if find_changed(staged, at => folder.file(:sorted, first_number + at)) is some(changed) {
+    saved.undo()
+    for at, source in moved { put_back(source, stage.aside(at)) }
+    fail io.error(request.sources[changed], :changed)
+  }
+
+  saved.keep()
+  for at, source in moved { remove_source(source, found[at], stage.aside(at)) }
+  (checked, plan)
 }
 
 fn metadata(path: Path) -> Metadata {

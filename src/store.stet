@@ -79,6 +79,11 @@ fn read_manifest(folder: StoreFolder, number: Size) -> Manifest {
 pub fn Snapshot.release(self) { @pin.unlock() }
 
 pub fn Snapshot.last_sequence(self) -> Sequence {
+  claim result >= @manifest.last_sequence
+  claim every logged: Sequence {
+    if @log.has_sequence(logged) { result >= logged }
+  }
+
   max(@manifest.last_sequence, @log.last_sequence() else 0)
 }
 
@@ -98,6 +103,12 @@ pub fn take_turn(folder: StoreFolder) -> Turn {
 }
 
 pub fn Turn.write(edit self, batch: Batch) {
+  // A write is later than every load and write before it.
+  claim if succeeds {
+    @state.last_sequence() > (old @state).last_sequence()
+      and @state.log.has_sequence(@state.last_sequence())
+  }
+
   @state.log.add(batch, @state.last_sequence() + 1, record => {
     @appender.add(record)
     @appender.sync()
@@ -112,8 +123,24 @@ pub data Change {
   flushed: Unflushed?,  // the whole memtable, if the layout has taken it in
 }
 
+// Whether no sequence number or table number could be given out again after the change.
+spec fn Change.follows(self, state: Snapshot) -> Bool {
+  @next_table_number >= state.manifest.next_table_number
+    and @last_sequence >= state.manifest.last_sequence
+    and if @flushed is some(memtable) {
+      @last_sequence >= state.last_sequence()
+        and state.manifest.next_table_number <= memtable.number < @next_table_number
+    } else {
+      true
+    }
+}
+
 // Makes the change, and ends the turn.
-pub fn Turn.commit(take self, change: Change) { @save(change).keep() }
+pub fn Turn.commit(take self, change: Change) {
+  proved require change.follows(@state)
+
+  @save(change).keep()
+}
 
 // A change that's durable, but that no other command has seen, since its turn hasn't ended.
 pub unique type SavedChange { turn: Turn, manifest: Manifest, manifest_number: Size }
@@ -121,6 +148,8 @@ pub unique type SavedChange { turn: Turn, manifest: Manifest, manifest_number: S
 // Makes the change by saving one manifest. Any new tables, apart from the flushed one, have to be
 // durable already.
 pub fn Turn.save(take self, change: Change) -> SavedChange {
+  proved require change.follows(@state)
+
   folder = @state.folder
   var next = Manifest {
     ..@state.manifest,

@@ -77,7 +77,17 @@ fn has_header_after(contents: [u8], at: Size, name: Str) -> Bool {
 
 pub fn WriteLog.size(self) -> Size { @contents.size }
 
-pub fn WriteLog.last_sequence(self) -> Sequence? { @records.last()?.sequence }
+pub fn WriteLog.last_sequence(self) -> Sequence? {
+  claim (result is none) == @records.is_empty()
+  claim if result is some(last) { @has_sequence(last) }
+  claim every record in @records { result is some(last) and record.sequence <= last }
+
+  @records.max_by(record => record.sequence)?.sequence
+}
+
+pub spec fn WriteLog.has_sequence(self, sequence: Sequence) -> Bool {
+  any record in @records { record.sequence == sequence }
+}
 
 // Adds a record once `save` has appended its bytes to the file.
 pub fn WriteLog.add<E>(edit self, batch: Batch, sequence: Sequence, save: fn([u8]) fails E) {
