@@ -107,6 +107,12 @@ fn merge(snapshot: Snapshot, job: Job, stage: Staging) -> List<Summary> {
 
 // A deletion has to be kept while there may be an older row for it to hide.
 fn may_have(beneath: [Run], key: [u8]) -> Bool {
+  claim every run in beneath {
+    every piece in run.pieces {
+      if piece.covers(key) { result }
+    }
+  }
+
   range = keys.between(key, key)
   beneath.any(run => not run.within(range).is_empty())
 }
