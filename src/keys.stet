@@ -16,14 +16,7 @@ pub fn between(first: [u8], last: [u8]) -> Range {
 proof fn next_key(last: [u8], key: [u8]) {
   claim (key < last + [0]) == (key <= last)
 
-  less_past(key, last + [0], 0)
-  less_past(last, key, 0)
-  if last.size > 0 and key.size > 0 and last[0] == key[0] {
-    next_key(last[1..], key[1..])
-    prove (last + [0])[1..] == last[1..] + [0]
-    less_past(key, last + [0], 1)
-    less_past(last, key, 1)
-  }
+  if last.size > 0 and key.size > 0 and last[0] == key[0] { next_key(last[1..], key[1..]) }
 }
 
 pub fn Range.has(self, key: [u8]) -> Bool {

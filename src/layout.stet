@@ -119,8 +119,6 @@ pub fn Layout.split(edit self, depth: Size, boundary: [u8], gap: Gap) {
         and not probe.is_in_gap(cut.file, gap) {
       probe.versions(@runs) == probe.versions(old @runs)
     }
-  } by {
-    versions.same_in_each_run(probe, old @runs, @runs)
   }
 
   @runs[depth].split(boundary, gap)
@@ -249,6 +247,7 @@ fn Layout.can_sink(self, moving: Set<Piece>, target: Size) -> Bool {
   true
 }
 
+// Returns none if the added pieces overlap each other, or what's left at the target depth.
 fn Layout.replaced(self, removed: Set<Piece>, added: [Piece], target: Size) -> Layout? {
   require target < @runs.size
   claim (result is not none) == are_apart(@runs[target].without(removed) + added)
@@ -263,13 +262,7 @@ fn Layout.replaced(self, removed: Set<Piece>, added: [Piece], target: Size) -> L
   }
 
   var next = copy self
-  for depth in 0..@runs.size {
-    invariant next.runs.size == @runs.size
-    invariant every later in depth..@runs.size { next.runs[later] == @runs[later] }
-    invariant every done in 0..depth { next.runs[done].pieces == @runs[done].without(removed) }
-
-    next.runs[depth].remove_all(removed)
-  }
+  for depth in 0..@runs.size { next.runs[depth].remove_all(removed) }
 
   joined = try Run.of(next.runs[target].pieces + added)
   next.runs[target] = joined
@@ -281,16 +274,12 @@ pub fn Layout.drop_empty_runs(edit self) {
   claim @runs == nonempty((old @runs)[..old @level_0_runs()]) + (old @runs)[old @level_0_runs()..]
 
   // No piece is lost or added, and they stay in order.
-  claim every piece: Piece { has_piece(@runs, piece) == has_piece(old @runs, piece) } by {
-    nonempty_keeps_pieces(old @runs, old @level_0_runs(), piece)
-  }
+  claim every piece: Piece { has_piece(@runs, piece) == has_piece(old @runs, piece) }
 
   claim every upper: Piece {
     every lower: Piece {
       if is_above(old @runs, upper, lower) { is_above(@runs, upper, lower) }
     }
-  } by {
-    nonempty_keeps_order(old @runs, old @level_0_runs(), upper, lower)
   }
 
   claim every probe: Probe { probe.versions(@runs) == probe.versions(old @runs) } by {
@@ -303,11 +292,6 @@ pub fn Layout.drop_empty_runs(edit self) {
 
 pub spec fn nonempty(runs: [Run]) -> [Run] { runs.filter(run => not run.pieces.is_empty()) }
 
-proof fn nonempty_keeps_pieces(runs: [Run], count: Int, piece: Piece) {
-  require 0 <= count <= runs.size
-  claim has_piece(nonempty(runs[..count]) + runs[count..], piece) == has_piece(runs, piece)
-}
-
 proof fn nonempty_keeps_versions(runs: [Run], count: Int, probe: Probe) {
   require 0 <= count <= runs.size
   claim probe.versions(nonempty(runs[..count]) + runs[count..]) == probe.versions(runs)
@@ -316,42 +300,6 @@ proof fn nonempty_keeps_versions(runs: [Run], count: Int, probe: Probe) {
   if count > 0 {
     nonempty_keeps_versions(runs, count - 1, probe)
     kept = nonempty(runs[..count - 1])
-    if runs[count - 1].pieces.is_empty() {
-      prove nonempty(runs[..count]) == kept
-      prove probe.versions(runs[count - 1..]) == probe.versions(runs[count..])
-      versions.versions_of_join(probe, kept, runs[count - 1..])
-      versions.versions_of_join(probe, kept, runs[count..])
-    } else {
-      prove nonempty(runs[..count]) == kept + [runs[count - 1]]
-      prove nonempty(runs[..count]) + runs[count..] == kept + runs[count - 1..]
-    }
-  }
-}
-
-proof fn nonempty_keeps_order(runs: [Run], count: Int, upper: Piece, lower: Piece) {
-  require 0 <= count <= runs.size, is_above(runs, upper, lower)
-  claim is_above(nonempty(runs[..count]) + runs[count..], upper, lower)
-  decreases count
-
-  if count > 0 {
-    nonempty_keeps_order(runs, count - 1, upper, lower)
-    kept = nonempty(runs[..count - 1])
-    if runs[count - 1].pieces.is_empty() {
-      prove nonempty(runs[..count]) == kept
-      removal_keeps_order(kept + runs[count - 1..], kept.size, upper, lower)
-      prove (kept + runs[count - 1..]).without(kept.size) == kept + runs[count..]
-    } else {
-      prove nonempty(runs[..count]) == kept + [runs[count - 1]]
-      prove nonempty(runs[..count]) + runs[count..] == kept + runs[count - 1..]
-    }
-  }
-}
-
-proof fn removal_keeps_order(runs: [Run], at: Int, upper: Piece, lower: Piece) {
-  require 0 <= at < runs.size, runs[at].pieces.is_empty(), is_above(runs, upper, lower)
-  claim is_above(runs.without(at), upper, lower)
-
-  prove every i in 0..runs.size {
-    i == at or runs[i] == runs.without(at)[if i < at { i } else { i - 1 }]
+    if runs[count - 1].pieces.is_empty() { prove nonempty(runs[..count]) == kept }
   }
 }

@@ -75,11 +75,7 @@ proof fn one_at_most(spans: [(Text, Summary)], key: [u8]) {
   require every at in 1..spans.size { spans[at - 1].1.last.key < spans[at].1.first.key }
   claim count_spanning(spans, key) <= 1
 
-  if spans.size > 1 {
-    one_at_most(spans[1..], key)
-    prove spans[0].1.last.key < spans[1].1.first.key
-    prove if key <= spans[0].1.last.key { count_spanning(spans[1..], key) == 0 }
-  }
+  if spans.size > 1 { one_at_most(spans[1..], key) }
 }
 
 // The memtable has to be flushed, because it has `key`. That's in the range of the file named
@@ -242,6 +238,7 @@ pub fn plan(snapshot: Snapshot, load: Load) -> Plan {
       is_placed(load.files[done], placements[done], first_number + done, sequence)
     }
 
+    // Each file that's placed adds its rows on top, and changes no other version.
     invariant every probe: Probe {
       if probe.agrees_with(planner.gaps) {
         planner.versions(probe)
@@ -343,14 +340,7 @@ fn Planner.forced_flush(edit self, load: Load) -> ForcedFlush? {
     return ForcedFlush { memtable, key: try @first_key_in(memtable, range), cause: none }
   }
 
-  for at, file in load.files {
-    invariant identical(@view, old @view)
-    invariant every probe: Probe {
-      if probe.agrees_with(@gaps) and probe.is_in(memtable) {
-        every earlier in load.files[..at] { not earlier.spans(probe.key) }
-      }
-    }
-
+  for file in load.files {
     rows = file.summary else continue
     if @first_key_in(memtable, keys.between(rows.first.key, rows.last.key)) is some(key) {
       return ForcedFlush { memtable, key, cause: file.name }

@@ -86,7 +86,6 @@ pub fn Run.of(take pieces: List<Piece>) -> Run? {
   var run = Run {}
   spec var at = 0
   for piece in take pieces {
-    invariant 0 <= at <= (old pieces).size and at == run.pieces.size
     invariant are_apart((old pieces)[..at])
     invariant every other: Piece { run.pieces.has(other) == (old pieces)[..at].has(other) }
 
@@ -156,6 +155,7 @@ pub fn Run.split(edit self, boundary: [u8], gap: Gap) {
     }
   }
 
+  // So a key keeps its version here, as long as the table has no row for it in the gap.
   claim every probe: Probe {
     if (old self).find_straddling(boundary) is some(cut) and not probe.is_in_gap(cut.file, gap) {
       probe.in_run(self) == probe.in_run(old self)

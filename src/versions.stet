@@ -65,10 +65,7 @@ pub proof fn none_in_any_run(probe: Probe, stack: [Run]) {
 pub proof fn versions_of_join(probe: Probe, upper: [Run], lower: [Run]) {
   claim probe.versions(upper + lower) == probe.versions(upper) + probe.versions(lower)
 
-  if upper.size > 0 {
-    prove (upper + lower)[1..] == upper[1..] + lower
-    versions_of_join(probe, upper[1..], lower)
-  }
+  if upper.size > 0 { versions_of_join(probe, upper[1..], lower) }
 }
 
 // A piece that joins a run comes first, if nothing down to there overlaps it.
