@@ -32,7 +32,8 @@
   name is removed, and then only if it's on another disk, or the load is killed or its disk fails.
 - A load that's killed, or whose disk fails as it commits, may have taken effect, which `levels`
   shows. A file that's still at its old name may then be the store's table too. Remove it or load it
-  again, but don't write into it.
+  again, but don't write into it. If one was written into during that very load, its table may be
+  left damaged, or the load's other files may have to be built again.
 - A write that wasn't reported as done may or may not be kept, even if a reader has seen it.
 - Damage to the log's last record can't be told from a torn write, so that record is dropped. Damage
   to any other stops every command on the store.

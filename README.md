@@ -59,24 +59,50 @@ of memory. Writing 3 million rows in random order through the log took 7 s.
 
 ## What's proved, and what's tested
 
-The proofs are about the manifest's *pieces*: each is a table's rows from one key to another.
+The proofs are about the manifest's *pieces*: each is a table's rows from one key to another. A key's
+*versions* are its rows in those pieces, in the order that a read tries them. The proofs can't see
+into files, so they take it as given that two rows which a table calls neighbors have none between
+them. Those about a load or a write are about one that succeeds.
 
-Proved, for every input:
+Proved of a whole load, for every store and set of files:
+- Its rows come before every older version of their keys, so none is placed beneath older data.
+- A replacement leaves no older version inside its range, and every key outside it with exactly the
+  versions that it had. A load that only adds takes none away.
+- It either flushes the whole memtable, or the memtable has no row in a range that it loads or
+  replaces.
+- Its files don't overlap. Each is placed whole, and all get one sequence number, which is later
+  than the manifest's last and than any in the log.
+- It's saved as one change, the one that was planned. The steps that remove a file's old name only
+  run after that.
+
+Proved of the parts:
 - No two pieces overlap in any of levels 1 to 6, or in one run of level 0.
 - A loaded file is placed above every piece that overlaps it, and either at the bottom or directly
-  above one that does. Placing it moves nothing else.
-- Clearing a range leaves no piece on any key inside it, and the same pieces in the same order on
-  every key outside it. The pieces that cross its ends have to be split first, which is checked on
-  every call.
-- Splitting a piece between two rows keeps every key outside that gap on the same file, and brings
-  back no key that was cut away. That the two rows are neighbors in the file is only tested.
-- The step that removes a loaded file's old name only runs after the commit has succeeded.
+  above one that does. That the pieces it could pass were split first is only tested.
+- The search for a range's pieces finds all those that reach into it, in order, and no others.
+- A compaction's commit puts its outputs in place of its inputs, and keeps every other piece, in
+  order. It's refused just when an input is gone or the outputs don't fit.
+- A write gets a later number than the manifest's last and any in the log. No load, flush or
+  compaction asks to turn that counter back, or the one that numbers tables.
+
+Checked as the program runs, on every call:
+- A compaction takes every piece that's in its way. Given that, it's proved that its outputs stay
+  beneath what was above its inputs, and above the older pieces that those overlap.
+- The pieces that cross the ends of a range are split before it's cleared.
+- A block that's read matches its checksum.
 
 The compiler checks that a preview does nothing to files but read, lock and sync them.
 
 The rest is only tested:
-- Reads, flushes, compactions, and how a load puts the steps above together, against a plain map.
-  That test also checks each file's depth from the rows on disk, and each preview against its load.
-- That a change is all or nothing and lasts, under simulated kills, power cuts and failing disks.
-- That commands can run at once, both in simulation and as real processes.
-- That unsorted and damaged files are refused. Checksums are checked on every read.
+- That valid commands succeed, and that the rows which are read, flushed and merged are the right
+  ones, against a plain map. That has empty keys, prefixes, zero and 0xff bytes, open ends and tables
+  of many blocks. Finding a table's neighboring rows is also tested against a plain list.
+- Every line of a preview, each file's exact depth, and that a flush is only forced when it has to
+  be, against a model that works them out from the rows on disk.
+- That a change reaches the disk, is all or nothing and lasts, under simulated kills, power cuts and
+  failing disks.
+- That commands can run at once, both in simulation and as real processes, and that a compaction
+  which loads or flushes overtake changes no read.
+- That a file which is written into or replaced at any moment of its load does the store no harm.
+  NOTES.md says where that ends.
+- That unsorted and damaged files are refused.

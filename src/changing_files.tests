@@ -32,7 +32,7 @@ fn load_during(
 ) -> CommandResult? {
   (result, done) = sim.pause_at_file_operation(
     operation,
-    1m,
+    500ms,  // A command that waited much longer for the lock would say so.
     () => run_command("load db g f --replace --to z {options}"),
     _ => main_host().run_function(() => job() catch e { panic("the job failed: {e}") }),
   )
@@ -108,5 +108,22 @@ test "a file that's written into is loaded whole, or else the load changes nothi
     _ = ok("put db zz 3")
     _ = ok("compact db")
     expect ok("scan db") == rows + lines("zz=3")
+  })
+}
+
+test "no other command sees a load that's then undone, or is undone with it" with scenarios {
+  set_time_limit(120s)
+  with_files(() => {
+    reads_first = each(true, false)
+    result = load_during(each(1..=most_operations), "", () => {
+      Edit.empty.apply()
+      seen: Text? = if reads_first { ok("scan db") } else { none }
+      _ = ok("put db zz 3")
+      if seen is some(rows) and rows != lines(before) {
+        expect rows == lines(tonight) and ok("scan db --to zz") == rows
+      }
+    }) else return
+
+    expect ok("scan db") == lines("{if result.exit_code == 0 { tonight } else { before }} zz=3")
   })
 }

@@ -88,7 +88,7 @@ pub fn Layout.place(edit self, loaded: Piece) -> Size {
       }
     })
 
-  // Each of its rows comes before every older version of its key, and hides nothing else.
+  // Each of its rows comes before every older version of its key, and none of those is lost.
   claim every probe: Probe {
     probe.versions(@runs) == probe.in_piece(loaded) + probe.versions(old @runs)
   }
