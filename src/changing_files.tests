@@ -127,3 +127,15 @@ test "no other command sees a load that's then undone, or is undone with it" wit
     expect ok("scan db") == lines("{if result.exit_code == 0 { tonight } else { before }} zz=3")
   })
 }
+
+test "a job that still has its file open can't write into the store" with scenarios {
+  with_files(() => {
+    main_host().run_function(() => {
+      file = io.open_to_write("f")
+      _ = ok("load db f g")
+      file.write_at(0, io.read("next"))
+    })
+
+    expect ok("scan db") == lines("a=1 b=0 m=1 z=0")
+  })
+}
