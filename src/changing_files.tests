@@ -2,6 +2,7 @@
 import file_details
 import io
 import sim
+import tasks
 import server/scenarios { CommandResult, main_host, power_loss, run_command }
 import ./commands { build_file, failure, files_in, lines, ok, with_store }
 
@@ -137,5 +138,36 @@ test "a job that still has its file open can't write into the store" with scenar
     })
 
     expect ok("scan db") == lines("a=1 b=0 m=1 z=0")
+  })
+}
+
+// Ways for a job to keep hold of f.
+type Hold = open | rename | link | protect_folder
+
+// Takes hold of f if it's still there, and writes through that once the load is over.
+fn Hold.write_later(self) {
+  if not io.exists("f") { return }
+  var handle: io.File? = none
+  match self {
+    :open => handle = io.open_to_write("f")
+    :rename => io.rename("f", "held")
+    :link => file_details.make_hard_link("f", "held")
+    :protect_folder => file_details.chmod(".", 0o555)
+  }
+
+  _ = tasks.sleep(1m)
+  file_details.chmod(".", 0o755)
+  file = handle.take() else io.open_to_write(if self is :protect_folder { "f" } else { "held" })
+  file.write_at(0, io.read("next"))
+  file.sync()
+}
+
+test "once a load is over, nothing that a job held on to reaches the store" with scenarios {
+  set_time_limit(120s)
+  with_files(() => {
+    hold = each(Hold.all)
+    result = load_during(each(1..=most_operations), "", () => hold.write_later()) else return
+    expect ok("scan db") == lines(if result.exit_code == 0 { tonight } else { before })
+    expect files_in("tables").all(name => names_of("db/tables/{name}") == 1)
   })
 }
