@@ -23,11 +23,14 @@
   keys. An older file that only spans those keys is split by reference, and the new one passes.
 - A load forces a flush only if the memtable has a key in a file's range, or in the range to replace.
 - A replacement's files have to be inside its range. To clear a range, load a file with no rows.
-- A file is copied into the store, and then removed, if it's on another disk or has another name.
-  For a symbolic link, only the link is removed.
-- A load fails, and changes nothing, if one of its files is written into before it has lost its old
-  name. That goes by the file's size and time. A job that keeps the file open, or renames or links
-  it during the load, can still write into the store's table later. Checksums only detect that.
+- A file is copied into the store, and then removed, if it's on another disk, has another name or is
+  open for writing. For a symbolic link, only the link is removed.
+- It's also copied if it's renamed, linked or left open during the load, or its name can't be
+  removed. Other commands wait for that copy, which `--copy` avoids. If the copy fails, the load
+  stands, and warns that the file mustn't be written to.
+- A load fails, and changes nothing, if a file is written into while the load still relies on it.
+- A write shows only by the file's size and time. That a file is open shows only on Linux, on a
+  local disk, and to its owner or root. Elsewhere, close it first or use `--copy`.
 - A new file that takes a loaded file's name stays there. It can be lost if it arrives just as the
   name is removed, and then only if it's on another disk, or the load is killed or its disk fails.
 - A load that's killed, or whose disk fails as it commits, may have taken effect, which `levels`

@@ -159,7 +159,7 @@ fn Hold.write_later(self) {
   file_details.chmod(".", 0o755)
   file = handle.take() else io.open_to_write(if self is :protect_folder { "f" } else { "held" })
   file.write_at(0, io.read("next"))
-  file.sync()
+  file.sync() catch io.Error { reason: :missing, .. } {}  // A file with no name can't be synced.
 }
 
 test "once a load is over, nothing that a job held on to reaches the store" with scenarios {
@@ -167,7 +167,21 @@ test "once a load is over, nothing that a job held on to reaches the store" with
   with_files(() => {
     hold = each(Hold.all)
     result = load_during(each(1..=most_operations), "", () => hold.write_later()) else return
+    expect result.exit_code == 0 or result == failure(4, "f: no such file or folder")
     expect ok("scan db") == lines(if result.exit_code == 0 { tonight } else { before })
     expect files_in("tables").all(name => names_of("db/tables/{name}") == 1)
+  })
+}
+
+test "a table that can't be parted from its old name is loaded with a warning" with scenarios {
+  with_store(() => {
+    build_file("f", "a={"1".repeat(100_000)}")
+    main_host().run_function(() => file_details.chmod(".", 0o555))
+    main_host().edit_disk((edit disk) => disk.free_bytes = 50_000)
+    result = run_command("load db f")
+    expect result.exit_code == 0 and ok("verify db") == "ok: 1 key\n"
+    expect result.stderr.starts_with(
+      "strata: warning: f is the store's table, and mustn't be written to"
+    )
   })
 }

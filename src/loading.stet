@@ -79,12 +79,15 @@ fn adopt(folder: StoreFolder, request: Request, stage: Staging) -> (Load, Plan) 
   // A table can be overwritten through its old name until that's gone, so it's checked once more.
   moved: [Path] = if request.keeps_sources { [] } else { request.sources }
   for at, source in moved { set_aside(source, found[at], stage.aside(at)) }
-  if find_changed(staged, at => folder.file(:sorted, first_number + at)) is some(changed) {
+  installed = List.filled_by(staged.size, at => folder.file(:sorted, first_number + at))
+  copied = copy_exposed(moved, installed, stage)
+  if find_changed(staged, at => installed[at]) is some(changed) {
     saved.undo()
     for at, source in moved { put_back(source, stage.aside(at)) }
     fail io.error(request.sources[changed], :changed)
   }
 
+  for at in copied { io.rename(stage.file(at), installed[at]) }
   saved.keep()
   for at, source in moved { remove_source(source, found[at], stage.aside(at)) }
   (checked, plan)
@@ -118,11 +121,11 @@ fn inspect(folder: StoreFolder, source: Path) -> Metadata {
 }
 
 // Gives the file a second name in the store, where it can. The first is kept until the commit, so
-// that a load that fails takes nothing away. A file that has other names is copied, since it could
-// be overwritten through them. Returns what the staged file has to go on matching.
+// that a load that fails takes nothing away. A file that has other names or is open for writing
+// is copied, since it could be overwritten. Returns what the staged file has to go on matching.
 fn take_in(source: Path, found: Metadata, staged: Path, keeps_source: Bool) -> Metadata {
   can_link = not keeps_source and found.kind is :file and found.links == 1
-  if can_link and link(source, staged) {
+  if can_link and io.is_open_for_writing(source) != true and link(source, staged) {
     if not is_unchanged(staged, found) { fail io.error(source, :changed) }
     io.sync(staged)
     found
@@ -136,10 +139,10 @@ fn take_in(source: Path, found: Metadata, staged: Path, keeps_source: Bool) -> M
   }
 }
 
-// Returns false if the disk can't link these two names.
+// Returns false if the disk can't link these two names, or the source has gone.
 fn link(source: Path, staged: Path) -> Bool {
   file_details.make_hard_link(source, staged) catch io.Error {
-    reason: :cross_device | :unsupported | :denied | :read_only,
+    reason: :cross_device | :unsupported | :denied | :read_only | :missing,
     ..,
   } {
     return false
@@ -162,6 +165,34 @@ fn set_aside(source: Path, found: Metadata, aside: Path) {
   // A name that can't be moved, as on another disk, is left for `remove_source`.
   io.rename(source, aside, durable: false) catch io.Error(_) {}
   if not is_unchanged(aside, found) { put_back(source, aside) }
+}
+
+// Stages a copy of each table that another program could still write into, to take its place.
+// Returns their positions.
+fn copy_exposed(sources: [Path], installed: [Path], stage: Staging) -> List<Size> {
+  var copied = List<Size>()
+  for at, source in sources {
+    if not is_exposed(installed[at], stage.aside(at)) { continue }
+    io.copy_file(installed[at], stage.file(at)) catch e {
+      // `busy` means that it has changed, and then the load is undone.
+      if e.reason is not :busy {
+        failures.warn("{source.display()} is the store's table, and mustn't be written to: {e}")
+      }
+
+      continue
+    }
+
+    copied.push(at)
+  }
+
+  copied
+}
+
+// The names are counted first, since a file that has none outside the store can't be opened again.
+fn is_exposed(path: Path, aside: Path) -> Bool {
+  now = metadata(path)
+  is_aside = file_details.metadata(aside, follow: false)?.is_same_file(now) else false
+  now.links > 1 + Int(is_aside) or io.is_open_for_writing(path) == true
 }
 
 fn put_back(source: Path, aside: Path) {

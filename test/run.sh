@@ -30,6 +30,11 @@ for link in 'ln' 'ln -s'; do
   expect_equal "$("$PROGRAM" get db c)" "$link"
 done
 
+# So is one that's still open for writing.
+printf 'c\topen\n' | "$PROGRAM" build open.sst
+{ "$PROGRAM" load db open.sst > /dev/null; echo overwritten >&3; } 3>> open.sst
+expect_equal "$("$PROGRAM" get db c)" open
+
 # Arguments may be any bytes.
 "$PROGRAM" put db "$(printf '\377')" ''
 expect_equal "$("$PROGRAM" scan db --from '\xff')" "$(printf '\\xff\t')"
