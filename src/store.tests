@@ -22,3 +22,20 @@ test "readers that keep overlapping don't keep a write out" with scenarios {
     })
   })
 }
+
+test "however busy the store is kept, every command gets its turn" with scenarios {
+  command =
+    each("put db a 1", "load db f", "load db f --preview", "flush db", "compact db", "scan db")
+  are_shared: List<Bool> =
+    each([false], [true, true], [true, false], [false, false], [true, true, true, false])
+  with_store(() => {
+    _ = ok("put db a 0")
+    build_file("f", "a=1")
+    main_host().run_function(() => {
+      _ = tasks.all(
+        () => tasks.map_index(are_shared.size, at => keep_busy(are_shared[at], 30ms * at)),
+        () => expect start_command(command).wait_for_exit(5s) == 0,
+      )
+    })
+  })
+}
