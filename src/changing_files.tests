@@ -6,7 +6,7 @@ import tasks
 import server/scenarios { CommandResult, main_host, power_loss, run_command }
 import ./commands { build_file, failure, files_in, lines, ok, with_store }
 
-const most_operations = 220
+const most_operations = 260
 
 const before = "a=0 b=0 m=0 z=0"
 const tonight = "a=1 m=1 z=0"

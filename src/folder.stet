@@ -45,6 +45,15 @@ pub fn StoreFolder.keep_only(self, kind: Kind, kept: Set<Size>) {
 
 // Every command holds this lock only briefly: alone to change the store, or shared to read it.
 pub fn StoreFolder.lock(self, shared: Bool = false) -> io.Lock {
+  // Locks don't serve their waiters in order. So a command holds a gate while it waits, which keeps
+  // later ones from getting in ahead of it. There's none until the store has been made.
+  _gate: io.Lock? = io.lock("{@subfolder(:manifest)}/", shared: shared) catch io.Error {
+    reason: :missing | :not_folder,
+    ..,
+  } {
+    none
+  }
+
   io.lock("{@path}/", shared: shared) catch io.Error { reason: :missing | :not_folder, .. } {
     fail @not_a_store()
   }
