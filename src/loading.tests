@@ -1,4 +1,4 @@
-import server/scenarios { main_host, read_file_bytes, run_command, write_file }
+import server/scenarios { main_host, read_file_bytes, run_command, start_command, write_file }
 import ./commands { all_files, build_file, bytes_of, failure, files_in, lines, ok, with_store }
 
 test "a load moves its files to the bottom, byte for byte, under one number" with scenarios {
@@ -232,5 +232,15 @@ test "a file stays above an older deletion, even one that's compacted away next"
       "loaded as sequence 39",
     ]
     expect ok("scan db") == lines("a=1")
+  })
+}
+
+test "a load that's done exits with 0, even if its report can't be printed" with scenarios {
+  with_store(() => {
+    build_file("f", "a=1")
+    process = start_command("load db f")
+    process.close_output()
+    expect process.wait_for_exit(1m) == 0 and ok("scan db") == lines("a=1")
+    expect process.stderr().starts_with("strata: warning: the load is done")
   })
 }

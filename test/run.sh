@@ -35,6 +35,13 @@ printf 'c\topen\n' | "$PROGRAM" build open.sst
 { "$PROGRAM" load db open.sst > /dev/null; echo overwritten >&3; } 3>> open.sst
 expect_equal "$("$PROGRAM" get db c)" open
 
+# A load that's done succeeds, even if there's no room for its report.
+if [ -c /dev/full ]; then
+  printf 'c\tunreported\n' | "$PROGRAM" build night.sst
+  "$PROGRAM" load db night.sst > /dev/full 2> warning
+  grep -q 'the load is done, but its report was lost' warning
+fi
+
 # Arguments may be any bytes.
 "$PROGRAM" put db "$(printf '\377')" ''
 expect_equal "$("$PROGRAM" scan db --from '\xff')" "$(printf '\\xff\t')"
