@@ -43,6 +43,7 @@
 - A batch of writes is held in memory, so a large `write` needs `--batch`.
 - There's no background process. The write that fills the log flushes it, and does any compaction
   that's due, before it exits. A load only compacts if it leaves level 0 more than 32 runs deep.
-- If that upkeep fails, the command warns and exits with 0, since its own change is saved.
+- If that upkeep fails, or a load can't print its report, the command warns and exits with 0, since
+  its own change is saved.
 - Clipped rows take up space until their file is compacted or wholly dropped. A file that a reader
   still needed is removed by a later flush, load or compaction.

@@ -130,7 +130,10 @@ fn load(folder: StoreFolder, files: [cli.File], options: LoadOptions) {
   }
 
   (checked, plan) = loading.load(folder, request)
-  print(reports.plan(checked, plan) + "loaded as sequence {plan.change.last_sequence}\n") catch e {
+  summary = reports.plan(checked, plan) + "loaded as sequence {plan.change.last_sequence}\n"
+
+  // Unlike `print`, this doesn't change the exit code if the output is lost.
+  io.write_stdout(summary) catch e {
     failures.warn("the load is done, but its report was lost: {e}")
   }
 }
