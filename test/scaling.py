@@ -42,6 +42,16 @@ def write_rows(size):
     return strata("write", "db", "--batch", "1", input=b"".join(row(f"{n:05}") for n in range(size)))
 
 
+def scan_split_table(size):
+    strata("init", "db")
+    strata("build", "old", input=b"".join(row(f"{n:05}/{m}") for n in range(size) for m in range(10)))
+    strata("load", "db", "old")
+    for n in range(size):
+        strata("build", f"{n}.sst", input=row(f"{n:05}/x"))
+    strata("load", "db", *(f"{n}.sst" for n in range(size)))
+    return strata("scan", "db")
+
+
 def in_new_folder(work, size):
     with tempfile.TemporaryDirectory(dir=".") as folder:
         os.chdir(folder)
@@ -52,7 +62,7 @@ def in_new_folder(work, size):
 
 
 failures = []
-for work in [write_rows]:
+for work in [write_rows, scan_split_table]:
     growth = in_new_folder(work, LARGE) / in_new_folder(work, SMALL)
     if growth > MOST_GROWTH:
         failures.append(f"{work.__name__} took {growth:.1f} times the work")
