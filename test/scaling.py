@@ -52,6 +52,15 @@ def scan_split_table(size):
     return strata("scan", "db")
 
 
+def flush_above_small_files(size):
+    strata("init", "db", "--memtable-bytes", "1", "--table-bytes", str(300 * size))
+    for n in range(size):
+        strata("build", f"{n}.sst", input=row(f"{n:05}"))
+    for _ in range(6):
+        strata("load", "db", "--copy", *(f"{n}.sst" for n in range(size)))
+    return strata("flush", "db")
+
+
 def in_new_folder(work, size):
     with tempfile.TemporaryDirectory(dir=".") as folder:
         os.chdir(folder)
@@ -62,7 +71,7 @@ def in_new_folder(work, size):
 
 
 failures = []
-for work in [write_rows, scan_split_table]:
+for work in [write_rows, scan_split_table, flush_above_small_files]:
     growth = in_new_folder(work, LARGE) / in_new_folder(work, SMALL)
     if growth > MOST_GROWTH:
         failures.append(f"{work.__name__} took {growth:.1f} times the work")
