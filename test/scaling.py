@@ -4,9 +4,9 @@
 Work is the bytes that a command reads and writes, which doesn't depend on the machine's speed.
 """
 import os
+import shutil
 import subprocess
 import sys
-import tempfile
 
 PROGRAM = os.environ["PROGRAM"]
 SMALL, LARGE = 100, 400
@@ -32,47 +32,70 @@ def strata(*arguments, input=b""):
     return bytes_moved() - before
 
 
-def row(key):
+def key(number, suffix):
     """Long keys make for large indexes and manifests, even in a small store."""
-    return key.encode().ljust(1000, b".") + b"\tvalue\n"
+    return f"{number:05}/{suffix}".ljust(1000, ".")
 
 
-def write_rows(size):
-    strata("init", "db")
-    return strata("write", "db", "--batch", "1", input=b"".join(row(f"{n:05}") for n in range(size)))
+def rows(size, suffix):
+    return [f"{key(n, suffix)}\tvalue\n".encode() for n in range(size)]
 
 
-def scan_split_table(size):
-    strata("init", "db")
-    strata("build", "old", input=b"".join(row(f"{n:05}/{m}") for n in range(size) for m in range(10)))
-    strata("load", "db", "old")
-    for n in range(size):
-        strata("build", f"{n}.sst", input=row(f"{n:05}/x"))
-    strata("load", "db", *(f"{n}.sst" for n in range(size)))
-    return strata("scan", "db")
+def files(size):
+    return [f"{n}.sst" for n in range(size)]
 
 
-def flush_above_small_files(size):
-    strata("init", "db", "--memtable-bytes", "1", "--table-bytes", str(300 * size))
-    for n in range(size):
-        strata("build", f"{n}.sst", input=row(f"{n:05}"))
+# Each of these makes a store whose parts are many in one way.
+def long_log(store, size):
+    strata("init", store)
+    strata("write", store, "--batch", "1", input=b"".join(rows(size, "x")))
+
+
+def split_table(store, size):
+    strata("init", store)
+    strata("build", "old", input=b"".join(sorted(sum((rows(size, m) for m in range(10)), []))))
+    strata("load", store, "old")
+    strata("load", store, "--copy", *files(size))
+
+
+def small_files(store, size):
+    strata("init", store, "--memtable-bytes", "1", "--table-bytes", str(300 * size))
     for _ in range(6):
-        strata("load", "db", "--copy", *(f"{n}.sst" for n in range(size)))
-    return strata("flush", "db")
+        strata("load", store, "--copy", *files(size))
 
 
-def in_new_folder(work, size):
-    with tempfile.TemporaryDirectory(dir=".") as folder:
-        os.chdir(folder)
-        try:
-            return work(size)
-        finally:
-            os.chdir("..")
+def commands(store, size):
+    """Each command's arguments and input, by name."""
+    replace = ["--replace", "--from", "0", "--to", "1"]
+    batch = "1" if store is not small_files else str(size)  # There, every batch is a flush.
+    return {
+        "get": (["get", "db", key(0, "x")], b""),
+        "write": (["write", "db", "--batch", batch], b"".join(rows(size, "y"))),
+        "load": (["load", "db", "--copy", *files(size)], b""),
+        "replace": (["load", "db", "--copy", *files(size), *replace], b""),
+        "preview": (["load", "db", "--preview", *files(size)], b""),
+        **{name: ([name, "db"], b"") for name in ["scan", "levels", "verify", "flush", "compact"]},
+    }
 
 
-failures = []
-for work in [write_rows, scan_split_table, flush_above_small_files]:
-    growth = in_new_folder(work, LARGE) / in_new_folder(work, SMALL)
-    if growth > MOST_GROWTH:
-        failures.append(f"{work.__name__} took {growth:.1f} times the work")
-assert not failures, failures
+def work_by_case(size):
+    for name, contents in zip(files(size), rows(size, "x")):
+        strata("build", name, input=contents)
+    work = {}
+    for store in [long_log, split_table, small_files]:
+        store("start", size)
+        for name, (arguments, input) in commands(store, size).items():
+            shutil.copytree("start", "db")
+            work[f"{name} of {store.__name__}"] = strata(*arguments, input=input)
+            shutil.rmtree("db")
+        shutil.rmtree("start")
+    return work
+
+
+small, large = work_by_case(SMALL), work_by_case(LARGE)
+too_slow = {
+    case: round(large[case] / work, 1)
+    for case, work in small.items()
+    if large[case] > MOST_GROWTH * work
+}
+assert not too_slow, too_slow
