@@ -1,4 +1,5 @@
 // A store on disk. Readers take a Snapshot of it, and writers take a Turn.
+import file_details
 import file_trees
 import io
 import ./failures { Damaged, Refused }
@@ -51,8 +52,11 @@ pub fn snapshot(folder: StoreFolder) -> Snapshot {
 }
 
 // The caller has to hold the store's lock.
-fn read_snapshot(folder: StoreFolder) -> Snapshot {
+fn read_snapshot(folder: StoreFolder, take since: Bookmark? = none) -> Snapshot {
   manifest_number = folder.numbers(:manifest).max() else fail folder.not_a_store()
+  if take since is some(bookmark) and bookmark.resume(manifest_number) is some(state) {
+    return state
+  }
 
   // A command that was killed may have left a manifest that shows but isn't synced. Once anyone has
   // seen it, or written after it, a power cut mustn't undo it.
@@ -90,9 +94,9 @@ pub fn Snapshot.last_sequence(self) -> Sequence {
 // The sole right to change the store, until it's dropped.
 pub unique type Turn { pub readonly state: Snapshot, appender: io.Appender, lock: io.Lock }
 
-pub fn take_turn(folder: StoreFolder) -> Turn {
+pub fn take_turn(folder: StoreFolder, take since: Bookmark? = none) -> Turn {
   lock = folder.lock()
-  state = read_snapshot(folder)
+  state = read_snapshot(folder, since)
 
   // A writer that was killed may have left a torn record, or a whole one that isn't synced. Those
   // are settled first, so that only the log's last record can ever be torn.
@@ -113,6 +117,28 @@ pub fn Turn.write(edit self, batch: Batch) {
     @appender.add(record)
     @appender.sync()
   })
+}
+
+// The store as a turn left it, which saves the next turn from reading all of it again.
+pub unique type Bookmark { state: Snapshot }
+
+pub fn Turn.into_bookmark(take self) -> Bookmark {
+  @state.release()
+  Bookmark { state: take @state }
+}
+
+// Under one manifest, all that changes is that the log grows. Returns none if more has changed.
+fn Bookmark.resume(take self, manifest_number: Size) -> Snapshot? {
+  var state = take @state
+  current = try file_details.metadata(state.folder.file(:manifest, manifest_number), follow: true)
+  if not current.is_same_file(file_details.metadata_of(state.pin)) { return none }
+
+  log_path = state.folder.file(:log, state.manifest.log_number)
+  log_file = io.open(log_path) catch io.Error { reason: :missing, .. } { return none }
+  added_size = try Size.of(log_file.size() - state.log.size())
+  state.log.read_on(try log_file.read_exact(state.log.size(), added_size))
+  state.pin.lock(shared: true)
+  state
 }
 
 // What a turn changes in the manifest.

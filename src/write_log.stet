@@ -24,32 +24,52 @@ type Record { sequence: Sequence, start: Size, end: Size, checksum: u32 }
 pub type WriteLog {
   name: Text,
   contents: List<u8>,  // without any torn end
-  records: List<Record>,
+  records: List<Record> = [],
+  highest_sequence: Sequence = 0,
 }
+  claim every record in @records { record.sequence <= @highest_sequence }
+  claim if @records.is_empty() { @highest_sequence == 0 } else { @has_sequence(@highest_sequence) }
 
 pub fn parse(take contents: List<u8>, name: Str) -> WriteLog {
-  var records = List<Record>(), at = 0
-  while at < contents.size {
-    record = read_header(contents, at, name)
-    if record is some(whole) and crc.crc32c(0, contents[whole.start..whole.end]) == whole.checksum {
-      records.push(whole)
+  var log = WriteLog { name, contents }
+  log.find_records(0)
+  log
+}
+
+// Takes in the bytes that the file has after `size()`.
+pub fn WriteLog.read_on(edit self, added: [u8]) {
+  start = @size()
+  @contents.extend(added)
+  @find_records(start)
+}
+
+fn WriteLog.find_records(edit self, start: Size) {
+  var at = start
+  while at < @contents.size {
+    record = read_header(@contents, at, @name)
+    if record is some(whole)
+        and crc.crc32c(0, @contents[whole.start..whole.end]) == whole.checksum {
+      @push(whole)
       at = whole.end
       continue
     }
 
     is_last = match record {
-      some(torn) => torn.end == contents.size
-      none => not has_header_after(contents, at, name)
+      some(torn) => torn.end == @contents.size
+      none => not has_header_after(@contents, at, @name)
     }
 
     if not is_last {
-      fail Damaged { file: name, problem: "the record at byte {at} is damaged" }
+      fail Damaged { file: @name, problem: "the record at byte {at} is damaged" }
     }
 
-    contents.truncate(at)
+    @contents.truncate(at)
   }
+}
 
-  WriteLog { name, contents, records }
+fn WriteLog.push(edit self, record: Record) {
+  @records.push(record)
+  @highest_sequence = max(@highest_sequence, record.sequence)
 }
 
 // The checksum covers where the header belongs, so that bytes from elsewhere can't pass for one.
@@ -82,7 +102,7 @@ pub fn WriteLog.last_sequence(self) -> Sequence? {
   claim if result is some(last) { @has_sequence(last) }
   claim every record in @records { result is some(last) and record.sequence <= last }
 
-  @records.max_by(record => record.sequence)?.sequence
+  if @records.is_empty() { none } else { @highest_sequence }
 }
 
 pub spec fn WriteLog.has_sequence(self, sequence: Sequence) -> Bool {
@@ -100,7 +120,7 @@ pub fn WriteLog.add<E>(edit self, batch: Batch, sequence: Sequence, save: fn([u8
 
   start = @size() + header_size
   @contents.extend(record)
-  @records.push(Record { sequence, start, end: @size(), checksum })
+  @push(Record { sequence, start, end: @size(), checksum })
 }
 
 // The latest row for each key, as the bytes of a table. A flush saves them as they are.
