@@ -244,3 +244,15 @@ test "a load that's done exits with 0, even if its report can't be printed" with
     expect process.stderr().starts_with("strata: warning: the load is done")
   })
 }
+
+test "files that are loaded one inside another read back in order, however deep" with scenarios {
+  with_store(() => {
+    for depth in 0..8 {
+      build_file("f", "a{depth}={depth} b{7 - depth}={depth}")
+      expect ok("load db f").contains("place f -> L6")
+    }
+
+    expect ok("scan db")
+      == lines("a0=0 a1=1 a2=2 a3=3 a4=4 a5=5 a6=6 a7=7 b0=7 b1=6 b2=5 b3=4 b4=3 b5=2 b6=1 b7=0")
+  })
+}

@@ -9,6 +9,9 @@ import ./runs { Piece, Run }
 import ./store { Snapshot }
 import ./tables { Position, Table }
 
+// This is for each run, and a merge may have 38 of those.
+const most_parked_tables = 4
+
 // A memtable's bytes, and the number that a flush would save them under.
 pub data Unflushed { number: Size, contents: List<u8> }
 
@@ -51,8 +54,15 @@ pub fn View.open(self, piece: Piece) -> Table {
   opened
 }
 
-// Reads one run's rows in order, with one table open at a time.
-type RunReader { pieces: [Piece], source: Table, position: Position, depth: Size }
+// Reads one run's rows in order.
+type RunReader {
+  pieces: [Piece],
+  source: Table,
+  position: Position,
+  depth: Size,
+  last_rows: Map<Size, Size>,  // by table number, the last row that any of the pieces has
+  parked: Map<Size, Table> = Map(),  // open tables that a later piece comes back to
+}
 
 // Starts at the first row that isn't before `key`, which the first piece has to reach.
 fn start_reading(view: View, pieces: [Piece], key: [u8], depth: Size) -> RunReader {
@@ -60,7 +70,8 @@ fn start_reading(view: View, pieces: [Piece], key: [u8], depth: Size) -> RunRead
 
   source = view.open(pieces[0])
   position = source.seek(if key < pieces[0].first.key { pieces[0].first.key } else { key })
-  RunReader { pieces, source, position, depth }
+  last_rows = Map.of(pieces, piece => (piece.file.number, piece.last.row))
+  RunReader { pieces, source, position, depth, last_rows }
 }
 
 fn RunReader.row(self) -> Row {
@@ -73,12 +84,26 @@ fn RunReader.advance(edit self, view: View) -> Bool {
   if @row().key < @pieces[0].last.key {
     @source.advance(edit @position)
   } else if @pieces.size > 1 {
-    self = start_reading(view, @pieces[1..], [], @depth)
+    @start_next_piece(view)
   } else {
     return false
   }
 
   true
+}
+
+// Opening a table reads its whole index, so one that's split into many pieces is kept open.
+fn RunReader.start_next_piece(edit self, view: View) {
+  (done, next) = (@pieces[0], @pieces[1])
+  if next.file.number != done.file.number {
+    left = replace(edit @source, @parked.swap_remove(next.file.number) else view.open(next))
+    if @last_rows.get(done.file.number) != done.last.row and @parked.size < most_parked_tables {
+      @parked[done.file.number] = left
+    }
+  }
+
+  @position = @source.seek(next.first.key)
+  @pieces = @pieces[1..]
 }
 
 fn RunReader.order(self) -> ([u8], Size) { (@row().key, @depth) }
