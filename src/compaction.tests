@@ -33,14 +33,14 @@ fn with_gapped_store(kind: JobKind, scene: fn()) {
 
 // Plans a job, and finishes it after `meanwhile`. That mustn't change what any read finds.
 // Returns whether the job was committed, or none if none was due.
-fn overtake(is_whole_store: Bool, meanwhile: fn()) -> Bool? {
+fn overtake(is_whole_store: Bool, unit_bytes: Size, meanwhile: fn()) -> Bool? {
   main_host().run_function(() => {
     snapshot = store.snapshot(db())
     layout = snapshot.manifest.layout
     job = if is_whole_store {
       compaction_jobs.toward_bottom(layout)
     } else {
-      compaction_jobs.due(layout, 1) else return none
+      compaction_jobs.due(layout, unit_bytes) else return none
     }
 
     meanwhile()
@@ -74,7 +74,7 @@ table stands(overtaker: Overtaker, kind: JobKind) -> Bool {
 test "a compaction that a load overtakes is dropped just when it has to be" with scenarios {
   (overtaker, kind) = (each(Overtaker.all), each(JobKind.all))
   with_gapped_store(kind, () => {
-    is_committed = overtake(kind is :rewrite_all, () => {
+    is_committed = overtake(kind is :rewrite_all, 1, () => {
       expect load(overtaker.rows, overtaker.options).contains(overtaker.says)
     })
 
@@ -126,10 +126,15 @@ test "whatever overtakes a compaction, of whatever store, no read changes" (seed
     with scenarios {
   set_time_limit(120s)
   var rng = random.new(seed)
+  unit_bytes = each(1, 30)  // With the second, small pieces move down together.
   with_store("--table-bytes {1 + rng.below(60)}", () => {
     for _ in 0..8 {
       for _ in 0..3 { random_change(edit rng) }
-      _ = overtake(rng.below(8) == 0, () => for _ in 0..=rng.below(2) { random_change(edit rng) })
+      _ = overtake(
+        rng.below(8) == 0,
+        unit_bytes,
+        () => for _ in 0..=rng.below(2) { random_change(edit rng) },
+      )
     }
   })
 }

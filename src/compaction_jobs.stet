@@ -20,11 +20,9 @@ pub fn due(layout: Layout, unit_bytes: Size) -> Job? {
 
   var budget = i128(unit_bytes) * level_0_trigger
   for level in 1..bottom_level {
-    pieces = layout.level(level).pieces
-    if pieces.sum(piece => piece.estimated_bytes()) > budget {
-      below = layout.level(level + 1)
-      chosen = try pieces.min_by(piece => cost_of_moving(piece, below))
-      return job_into(layout, level + 1, [part_of_run([chosen])])
+    if bytes_in(layout.level(level).pieces) > budget {
+      chosen = choose_pieces(layout.level(level), layout.level(level + 1), unit_bytes)
+      return job_into(layout, level + 1, [part_of_run(chosen)])
     }
 
     budget *= level_growth
@@ -33,10 +31,34 @@ pub fn due(layout: Layout, unit_bytes: Size) -> Job? {
   none
 }
 
+// The piece that's cheapest to move. Each job saves a whole manifest, so a small piece takes along
+// as many of its neighbors as add no more than `unit_bytes` to the job.
+fn choose_pieces(full: Run, below: Run, unit_bytes: Size) -> [Piece] {
+  from full
+
+  pieces = full.pieces
+  at = pieces.find_min_by(piece => cost_of_moving(piece, below))
+    else panic("a full level has a piece")
+  if pieces[at].estimated_bytes() >= unit_bytes { return pieces[at..at + 1] }
+
+  limit = bytes_between(pieces[at], pieces[at], full, below) + unit_bytes
+  start =
+    pieces[..at].partition_point(first => bytes_between(first, pieces[at], full, below) > limit)
+  rest = pieces[start..]
+  rest[..rest.partition_point(last => bytes_between(rest[0], last, full, below) <= limit)]
+}
+
+// The bytes that a job takes in, if it moves the pieces from `first` to `last`.
+fn bytes_between(first: Piece, last: Piece, full: Run, below: Run) -> Int {
+  range = keys.between(first.first.key, last.last.key)
+  bytes_in(full.within(range)) + bytes_in(below.within(range))
+}
+
+fn bytes_in(pieces: [Piece]) -> Int { pieces.sum(piece => piece.estimated_bytes()) }
+
 // The bytes that are rewritten for each byte that moves down.
 fn cost_of_moving(piece: Piece, below: Run) -> F64 {
-  overlapped = below.within(piece.range()).sum(other => other.estimated_bytes())
-  F64(overlapped) / F64(piece.estimated_bytes())
+  F64(bytes_in(below.within(piece.range()))) / F64(piece.estimated_bytes())
 }
 
 // Whether level 0 is so deep that even a load should stop to compact it. Without this, a store

@@ -26,6 +26,14 @@ test "a full level moves down the piece that's cheapest to move" {
   expect job.level == 2 and job.pieces() == [piece('e', 'h', 2)]
 }
 
+test "a small piece takes its neighbors on both sides, as far as that adds little to the job" {
+  full = part_of_run("acegiz".bytes.map(key => piece(key, key, Size(key))))
+  below = part_of_run([piece('a', 'a', 1), piece('c', 'c', 2), piece('j', 'y', 3)])
+  (unit_bytes, expected) =
+    each((1, "e"), (2, "ce"), (3, "ceg"), (6, "acegi"), (22, "acegi"), (23, "acegiz"))
+  expect choose_pieces(full, below, unit_bytes).map(chosen => chosen.first.key[0]) == expected.bytes
+}
+
 test "a compaction is dropped if its input has changed, or its output no longer fits" {
   layout = try with_level_0(1).compacted([], [piece('g', 'g', 2)], 1)
   expect layout.compacted([piece('c', 'e', 1)], [piece('c', 'e', 3)], 1)?.level_0_runs() == 0

@@ -60,7 +60,7 @@ type RunReader {
   source: Table,
   position: Position,
   depth: Size,
-  last_rows: Map<Size, Size>,  // by table number, the last row that any of the pieces has
+  last_rows: Map<Size, Size>,        // by table number, the last row that any of the pieces has
   parked: Map<Size, Table> = Map(),  // open tables that a later piece comes back to
 }
 
