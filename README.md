@@ -62,7 +62,9 @@ of memory. Writing 3 million rows in random order through the log took 7 s.
 The proofs are about the manifest's *pieces*: each is a table's rows from one key to another. A key's
 *versions* are its rows in those pieces, in the order that a read tries them. The proofs can't see
 into files, so they take it as given that two rows which a table calls neighbors have none between
-them. Those about a load or a write are about one that succeeds.
+them. Those about a load or a write are about one that succeeds. They cover how a change is worked
+out. Passing them the command's files and range, and writing their answer into the manifest, are
+only tested.
 
 Proved of a whole load, for every store and set of files:
 - Its rows come before every older version of their keys, so none is placed beneath older data.
@@ -72,8 +74,8 @@ Proved of a whole load, for every store and set of files:
   replaces.
 - Its files don't overlap. Each is placed whole, and all get one sequence number, which is later
   than the manifest's last and than any in the log.
-- It's saved as one change, the one that was planned. The steps that remove a file's old name only
-  run after that.
+- It asks to save just one change, the one that was planned. The steps that remove a file's old name
+  only run after that.
 
 Proved of the parts:
 - No two pieces overlap in any of levels 1 to 6, or in one run of level 0.
@@ -102,7 +104,9 @@ The rest is only tested:
 - That a change reaches the disk, is all or nothing and lasts, under simulated kills, power cuts and
   failing disks.
 - That commands can run at once, both in simulation and as real processes, and that a compaction
-  which loads or flushes overtake changes no read.
-- That a file which is written into or replaced at any moment of its load does the store no harm.
-  NOTES.md says where that ends.
+  which loads or flushes overtake changes no read. Each command gets its turn on a busy store.
+- That a file which is written into, replaced, renamed, linked or held open at any moment of its load
+  does the store no harm. NOTES.md says where that ends.
+- That a command's reading and writing grow in step with the data, with a long log, a table that's
+  split many times, or many small files.
 - That unsorted and damaged files are refused.
