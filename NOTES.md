@@ -7,19 +7,20 @@
 - **Is a write that's made while a load is running earlier or later?** It goes by which commits
   first. A load commits after it has checked its files, so a write that's made during that check is
   earlier, and the load overrides it.
-- **If a load is killed as it commits, which is worse to lose: the input or the table?** A file keeps
-  its old name until the load is saved, so a load that's killed can be run again. But that name may
-  be left as a link to the live table, and a job that then writes into it damages the store. Moving
-  files in first would prevent that, but after a kill they'd have to be built again.
-- **Is moving a file worth its remaining risks?** They're under "Moving files" below. Making `--copy`
-  the default would end them all, and the one above, at the cost of writing each file once more.
-- **Should the store notice that its log has lost its end?** Today it can't, so a log that's cut short
-  by a bad disk or a bad restore loses finished writes, and `verify` says "ok". Saving the log's
-  length elsewhere would catch that, at the cost of a second sync for each write.
-- **Should a load refuse another store's table?** It only knows its own store's files. So
-  `load new old/tables/000001.sst` moves that table away, and `old` is left damaged. Likewise `build`
-  overwrites any file that it's told to. Refusing would have to go by the path's look, or by a mark in
-  the file.
+- **If a load is killed as it commits, which is worse to lose: the input or the table?** A file
+  keeps its old name until the load is saved, so a load that's killed can be run again. But that
+  name may be left as a link to the live table, and a job that then writes into it damages the
+  store. Moving files in first would prevent that, but after a kill they'd have to be built again.
+- **Is moving a file worth its remaining risks?** They're under "Moving files" below. Making
+  `--copy` the default would end them all, and the one above, at the cost of writing each file once
+  more.
+- **Should the store notice that its log has lost its end?** Today it can't, so a log that's cut
+  short by a bad disk or a bad restore loses finished writes, and `verify` says "ok". Saving the
+  log's length elsewhere would catch that, at the cost of a second sync for each write.
+- **Should a load refuse another store's table?** It only knows its own store's files. So `load new
+  old/tables/000001.sst` moves that table away, and `old` is left damaged. Likewise `build`
+  overwrites any file that it's told to. Refusing would have to go by the path's look, or by a mark
+  in the file.
 
 ## Rules that must always hold
 1. I see all of a load or none of it, even if I read during it or the power fails.
@@ -41,7 +42,8 @@
   all the records in an end that's cut off or wiped. Other damage stops every command on the store.
 - In rows of text, a CR that ends a line and a byte-order mark that starts the input are dropped.
 - A batch of writes is held in memory, so a large `write` needs `--batch`.
-- A command that's waiting for the store goes ahead of later ones, so readers can't keep a write out.
+- A command that's waiting for the store goes ahead of later ones, so readers can't keep a write
+  out.
 - There's no background process. The write that fills the log flushes it, and does any compaction
   that's due, before it exits. A load only compacts if it leaves level 0 more than 32 runs deep.
 - If that upkeep fails, or a load can't print its report, the command warns and exits with 0, since

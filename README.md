@@ -105,8 +105,8 @@ The rest is only tested:
   failing disks.
 - That commands can run at once, both in simulation and as real processes, and that a compaction
   which loads or flushes overtake changes no read. Each command gets its turn on a busy store.
-- That a file which is written into, replaced, renamed, linked or held open at any moment of its load
-  does the store no harm. NOTES.md says where that ends.
+- That a file which is written into, replaced, renamed, linked or held open at any moment of its
+  load does the store no harm. NOTES.md says where that ends.
 - That a command's reading and writing grow in step with the data, with a long log, a table that's
   split many times, or many small files.
 - That unsorted and damaged files are refused.
