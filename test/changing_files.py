@@ -12,7 +12,7 @@ import time
 from pathlib import Path
 
 PROGRAM = os.environ["PROGRAM"]
-RUNS = 600
+RUNS = 1000
 
 BEFORE, TONIGHT, TOMORROW = b"a\t0\n", b"a\t1\nb\t1\n", b"a\t2\nb\t1\n"
 
@@ -32,31 +32,41 @@ def contents(path):
     return path.read_bytes() if path.exists() else None
 
 
+def identity(path):
+    status = path.lstat()
+    return (status.st_ino, status.st_mode, status.st_nlink, status.st_mtime_ns, contents(path))
+
+
 OLD_A, NEW_A, OLD_B = built(b"a\t1\n"), built(b"a\t2\n"), built(b"b\t1\n")
-a, b = Path("in/a"), Path("in/b")
+FOLDERS = [Path("."), Path("in"), Path("in").absolute(), Path("db")]
 strata("init", "start")
 strata("write", "start", input=BEFORE)
 
 
-def set_up():
-    for folder in ["db", "in"]:
-        shutil.rmtree(folder, ignore_errors=True)
+def set_up(folder, make_b):
+    for used in ["db", "in"]:
+        shutil.rmtree(used, ignore_errors=True)
     shutil.copytree("start", "db")
     os.mkdir("in")
+    a, b = folder / "a", folder / "b"
+    for path in [a, b]:
+        path.unlink(missing_ok=True)
     a.write_bytes(OLD_A)
-    b.write_bytes(OLD_B)
     os.utime(a, (0, 0))  # A rewrite changes the time, however coarse the disk's clock is.
+    Path("in/next").write_bytes(NEW_A)
+    Path("in/original").write_bytes(OLD_B)
+    make_b(os.path.abspath("in/original"), b)
+    return a, b
 
 
-def start_load():
+def start_load(a, b):
     return subprocess.Popen(
         [PROGRAM, "load", "db", a, b], stdout=subprocess.DEVNULL, stderr=subprocess.PIPE, text=True
     )
 
 
 def time_load():
-    set_up()
-    load, start = start_load(), time.monotonic()
+    load, start = start_load(*set_up(Path("in"), os.rename)), time.monotonic()
     assert load.communicate()[1] == "" and strata("scan", "db") == TONIGHT
     return time.monotonic() - start
 
@@ -64,34 +74,53 @@ def time_load():
 LOAD_SECONDS = min(time_load() for _ in range(5))
 
 
-def rewrite():
-    a.write_bytes(NEW_A)
+# Ways for a job to put tomorrow's rows at a name.
+def rewrite(path):
+    path.write_bytes(NEW_A)
+
+
+def rename_over(path):
+    os.rename("in/next", path)
+
+
+def recreate(path):
+    path.unlink(missing_ok=True)
+    path.write_bytes(NEW_A)
 
 
 FAILURES = [
-    (4, "strata: in/a: it has changed since it was read\n"),
-    (2, "strata: in/a: it isn't a sorted file, or it has been cut short\n"),
-    (2, "strata: in/a: it has been cut short\n"),
-    (2, "strata: in/a: its index is damaged\n"),
-    (2, "strata: in/a: the block at byte 0 doesn't match its checksum\n"),
+    (4, "it has changed since it was read"),
+    (2, "it isn't a sorted file, or it has been cut short"),
+    (2, "it has been cut short"),
+    (2, "its index is damaged"),
+    (2, "the block at byte 0 doesn't match its checksum"),
 ]
 
 
-def check_load_during(job):
-    set_up()
-    load = start_load()
+def check_load_during(job, folder, make_b):
+    a, b = set_up(folder, make_b)
+    given_b = identity(b)
+    load = start_load(a, b)
     time.sleep(random.uniform(0, LOAD_SECONDS))
-    job()
+    job(a)
     message = load.communicate()[1]
     rows = strata("scan", "db")
-    case = (job.__name__, load.returncode, message, rows, os.listdir("in"))
+    case = (job.__name__, make_b.__name__, load.returncode, message, rows, os.listdir(folder))
     if load.returncode == 0:
         assert message == "" and rows in [TONIGHT, TOMORROW] and not os.path.lexists(b), case
     else:
-        assert (load.returncode, message) in FAILURES and rows == BEFORE, case
-        assert contents(b) == OLD_B, case
+        failures = FAILURES + ([(4, "no such file or folder")] if job is recreate else [])
+        expected = [(code, f"strata: {a}: {reason}\n") for code, reason in failures]
+        assert (load.returncode, message) in expected and rows == BEFORE, case
+        assert identity(b) == given_b, case
     assert contents(a) == NEW_A or (contents(a) is None and rows == TOMORROW), case
+    assert os.listdir("db/staging") == [], case
+    assert all(table.stat().st_nlink == 1 for table in Path("db/tables").iterdir()), case
 
 
 for _ in range(RUNS):
-    check_load_during(rewrite)
+    check_load_during(
+        random.choice([rewrite, rename_over, recreate]),
+        random.choice(FOLDERS),
+        random.choice([os.rename, os.link, os.symlink]),
+    )
