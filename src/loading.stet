@@ -195,11 +195,16 @@ fn is_exposed(path: Path, aside: Path) -> Bool {
   now.links > 1 + Int(is_aside) or io.is_open_for_writing(path) == true
 }
 
+// This can't fail, so that one file's trouble doesn't cost the others.
 fn put_back(source: Path, aside: Path) {
-  if file_details.metadata(aside, follow: false) is none { return }
-
-  // A still newer file would have replaced this one anyway.
-  io.rename_new(aside, source) catch io.Error { reason: :exists, .. } {}
+  {
+    if not io.exists(aside) { return }
+    io.rename_new(aside, source, durable: false)
+    io.sync_parent(source)
+  } catch e {
+    // A still newer file would have replaced this one anyway.
+    if e.reason is not :exists { failures.warn("{source.display()} may have been lost: {e}") }
+  }
 }
 
 // Makes the loss of the old name durable, and removes one that couldn't be set aside.
