@@ -1,5 +1,5 @@
 #!/usr/bin/env python3
-"""Has a job change a real file at a random moment of its load.
+"""Has a job change a real file at a random moment of its load, or after the load is killed.
 
 The simulated disk doesn't apply the limits in package.stet, so only the built program shows that
 they let a load give its files back.
@@ -12,7 +12,7 @@ import time
 from pathlib import Path
 
 PROGRAM = os.environ["PROGRAM"]
-RUNS = 1000
+RUNS, KILLS = 1000, 300
 
 BEFORE, TONIGHT, TOMORROW = b"a\t0\n", b"a\t1\nb\t1\n", b"a\t2\nb\t1\n"
 
@@ -117,6 +117,20 @@ def check_load_during(job, folder, make_b):
     assert os.listdir("db/staging") == [], case
     assert all(table.stat().st_nlink == 1 for table in Path("db/tables").iterdir()), case
 
+
+def check_killed_load():
+    a, b = set_up(Path("in"), os.rename)
+    load = start_load(a, b)
+    time.sleep(random.uniform(0, LOAD_SECONDS))
+    load.kill()
+    load.communicate()
+    for path in [a, b]:
+        rewrite(path)
+    assert strata("scan", "db") in [BEFORE, TONIGHT]
+
+
+for _ in range(KILLS):
+    check_killed_load()
 
 for _ in range(RUNS):
     check_load_during(
