@@ -1,6 +1,7 @@
 // Runs commands through kills, power cuts and failing disks, and at the same time as each other.
+import io
 import server/scenarios {
-  check_all_or_nothing, check_concurrent, power_loss, read_file_bytes, run_command,
+  check_all_or_nothing, check_concurrent, main_host, power_loss, read_file_bytes, run_command,
 }
 import sim
 import tasks
@@ -84,6 +85,29 @@ test "whatever fails, a load has either taken effect or left its files" with sce
 
     _ = ok("compact db")
     expect files_in("tables").size == 1 and files_in("staging").is_empty()
+  })
+}
+
+// Writes into whatever file has this name, as a shell's `>` would.
+fn write_in_place(path: Path) {
+  main_host().run_function(() => {
+    file = io.open_to_write(path)
+    file.resize(0)
+    file.add("the next night's rows")
+    file.sync()
+  })
+}
+
+test "whatever stops a load, writing to its files' names can't harm the store" with scenarios {
+  set_time_limit(120s)
+  between: Str? = each(none, "scan db", "flush db")
+  with_busy_store(() => {
+    _ = simulate(() => run_command("load db f g --replace --from b --to h"))
+    if between is some(command) { _ = ok(command) }
+    write_in_place("f")
+    write_in_place("g")
+    expect [lines(before), lines("a=1 c=4 d=4 f=4 h=1")].has(ok("scan db"))
+    expect ok("verify db") == "ok: 5 keys\n"
   })
 }
 

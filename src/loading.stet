@@ -30,8 +30,11 @@ pub fn preview(folder: StoreFolder, request: Request) -> (Load, Plan) {
 }
 
 pub fn load(folder: StoreFolder, request: Request) -> (Load, Plan) {
-  // A file only loses its old name once the load has been saved.
-  claim before set_aside(_, _, _) { store.Turn.save returned _ }
+  // The files keep their names while they're checked and the load waits for the store, and are
+  // moved away from them before it takes effect.
+  claim before set_aside(_, _, _) { load_plan.plan returned _ and store.Turn.save never called }
+
+  // A name is only removed for good once the load has been saved.
   claim before remove_source(_, _, _) { store.Turn.save returned _ }
   claim before remove_source(_, _, _) { store.SavedChange.undo never called }
 
