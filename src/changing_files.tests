@@ -112,7 +112,7 @@ test "a file that's written into is loaded whole, or else the load changes nothi
   })
 }
 
-test "no other command sees a load that's then undone, or is undone with it" with scenarios {
+test "no other command sees a load that then fails, or is undone with it" with scenarios {
   set_time_limit(120s)
   with_files(() => {
     reads_first = each(true, false)
@@ -173,15 +173,50 @@ test "once a load is over, nothing that a job held on to reaches the store" with
   })
 }
 
-test "a table that can't be parted from its old name is loaded with a warning" with scenarios {
+test "a file that a job opens once it's been taken in keeps its name" with scenarios {
+  with_files(() => {
+    result = load_during(each(1..=most_operations), "", () => {
+      if names_of("f") != 2 { return }
+      file = io.open_to_write("f")
+      _ = tasks.sleep(1m)
+      file.write_at(0, io.read("next"))
+      expect ok("dump f") == lines("a=2")
+    }) else return
+
+    expect result.exit_code == 0 and ok("scan db") == lines(tonight)
+  })
+}
+
+test "a load that's killed as it checks or waits leaves its files" with scenarios {
+  set_time_limit(120s)
+  with_files(() => {
+    delay = each(0s, 5s)
+    (_, was_killed) = sim.pause_at_file_operation(
+      each(1..=most_operations),
+      500ms,
+      () => run_command("load db g f --replace --to z"),
+      load => main_host().run_function(() => {
+        // While this lock is held, the load can get no further than waiting for it.
+        _lock = io.lock("db/", 0s) catch io.Error { reason: :busy, .. } { return false }
+        _ = tasks.sleep(delay)
+        sim.kill(load)
+        true
+      }),
+    )
+
+    if was_killed == true and ok("scan db") != lines(tonight) {
+      expect ok("scan db") == lines(before)
+      expect ok("dump f") == lines("a=1") and ok("dump g") == lines("m=1")
+    }
+  })
+}
+
+test "a file that can't be parted from its old name isn't loaded" with scenarios {
   with_store(() => {
     build_file("f", "a={"1".repeat(100_000)}")
     main_host().run_function(() => file_details.chmod(".", 0o555))
     main_host().edit_disk((edit disk) => disk.free_bytes = 50_000)
-    result = run_command("load db f")
-    expect result.exit_code == 0 and ok("verify db") == "ok: 1 key\n"
-    expect result.stderr.starts_with(
-      "strata: warning: f is the store's table, and mustn't be written to"
-    )
+    expect run_command("load db f") == failure(4, "f: the disk is full")
+    expect ok("verify db") == "ok: 0 keys\n" and names_of("f") == 1
   })
 }

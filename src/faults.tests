@@ -68,12 +68,23 @@ test "whatever fails, init can be run again" with scenarios {
   })
 }
 
-test "whatever fails, a load has either taken effect or left its files" with scenarios {
+const killed = 137
+const most_changes = 70
+
+test "a load that isn't killed takes effect, leaves its files, or warns of them" with scenarios {
   set_time_limit(120s)
   with_busy_store(() => {
     result = simulate(() => run_command("load db f g --replace --from b --to h"))
     if ok("scan db") == lines(before) {
       expect result.exit_code != 0
+      for (name, rows) in [("f", "c=4 d=4"), ("g", "f=4")] {
+        if run_command("dump {name}").stdout == lines(rows) { continue }
+        expect result.exit_code == killed
+          or result.stderr.contains("warning: {name} may have been lost")
+          or result.stderr.contains("warning: the load may have taken effect")
+        build_file(name, rows)
+      }
+
       _ = ok("load db f g --replace --from b --to h")
     }
 
@@ -85,6 +96,23 @@ test "whatever fails, a load has either taken effect or left its files" with sce
 
     _ = ok("compact db")
     expect files_in("tables").size == 1 and files_in("staging").is_empty()
+  })
+}
+
+test "a load that one failed change stops has either taken effect or left its files"
+    with scenarios {
+  with_busy_store(() => {
+    change = each(0..=most_changes)
+    main_host().edit_disk((edit disk) => disk.failing_changes = [change])
+    result = run_command("load db f g --replace --from b --to h")
+    pending = main_host().edit_disk((edit disk) => replace(edit disk.failing_changes, []))
+    if change == most_changes { expect not pending.is_empty() }
+    if ok("scan db") == lines(before) {
+      expect result.exit_code == 4
+      _ = ok("load db f g --replace --from b --to h")
+    }
+
+    expect ok("scan db") == lines("a=1 c=4 d=4 f=4 h=1")
   })
 }
 

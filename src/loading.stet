@@ -32,11 +32,13 @@ pub fn preview(folder: StoreFolder, request: Request) -> (Load, Plan) {
 pub fn load(folder: StoreFolder, request: Request) -> (Load, Plan) {
   // The files keep their names while they're checked and the load waits for the store, and are
   // moved away from them before it takes effect.
-  claim before set_aside(_, _, _) { load_plan.plan returned _ and store.Turn.save never called }
+  claim before set_aside(_, _, _) { load_plan.plan returned _ and store.Turn.commit never called }
 
   // A name is only removed for good once the load has been saved.
-  claim before remove_source(_, _, _) { store.Turn.save returned _ }
-  claim before remove_source(_, _, _) { store.SavedChange.undo never called }
+  claim before remove_original(_, _, _, _) { store.Turn.commit returned _ }
+
+  // A load that has been saved never reports a failure.
+  claim if fails { store.Turn.commit never returned _ }
 
   done = staging.with_staging(folder, stage => adopt(folder, request, stage))
   if compaction_jobs.is_overdue(done.1.change.layout) {
@@ -50,14 +52,13 @@ pub fn load(folder: StoreFolder, request: Request) -> (Load, Plan) {
 
 fn adopt(folder: StoreFolder, request: Request, stage: Staging) -> (Load, Plan) {
   // All of a load goes into one change, which is the one that's planned and reported.
-  claim store.Turn.save.calls.size <= 1
-  claim before store.Turn.save(_, change) {
+  claim store.Turn.commit.calls.size <= 1
+  claim before store.Turn.commit(_, change) {
     last load_plan.plan returned planned and identical(planned.change, change)
   }
 
   claim if succeeds {
-    store.SavedChange.undo never called
-      and any store.Turn.save(_, change) returned _ { identical(change, result.1.change) }
+    any store.Turn.commit(_, change) returned _ { identical(change, result.1.change) }
   }
 
   // By now any links that an interrupted load made to these files have been swept away.
@@ -70,29 +71,37 @@ fn adopt(folder: StoreFolder, request: Request, stage: Staging) -> (Load, Plan) 
 
   checked = Load(files, request.replaced)
   turn = store.take_turn(folder)
-  if find_changed(staged, at => stage.file(at)) is some(changed) {
-    fail io.error(request.sources[changed], :changed)
-  }
-
+  ensure_unchanged(request.sources, staged, stage)
   plan = load_plan.plan(turn.state, checked)
-  first_number = plan.change.next_table_number - staged.size
-  stage.install(turn, staged.size, first_number)
-  saved = turn.save(plan.change)
 
-  // A table can be overwritten through its old name until that's gone, so it's checked once more.
+  // A file could be overwritten through its old name, so that has to be gone before it's a table.
   moved: [Path] = if request.keeps_sources { [] } else { request.sources }
-  for at, source in moved { set_aside(source, found[at], stage.aside(at)) }
-  installed = List.filled_by(staged.size, at => folder.file(:sorted, first_number + at))
-  copied = copy_exposed(moved, installed, stage)
-  if find_changed(staged, at => installed[at]) is some(changed) {
-    saved.undo()
-    for at, source in moved { put_back(source, stage.aside(at)) }
-    fail io.error(request.sources[changed], :changed)
+  copied = {
+    for at, source in moved { set_aside(source, found[at], stage.aside(at)) }
+    sync_moves(moved, stage)
+    exposed = copy_exposed(moved, stage)
+    ensure_unchanged(moved, staged, stage)
+    for at in exposed { io.rename(stage.spare(at), stage.file(at), durable: false) }
+    stage.install(turn, staged.size, plan.change.next_table_number - staged.size)
+    turn.commit(plan.change)
+    exposed
+  } catch e {
+    if e.may_be_partly_done {
+      failures.warn("the load may have taken effect, so its files aren't put back")
+    } else {
+      for at, source in moved { put_back(source, stage.aside(at)) }
+    }
+
+    fail e
   }
 
-  for at in copied { io.rename(stage.file(at), installed[at]) }
-  saved.keep()
-  for at, source in moved { remove_source(source, found[at], stage.aside(at)) }
+  for at, source in moved {
+    is_table = staged[at].is_same_file(found[at]) and not copied.has(at)
+    if not is_table {
+      remove_original(source, found[at], stage.aside(at), copied.has(at))
+    }
+  }
+
   (checked, plan)
 }
 
@@ -106,13 +115,11 @@ fn is_unchanged(path: Path, was: Metadata) -> Bool {
     and now.modified == was.modified
 }
 
-// The position among the load's files of one that has been written to since it was taken in.
-fn find_changed(staged: [Metadata], path_of: fn(Size) -> Path) -> Size? {
-  for at, was in staged {
-    if not is_unchanged(path_of(at), was) { return at }
+// Fails if a file has been written to since it was taken in.
+fn ensure_unchanged(sources: [Path], staged: [Metadata], stage: Staging) {
+  for at, source in sources {
+    if not is_unchanged(stage.file(at), staged[at]) { fail io.error(source, :changed) }
   }
-
-  none
 }
 
 fn inspect(folder: StoreFolder, source: Path) -> Metadata {
@@ -133,12 +140,16 @@ fn take_in(source: Path, found: Metadata, staged: Path, keeps_source: Bool) -> M
     io.sync(staged)
     found
   } else {
-    // A copy fails with `busy` if the file changes as it's read.
-    io.copy_file(source, staged) catch io.Error { reason: :busy, .. } {
-      fail io.error(source, :changed)
-    }
-
+    copy_in(source, staged, source)
     metadata(staged)
+  }
+}
+
+// A failure names `source`, which is the name that the user knows.
+fn copy_in(from: Path, to: Path, source: Path) {
+  io.copy_file(from, to) catch e {
+    // A copy fails with `busy` if the file changes as it's read.
+    fail io.error(source, if e.reason is :busy { :changed } else { e.reason })
   }
 }
 
@@ -165,27 +176,25 @@ fn check(path: Path, name: Str) -> Incoming {
 fn set_aside(source: Path, found: Metadata, aside: Path) {
   if not is_unchanged(source, found) { return }
 
-  // A name that can't be moved, as on another disk, is left for `remove_source`.
+  // A name that can't be moved, as on another disk, is left for `remove_original`.
   io.rename(source, aside, durable: false) catch io.Error(_) {}
   if not is_unchanged(aside, found) { put_back(source, aside) }
 }
 
-// Stages a copy of each table that another program could still write into, to take its place.
-// Returns their positions.
-fn copy_exposed(sources: [Path], installed: [Path], stage: Staging) -> List<Size> {
-  var copied = List<Size>()
+// A move only lasts once both folders are synced, the new one first.
+fn sync_moves(sources: [Path], stage: Staging) {
+  if not sources.is_empty() { io.sync_parent(stage.aside(0)) }
+  for source in sources { io.sync_parent(source) }
+}
+
+// Makes a spare copy of each staged file that another program could still write into. Returns their
+// positions.
+fn copy_exposed(sources: [Path], stage: Staging) -> Set<Size> {
+  var copied = Set<Size>()
   for at, source in sources {
-    if not is_exposed(installed[at], stage.aside(at)) { continue }
-    io.copy_file(installed[at], stage.file(at)) catch e {
-      // `busy` means that it has changed, and then the load is undone.
-      if e.reason is not :busy {
-        failures.warn("{source.display()} is the store's table, and mustn't be written to: {e}")
-      }
-
-      continue
-    }
-
-    copied.push(at)
+    if not is_exposed(stage.file(at), stage.aside(at)) { continue }
+    copy_in(stage.file(at), stage.spare(at), source)
+    copied.add(at)
   }
 
   copied
@@ -210,12 +219,17 @@ fn put_back(source: Path, aside: Path) {
   }
 }
 
-// Makes the loss of the old name durable, and removes one that couldn't be set aside.
-fn remove_source(source: Path, found: Metadata, aside: Path) {
+// Removes a file whose copy has been loaded, unless a job has since begun to put new rows into it.
+// Being open only shows that if the file was closed when it was taken in.
+fn remove_original(source: Path, found: Metadata, aside: Path, was_closed: Bool) {
   {
-    io.sync_parent(aside)  // A move only lasts once both folders are synced, the new one first.
-    if is_unchanged(source, found) { io.remove(source) } else { io.sync_parent(source) }
+    if io.exists(aside) {
+      is_reopened = was_closed and io.is_open_for_writing(aside) == true
+      if is_reopened or not is_unchanged(aside, found) { put_back(source, aside) }
+    } else if is_unchanged(source, found) {
+      io.remove(source)
+    }
   } catch e {
-    failures.warn("a loaded file is still at its old name, and mustn't be written to: {e}")
+    failures.warn("a loaded file may still be at its old name: {e}")
   }
 }

@@ -37,6 +37,9 @@ pub fn Staging.file(self, index: Size) -> Path { "{@path}/{index}" }
 // Where a loaded file's old name is moved to, so that it's removed with the folder.
 pub fn Staging.aside(self, index: Size) -> Path { "{@path}/{index}.old" }
 
+// Where a staged table is copied to, before the copy takes its place.
+pub fn Staging.spare(self, index: Size) -> Path { "{@path}/{index}.copy" }
+
 // Moves the staged tables in among the store's, as `first_number` and up. They don't count until a
 // manifest names them.
 pub fn Staging.install(self, turn: Turn, count: Size, first_number: Size) {

@@ -161,19 +161,10 @@ spec fn Change.follows(self, state: Snapshot) -> Bool {
     }
 }
 
-// Makes the change, and ends the turn.
+// Makes the change by saving one manifest, and ends the turn. Any new tables, apart from the
+// flushed one, have to be durable already. After a failure the change hasn't been made, unless the
+// error says `may_be_partly_done`.
 pub fn Turn.commit(take self, change: Change) {
-  proved require change.follows(@state)
-
-  @save(change).keep()
-}
-
-// A change that's durable, but that no other command has seen, since its turn hasn't ended.
-pub unique type SavedChange { turn: Turn, manifest: Manifest, manifest_number: Size }
-
-// Makes the change by saving one manifest. Any new tables, apart from the flushed one, have to be
-// durable already.
-pub fn Turn.save(take self, change: Change) -> SavedChange {
   proved require change.follows(@state)
 
   folder = @state.folder
@@ -192,22 +183,13 @@ pub fn Turn.save(take self, change: Change) -> SavedChange {
 
   number = @state.manifest_number + 1
   @state.release()
-  io.save(folder.file(:manifest, number), next.encode())
-  SavedChange { turn: self, manifest: next, manifest_number: number }
-}
-
-pub fn SavedChange.keep(take self) {
-  sweep(@turn.state.folder, @manifest, @manifest_number) catch e {
-    failures.warn("unused files weren't removed: {e}")
+  path = folder.file(:manifest, number)
+  io.save(path, next.encode()) catch e {
+    // If only the last sync failed, the manifest is in place.
+    fail io.Error { ..e, may_be_partly_done: io.exists(path) catch io.Error(_) { true } }
   }
-}
 
-// Saves the earlier manifest again. Its tables and its log haven't been swept yet.
-pub fn SavedChange.undo(take self) {
-  manifest = copy @turn.state.manifest
-  manifest_number = @manifest_number + 1
-  io.save(@turn.state.folder.file(:manifest, manifest_number), manifest.encode())
-  SavedChange { turn: take @turn, manifest, manifest_number }.keep()
+  sweep(folder, next, number) catch e { failures.warn("unused files weren't removed: {e}") }
 }
 
 pub fn Turn.flush(take self) {

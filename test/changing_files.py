@@ -96,6 +96,9 @@ FAILURES = [
     (2, "the block at byte 0 doesn't match its checksum"),
 ]
 
+# The runtime of a development build says this of a name that has just gone, though it's handled.
+DEVELOPMENT_NOTE = "Fs.rename failed: missing (said once an hour)\n"
+
 
 def check_load_during(job, folder, make_b):
     a, b = set_up(folder, make_b)
@@ -103,7 +106,7 @@ def check_load_during(job, folder, make_b):
     load = start_load(a, b)
     time.sleep(random.uniform(0, LOAD_SECONDS))
     job(a)
-    message = load.communicate()[1]
+    message = load.communicate()[1].replace(DEVELOPMENT_NOTE, "")
     rows = strata("scan", "db")
     case = (job.__name__, make_b.__name__, load.returncode, message, rows, os.listdir(folder))
     if load.returncode == 0:

@@ -35,6 +35,14 @@ printf 'c\topen\n' | "$PROGRAM" build open.sst
 { "$PROGRAM" load db open.sst > /dev/null; echo overwritten >&3; } 3>> open.sst
 expect_equal "$("$PROGRAM" get db c)" open
 
+# A load that can't save its manifest gives the very same file back.
+printf 'c\tunsaved\n' | "$PROGRAM" build night.sst
+given=$(inode night.sst)
+expect_equal "$(ulimit -f 0; "$PROGRAM" load db night.sst 2> /dev/null || echo $?)" 4
+expect_equal "$(inode night.sst)" "$given"
+echo overwritten > night.sst
+expect_equal "$("$PROGRAM" get db c)" open
+
 # A load that's done succeeds, even if there's no room for its report.
 if [ -c /dev/full ]; then
   printf 'c\tunreported\n' | "$PROGRAM" build night.sst
