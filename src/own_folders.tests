@@ -1,6 +1,9 @@
 // Aims loads and builds at the files of a store.
-import server/scenarios { run_command }
-import ./commands { all_files, failure, lines, ok, with_store }
+import file_details
+import io
+import system
+import server/scenarios { main_host, run_command }
+import ./commands { all_files, build_file, failure, lines, ok, with_store }
 
 // Beside the empty store db, there's one named old, with a row in a table and a row in its log.
 fn with_two_stores(scene: fn()) {
@@ -24,5 +27,92 @@ test "a load doesn't take another store's table away" with scenarios {
       "  nothing older overlaps it, so it goes to the bottom",
       "loaded as sequence 1",
     ]
+  })
+}
+
+// Makes other ways to reach one of old's folders, and returns each spelling of it in turn.
+fn each_route(own: Str) -> Text {
+  main_host().run_function(() => {
+    io.make_folders("old/{own}/deep")
+    io.make_folders("out")
+    file_details.make_symlink("old", "to_store")
+    file_details.make_symlink(system.any_path("../old/{own}"), "out/to_folder")
+    file_details.make_symlink(system.any_path("/here/old/{own}/deep"), "to_deep")
+  })
+
+  each(
+    "old/{own}",
+    "/here/old/{own}",
+    "./old/.//{own}/.",
+    "db/../old/{own}",
+    "old/tables/../{own}",
+    "old/{own}/deep",
+    "to_store/{own}",
+    "out/to_folder",
+    "to_deep",
+    "to_deep/..",
+  )
+}
+
+fn each_own_folder() -> Text { each_route(each("manifests", "logs", "tables", "staging")) }
+
+// Makes folders that only look like a store's own, and returns each in turn.
+fn each_other_folder() -> Text {
+  main_host().run_function(() => {
+    for name in ["manifests", "logs", "tables", "staging"] { io.make_folders("out/{name}") }
+    io.save("out/manifests/notes.manifest", "")
+    io.make_folders("old/inbox/tables")
+    io.make_folders("plain/tables")
+    io.save("plain/manifests", "")
+  })
+
+  each("old", "old/tables/..", "old/inbox/tables", "out/tables", "out/manifests", "plain/tables")
+}
+
+test "no name is taken from a store's own folders, however they're reached" with scenarios {
+  with_two_stores(() => {
+    name = "{each_own_folder()}/x"
+    build_file("f", "x=9")
+    build_file("g", "y=9")
+    is_link = each(false, true)
+    main_host().run_function(() => {
+      path = system.any_path(name)
+      if is_link { file_details.make_symlink("/here/f", path) } else { io.rename("f", path) }
+    })
+
+    before = all_files()
+    for options in ["", "--preview"] {
+      expect run_command("load db g {name} {options}")
+        == failure(2, "{name} is in a store's own folders. Load it with --copy")
+    }
+
+    expect all_files() == before
+    _ = ok("load db {name} --copy")
+    expect ok("scan db") == lines("x=9") and ok("dump {name}") == lines("x=9")
+  })
+}
+
+test "a link to another store's table is loaded, and only the link is removed" with scenarios {
+  with_two_stores(() => {
+    is_symbolic = each(true, false)
+    main_host().run_function(() => if is_symbolic {
+      file_details.make_symlink("old/tables/000001.sst", "f")
+    } else {
+      file_details.make_hard_link("old/tables/000001.sst", "f")
+    })
+
+    _ = ok("load db f")
+    expect ok("scan db") == lines("a=1")
+    expect run_command("dump f") == failure(4, "f: no such file or folder")
+  })
+}
+
+test "a file in any other folder is built and moved as usual" with scenarios {
+  with_two_stores(() => {
+    name = "{each_other_folder()}/000001.sst"
+    build_file(name, "x=9")
+    _ = ok("load db {name}")
+    expect ok("scan db") == lines("x=9")
+    expect run_command("dump {name}") == failure(4, "{name}: no such file or folder")
   })
 }
