@@ -5,3 +5,6 @@ limits src/main.stet
   // Under `args` alone, a file can be moved into the store but not back to its name. That takes a
   // listed folder that holds both, and they may be anywhere.
   may edit args, /
+
+  // A load or a build looks for a store among the folders above its files.
+  may read .

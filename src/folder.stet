@@ -1,6 +1,7 @@
 // The names of the files in a store's folder.
 import file_trees
 import io
+import system
 import ./failures { Refused }
 
 // Each kind of file has a subfolder, in which the files are numbered.
@@ -61,4 +62,31 @@ pub fn StoreFolder.lock(self, shared: Bool = false) -> io.Lock {
 
 pub fn StoreFolder.not_a_store(self) -> Refused {
   Refused { reason: "{@path.display()} isn't a store. `strata init` makes one" }
+}
+
+// A store that's damaged still counts.
+fn StoreFolder.is_store(self) -> Bool {
+  manifests = @numbers(:manifest) catch io.Error { reason: :not_folder, .. } { return false }
+  not manifests.is_empty()
+}
+
+// Whether the name is in the own folders of any store, or is one of them. It needn't exist. If it's
+// a symbolic link, this goes by where the link is kept.
+pub fn is_in_a_store(path: Path) -> Bool {
+  passes_through_store(path) or passes_through_store(real_folder_above(path))
+}
+
+fn passes_through_store(path: Path) -> Bool {
+  name = path.name() else return false
+  above = StoreFolder { path: path.parent() else "." }
+  (Kind.all.any(kind => kind.subfolder.bytes == name.bytes) and above.is_store())
+    or passes_through_store(above.path)
+}
+
+// The nearest folder above the name that exists, with no links in its path.
+fn real_folder_above(path: Path) -> Path {
+  above = path.parent() else return system.any_path(io.real_path("."))
+  system.any_path(io.real_path(above)) catch io.Error { reason: :missing | :not_folder, .. } {
+    real_folder_above(above)
+  }
 }

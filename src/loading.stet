@@ -6,7 +6,7 @@ import unix { Metadata }
 import ./compaction
 import ./compaction_jobs
 import ./failures { Damaged, Refused }
-import ./folder { Kind, StoreFolder }
+import ./folder { Kind, StoreFolder, is_in_a_store }
 import ./keys { Range }
 import ./load_plan { Incoming, Load, Plan }
 import ./staging { Staging }
@@ -24,7 +24,7 @@ pub fn preview(folder: StoreFolder, request: Request) -> (Load, Plan) {
   // A preview only reads files. Like any reader, it takes shared locks and syncs what it sees.
   claim never uses files except [files.read, io.lock, io.File.lock, io.sync]
 
-  for source in request.sources { _ = inspect(folder, source) }
+  for source in request.sources { _ = inspect(folder, source, request.keeps_sources) }
   checked = Load(request.sources.map(source => check(source, source.display())), request.replaced)
   (checked, load_plan.plan(store.snapshot(folder), checked))
 }
@@ -62,7 +62,7 @@ fn adopt(folder: StoreFolder, request: Request, stage: Staging) -> (Load, Plan) 
   }
 
   // By now any links that an interrupted load made to these files have been swept away.
-  found = request.sources.map(source => inspect(folder, source))
+  found = request.sources.map(source => inspect(folder, source, request.keeps_sources))
   var files = List<Incoming>(), staged = List<Metadata>()
   for at, source in request.sources {
     staged.push(take_in(source, found[at], stage.file(at), request.keeps_sources))
@@ -122,12 +122,17 @@ fn ensure_unchanged(sources: [Path], staged: [Metadata], stage: Staging) {
   }
 }
 
-fn inspect(folder: StoreFolder, source: Path) -> Metadata {
+fn inspect(folder: StoreFolder, source: Path, keeps_source: Bool) -> Metadata {
   if Kind.all.any(kind => io.is_within(source, folder.subfolder(kind))) {
     fail Refused { reason: "{source.display()} is one of the store's own files" }
   }
 
-  metadata(source)
+  found = metadata(source)
+  if not keeps_source and is_in_a_store(source) {
+    fail Refused { reason: "{source.display()} is in a store's own folders. Load it with --copy" }
+  }
+
+  found
 }
 
 // Gives the file a second name in the store, where it can. The first is kept until the commit, so

@@ -54,6 +54,9 @@ fn each_route(own: Str) -> Text {
   )
 }
 
+// A message leaves out a path's `/.` steps.
+fn shown(name: Str) -> Text { system.any_path(name).display() }
+
 fn each_own_folder() -> Text { each_route(each("manifests", "logs", "tables", "staging")) }
 
 // Makes folders that only look like a store's own, and returns each in turn.
@@ -83,7 +86,7 @@ test "no name is taken from a store's own folders, however they're reached" with
     before = all_files()
     for options in ["", "--preview"] {
       expect run_command("load db g {name} {options}")
-        == failure(2, "{name} is in a store's own folders. Load it with --copy")
+        == failure(2, "{shown(name)} is in a store's own folders. Load it with --copy")
     }
 
     expect all_files() == before

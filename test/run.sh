@@ -35,10 +35,10 @@ printf 'c\topen\n' | "$PROGRAM" build open.sst
 { "$PROGRAM" load db open.sst > /dev/null; echo overwritten >&3; } 3>> open.sst
 expect_equal "$("$PROGRAM" get db c)" open
 
-# A load that can't save its manifest gives the very same file back.
+# A load that can't save its manifest gives the very same file back, even outside the working folder.
 printf 'c\tunsaved\n' | "$PROGRAM" build night.sst
 given=$(inode night.sst)
-expect_equal "$(ulimit -f 0; "$PROGRAM" load db night.sst 2> /dev/null || echo $?)" 4
+expect_equal "$(cd db; ulimit -f 0; "$PROGRAM" load . ../night.sst 2> /dev/null || echo $?)" 4
 expect_equal "$(inode night.sst)" "$given"
 echo overwritten > night.sst
 expect_equal "$("$PROGRAM" get db c)" open
@@ -49,6 +49,16 @@ if [ -c /dev/full ]; then
   "$PROGRAM" load db night.sst > /dev/full 2> warning
   grep -q 'the load is done, but its report was lost' warning
 fi
+
+# Another store's table stays where it is, even if the path doesn't show whose it is.
+"$PROGRAM" init new
+ln -s db/tables to_tables
+ln -s db/tables/000001.sst to_table
+expect_refusal() { expect_equal "$("$PROGRAM" "$@" < /dev/null 2> /dev/null || echo $?)" 2; }
+expect_refusal load new to_tables/000001.sst
+(cd db/tables; expect_refusal load ../../new 000001.sst)
+"$PROGRAM" load new to_table > /dev/null
+[ ! -L to_table ]
 
 # Arguments may be any bytes.
 "$PROGRAM" put db "$(printf '\377')" ''
