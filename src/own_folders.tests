@@ -119,3 +119,12 @@ test "a file in any other folder is built and moved as usual" with scenarios {
     expect run_command("dump {name}") == failure(4, "{name}: no such file or folder")
   })
 }
+
+test "a build doesn't overwrite a store's table or its log" with scenarios {
+  with_two_stores(() => {
+    main_host().run_function(() => file_details.make_symlink("old/tables/000001.sst", "link"))
+    output = each("old/tables/000001.sst", "link", "old/logs/000002.log")
+    expect run_command("build {output}", lines("x=9"))
+      == failure(2, "{output} is in a store's own folders. Build it somewhere else")
+  })
+}
