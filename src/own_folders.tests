@@ -128,3 +128,35 @@ test "a build doesn't overwrite a store's table or its log" with scenarios {
       == failure(2, "{output} is in a store's own folders. Build it somewhere else")
   })
 }
+
+test "no build lands in a store's own folders, however they're reached" with scenarios {
+  set_time_limit(120s)
+  with_two_stores(() => {
+    own = each_own_folder()
+    var outputs: List<Text> = [own, "{own}/missing/x"]
+    for name in ["new", "000002.manifest", "000002.log", "000001.sst"] {
+      main_host().run_function(() => {
+        file_details.make_symlink(system.any_path("{own}/{name}"), "./{name}")
+        file_details.make_symlink(system.any_path("../{name}"), "out/{name}")
+      })
+
+      outputs.append(["{own}/{name}", name, "out/{name}"])
+    }
+
+    before = all_files()
+    for output in outputs {
+      expect run_command("build {output}", lines("x=9"))
+        == failure(2, "{shown(output)} is in a store's own folders. Build it somewhere else")
+    }
+
+    expect all_files() == before
+  })
+}
+
+test "a build over a hard link to a table leaves the table as it was" with scenarios {
+  with_two_stores(() => {
+    main_host().run_function(() => file_details.make_hard_link("old/tables/000001.sst", "f"))
+    build_file("f", "x=9")
+    expect ok("dump f") == lines("x=9")
+  })
+}
