@@ -108,7 +108,8 @@ test "a table that has been swapped for another isn't read" with scenarios {
   on_machine(() => {
     _ = ok("init db --memtable-bytes 1")
     _ = ok("put db a 1")
-    build_file("db/tables/000001.sst", "a=2")
+    build_file("f", "a=2")
+    write_file("db/tables/000001.sst", bytes_of("f"))
     expect run_command(each("get db a", "scan db"))
       == failure(3, "000001.sst: it isn't the file that the manifest names")
   })

@@ -133,7 +133,7 @@ test "no build lands in a store's own folders, however they're reached" with sce
   set_time_limit(120s)
   with_two_stores(() => {
     own = each_own_folder()
-    var outputs: List<Text> = [own, "{own}/missing/x"]
+    var outputs: List<Text> = ["old/tables", "{own}/missing/x"]
     for name in ["new", "000002.manifest", "000002.log", "000001.sst"] {
       main_host().run_function(() => {
         file_details.make_symlink(system.any_path("{own}/{name}"), "./{name}")

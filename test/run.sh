@@ -50,13 +50,16 @@ if [ -c /dev/full ]; then
   grep -q 'the load is done, but its report was lost' warning
 fi
 
-# Another store's table stays where it is, even if the path doesn't show whose it is.
+# A store's files aren't taken or overwritten, even if the path doesn't show whose they are.
 "$PROGRAM" init new
 ln -s db/tables to_tables
 ln -s db/tables/000001.sst to_table
 expect_refusal() { expect_equal "$("$PROGRAM" "$@" < /dev/null 2> /dev/null || echo $?)" 2; }
 expect_refusal load new to_tables/000001.sst
 (cd db/tables; expect_refusal load ../../new 000001.sst)
+expect_refusal build to_table
+expect_refusal build to_tables/new.sst
+(cd db/logs; expect_refusal build 000001.log)
 "$PROGRAM" load new to_table > /dev/null
 [ ! -L to_table ]
 
