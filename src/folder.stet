@@ -73,14 +73,36 @@ fn StoreFolder.is_store(self) -> Bool {
 // Whether the name is in the own folders of any store, or is one of them. It needn't exist. If it's
 // a symbolic link, this goes by where the link is kept.
 pub fn is_in_a_store(path: Path) -> Bool {
-  passes_through_store(path) or passes_through_store(real_folder_above(path))
+  passes_through_store(path) or is_owned(real_folder_above(path))
 }
 
+// Goes by the names in the path, so it covers an own folder that's missing or is a link.
 fn passes_through_store(path: Path) -> Bool {
   name = path.name() else return false
   above = StoreFolder { path: path.parent() else "." }
   (Kind.all.any(kind => kind.subfolder.bytes == name.bytes) and above.is_store())
     or passes_through_store(above.path)
+}
+
+// Whether a store above this folder has it within one of its own.
+fn is_owned(real: Path) -> Bool {
+  var above = copy real
+  loop {
+    above = above.parent() else return false
+    store = StoreFolder { path: above }
+    if Kind.all.any(kind => store.holds(kind, real)) and store.is_store() { return true }
+  }
+}
+
+// Most folders that are asked aren't stores, so their links may lead anywhere, or nowhere.
+fn StoreFolder.holds(self, kind: Kind, path: Path) -> Bool {
+  own = @subfolder(kind).any_links()
+  (io.exists(own) and io.is_within(path, own)) catch io.Error {
+    reason: :denied | :invalid | :missing | :not_folder,
+    ..,
+  } {
+    false
+  }
 }
 
 // The nearest folder above the name that exists, with no links in its path.

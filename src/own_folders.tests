@@ -67,6 +67,9 @@ fn each_other_folder() -> Text {
     io.make_folders("old/inbox/tables")
     io.make_folders("plain/tables")
     io.save("plain/manifests", "")
+    file_details.make_symlink("/nowhere/logs", "plain/logs")
+    file_details.make_symlink("/tmp", "manifests")
+    file_details.make_symlink("staging", "staging")
   })
 
   each("old", "old/tables/..", "old/inbox/tables", "out/tables", "out/manifests", "plain/tables")
@@ -158,5 +161,21 @@ test "a build over a hard link to a table leaves the table as it was" with scena
     main_host().run_function(() => file_details.make_hard_link("old/tables/000001.sst", "f"))
     build_file("f", "x=9")
     expect ok("dump f") == lines("x=9")
+  })
+}
+
+test "a store's folder that's been moved and linked to is still its own" with scenarios {
+  with_two_stores(() => {
+    main_host().run_function(() => {
+      io.make_folders("old/data")
+      io.rename("old/tables", "old/data/sorted")
+      file_details.make_symlink("data/sorted", "old/tables")
+    })
+
+    name = each("old/tables/000001.sst", "old/data/sorted/000001.sst")
+    expect run_command("load db {name}")
+      == failure(2, "{name} is in a store's own folders. Load it with --copy")
+    expect run_command("build {name}")
+      == failure(2, "{name} is in a store's own folders. Build it somewhere else")
   })
 }
