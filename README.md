@@ -45,7 +45,12 @@ would load as sequence 3
 | `flush STORE`, `compact STORE` | Empties the log, or rewrites everything into the bottom level. |
 
 - **A load moves its files into the store.** `--copy` leaves them where they are. Your own job can
-  write them directly, as [FORMAT.md](FORMAT.md) describes.
+  write them directly, as [FORMAT.md](FORMAT.md) describes. A load that fails leaves them at their
+  names, unless the disk fails too.
+- A store's own folders are manifests, logs, tables and staging. `build` won't write into those of
+  any store, and a load only takes a file from another store's with `--copy`.
+- **The store can't tell that its log has lost its end.** If a bad disk or a bad restore cuts off or
+  wipes the end of the log, the finished writes there are lost, and `verify` still says "ok".
 - `--replace` drops every older row from `--from` up to, but not including, `--to`. An end that's
   left out is open, so `--replace` alone replaces the whole store.
 - A row of text is a key, a tab and a value, with `\D` for the value to delete the key. Keys and
@@ -56,6 +61,17 @@ would load as sequence 3
 
 On one machine, with the file in the page cache, loading 20 million rows (2 GB) took 0.5 s and 14 MB
 of memory. Writing 3 million rows in random order through the log took 7 s.
+
+### If a load is killed
+
+The store has all of the load or none, and needs no repair. It's safe to write new files at the old
+names. The same goes for a power cut, or a disk that fails during the load.
+
+1. Look for the load's rows with `scan`, or for its files with `levels`.
+2. If they're there, it's done. Remove any file that's still at its old name.
+3. If not, run it again. A load that was checking its files or waiting for the store has left them in
+   place. One that was committing may have lost some, so build those again first. Don't fetch them
+   from the store's folders. For a file that can't be built again, use `--copy`.
 
 ## What's proved, and what's tested
 
@@ -74,8 +90,10 @@ Proved of a whole load, for every store and set of files:
   replaces.
 - Its files don't overlap. Each is placed whole, and all get one sequence number, which is later
   than the manifest's last and than any in the log.
-- It asks to save just one change, the one that was planned. The steps that remove a file's old name
-  only run after that.
+- It asks to save just one change, the one that was planned. Once that has succeeded, the load can't
+  fail.
+- The step that moves a file from its name only runs after the load is planned, and never once it has
+  asked to save. That the step is run for every file, and does its job, is only tested.
 
 Proved of the parts:
 - No two pieces overlap in any of levels 1 to 6, or in one run of level 0.
@@ -107,6 +125,9 @@ The rest is only tested:
   which loads or flushes overtake changes no read. Each command gets its turn on a busy store.
 - That a file which is written into, replaced, renamed, linked or held open at any moment of its
   load does the store no harm. NOTES.md says where that ends.
+- That a load which fails gives its files back, and that writing to their names after a kill does the
+  store no harm, both in simulation and on real files.
+- That loads and builds keep out of a store's own folders, however the path reaches them.
 - That a command's reading and writing grow in step with the data, with a long log, a table that's
   split many times, or many small files.
 - That unsorted and damaged files are refused.
