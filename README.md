@@ -68,10 +68,10 @@ The store has all of the load or none, and needs no repair. It's safe to write n
 names. The same goes for a power cut, or a disk that fails during the load.
 
 1. Look for the load's rows with `scan`, or for its files with `levels`.
-2. If they're there, it's done. Remove any file that's still at its old name.
-3. If not, run it again. A load that was checking its files or waiting for the store has left them in
-   place. One that was committing may have lost some, so build those again first. Don't fetch them
-   from the store's folders. For a file that can't be built again, use `--copy`.
+2. If they're there, it's done. Any of its files that's still at its old name can be removed.
+3. If not, run it again. A load that was checking its files or waiting for the store has left them
+   in place. One that was committing may have lost some, so build those again first. Don't fetch
+   them from the store's folders. Load any file that can't be built again with `--copy`.
 
 ## What's proved, and what's tested
 
@@ -90,10 +90,10 @@ Proved of a whole load, for every store and set of files:
   replaces.
 - Its files don't overlap. Each is placed whole, and all get one sequence number, which is later
   than the manifest's last and than any in the log.
-- It asks to save just one change, the one that was planned. Once that has succeeded, the load can't
-  fail.
-- The step that moves a file from its name only runs after the load is planned, and never once it has
-  asked to save. That the step is run for every file, and does its job, is only tested.
+- It asks to save just one change, the one that was planned. Once that has succeeded, none of its
+  later steps passes on a failure. Its report and its exit code are only tested.
+- The step that moves a file from its name only runs after the load is planned, and never once it
+  has asked to save. That the step is run for every file, and does its job, is only tested.
 
 Proved of the parts:
 - No two pieces overlap in any of levels 1 to 6, or in one run of level 0.
