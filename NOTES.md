@@ -5,7 +5,8 @@ None.
 
 ## Rules that must always hold
 1. I see all of a load or none of it, even if I read during it or the power fails.
-2. A load overrides what was written before it, and gives way to what's written after it.
+2. A load overrides what was written before it, and gives way to what's written after it. A
+   rebuild's load counts as made at its `begin`.
 3. A loaded file is never placed beneath older data that it overlaps, and otherwise goes as deep as
    it can.
 4. Replacing a range leaves nothing old inside it, and every key outside it exactly as it was.
@@ -16,6 +17,13 @@ None.
    the store.
 9. On a working disk, a load that reports failure has changed no row and taken none of my files.
 10. No load or build harms the files of any store.
+11. After a rebuild's load, the store reads exactly as if that replacement had been made at `begin`,
+    and every later write and load had followed it.
+12. While a rebuild is open, scanning it always gives the same rows.
+13. Unless it's abandoned, a rebuild is closed just when its load has taken effect, even if the power
+    fails.
+14. No other rebuild and no replacement shares a key with an open rebuild's range.
+15. No command changes anything outside its store and the files that it's given.
 
 ## Other rules
 - "Overlaps" goes by rows. A file is stopped by an older row or deletion between its first and last
@@ -30,11 +38,22 @@ None.
 - A command that's waiting for the store goes ahead of later ones, so readers can't keep a write
   out.
 - There's no background process. The write that fills the log flushes it, and does any compaction
-  that's due, before it exits. A load only compacts if it leaves level 0 more than 32 runs deep.
-- If that upkeep fails, or a load can't print its report, the command warns and exits with 0, since
-  its own change is saved.
+  that's due, before it exits. A load or a `begin` only compacts if it leaves level 0 more than 32
+  runs deep.
+- If that upkeep fails, or a load can't print its report, or `begin` its number, the command warns
+  and exits with 0, since its own change is saved.
 - Clipped rows take up space until their file is compacted or wholly dropped. A file that a reader
   still needed is removed by a later flush, load or compaction.
+
+### Rebuilds
+- Loading or abandoning a rebuild takes no new sequence number.
+- `scan --rebuild` ignores the part of `--from` and `--to` that's outside the rebuild's range.
+- `--from ''` is the same as no `--from`, so `levels` calls it `the start`.
+- A `--replace` whose range can hold no key overlaps no rebuild.
+- A deletion in a later load's file counts as a key written since.
+- A rebuild's load waits for a compaction that's under way, and none starts until it's done. Writes,
+  flushes and other loads go on, and leave their compactions to a later flush.
+- The kept keys are counted once the load is saved. If that fails, it warns and leaves out that line.
 
 ### Moving files
 - A file is copied into the store, and then removed, if it's on another disk, has another name or is
