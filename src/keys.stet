@@ -32,6 +32,19 @@ pub fn Range.has(self, key: [u8]) -> Bool {
 // Whether `key`, and so every later key, is past the end of the range.
 pub fn Range.ends_by(self, key: [u8]) -> Bool { @end is some(end) and end <= key }
 
+pub fn Range.is_empty(self) -> Bool { @ends_by(@start) }
+
+pub fn Range.intersection(self, other: Range) -> Range {
+  claim every key: List<u8> { result.has(key) == (@has(key) and other.has(key)) }
+
+  Range {
+    start: if @start < other.start { other.start } else { @start },
+    end: if other.end is some(end) and not @ends_by(end) { other.end } else { @end },
+  }
+}
+
+pub fn Range.overlaps(self, other: Range) -> Bool { not @intersection(other).is_empty() }
+
 test "a range has its start and not its end" {
   range = Range { start: "b".bytes, end: "d".bytes }
   expect ["a", "b", "c", "czz", "d", "da"].filter(key => range.has(key)) == ["b", "c", "czz"]

@@ -221,6 +221,7 @@ pub fn plan(snapshot: Snapshot, load: Load) -> Plan {
     }
   }
 
+  if load.replaced is some(range) { snapshot.manifest.ensure_no_rebuild_in(range) }
   var planner = Planner { view: reading.flushed_view(snapshot) }
   flush = planner.forced_flush(load)
   if flush is none {

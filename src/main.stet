@@ -10,8 +10,9 @@ import ./loading { Request }
 import ./manifest { ByteCount, Manifest }
 import ./notation
 import ./reading
+import ./rebuilding
 import ./reports
-import ./rows { Row }
+import ./rows { Row, Sequence }
 import ./store
 import ./text_files
 import ./verifying
@@ -30,6 +31,9 @@ type Command =
   | scan(store: cli.File, Bounds)                             // print the rows in order
   // move sorted files into the store, all at once
   | load(store: cli.File, files: Files, LoadOptions)
+  // open a rebuild of a range, and print its number
+  | begin(store: cli.File, Bounds)
+  | abandon(store: cli.File, number: Sequence)  // close a rebuild without loading it
   | levels(store: cli.File)  // list what's in each level
   | flush(store: cli.File)  // move the log's rows into a table
   | compact(store: cli.File)  // merge everything into the bottom level
@@ -138,6 +142,13 @@ fn load(folder: StoreFolder, files: [cli.File], options: LoadOptions) {
   }
 }
 
+fn begin(folder: StoreFolder, range: Range) {
+  sequence = rebuilding.begin(folder, range)
+  io.write_stdout("{sequence}\n") catch e {
+    failures.warn("rebuild {sequence} is open, but its number wasn't printed: {e}")
+  }
+}
+
 fn verify(folder: StoreFolder) {
   live_keys = verifying.verify(store.snapshot(folder))
   print("ok: {live_keys.with_noun("key", "keys")}\n")
@@ -154,6 +165,8 @@ fn run(command: Command) -> Outcome {
     :get(folder, key) => return get(at(folder), unescape(key))
     :scan(folder, bounds) => scan(at(folder), range_of(bounds.start, bounds.end))
     :load(folder, files, options) => load(at(folder), files, options)
+    :begin(folder, bounds) => begin(at(folder), range_of(bounds.start, bounds.end))
+    :abandon(folder, number) => rebuilding.abandon(at(folder), number)
     :levels(folder) => print(reports.levels(store.snapshot(at(folder))))
     :flush(folder) => writing.flush(store.take_turn(at(folder)))
     :compact(folder) => compaction.compact_all(at(folder))

@@ -2,8 +2,10 @@
 // number, and the highest number is the current one, so a change appears all at once.
 import bytes { Bytes }
 import crc
-import ./failures { Damaged }
+import ./failures { Damaged, Refused }
+import ./keys { Range }
 import ./layout { Layout }
+import ./rebuilds { Rebuild }
 import ./rows { Sequence }
 
 pub type ByteCount = Int where 1 <= it <= 1 << 56
@@ -14,13 +16,28 @@ pub data Manifest {
   layout: Layout = Layout(),
   log_number: Size = 1,
   next_table_number: Size = 1,
-  last_sequence: Sequence = 0,  // the log may hold later ones
+  last_sequence: Sequence = 0,   // the log may hold later ones
+  rebuilds: List<Rebuild> = [],  // the open ones, oldest first
 }
 
 Manifest is Bytes { is_saved = true }
 
 pub fn Manifest.table_numbers(self) -> Set<Size> {
   Set.of(@layout.pieces().map(piece => piece.file.number))
+}
+
+pub fn Manifest.rebuild(self, sequence: Sequence) -> Rebuild {
+  claim succeeds == any open in @rebuilds { open.sequence == sequence }
+  claim if succeeds { @rebuilds.has(result) and result.sequence == sequence }
+
+  @rebuilds.first_where(open => open.sequence == sequence)
+    else fail Refused { reason: "{sequence} isn't an open rebuild" }
+}
+
+pub fn Manifest.ensure_no_rebuild_in(self, range: Range) {
+  if @rebuilds.first_where(each => each.range.overlaps(range)) is some(open) {
+    fail Refused { reason: "the range overlaps {open.describe()}, which is still open" }
+  }
 }
 
 pub fn Manifest.encode(self) -> List<u8> {

@@ -16,9 +16,10 @@ fn rows_of(count: Int) -> Text { count.with_noun("row", "rows") }
 
 fn contents_of(piece: Piece) -> Text { "{span_of(piece)}, {rows_of(piece.row_count())}" }
 
-// Lists the log and every piece, in the order that a read tries them.
+// Lists the open rebuilds, and then the log and every piece, in the order that a read tries them.
 pub fn levels(snapshot: Snapshot) -> Text {
   var text = "sequence {snapshot.last_sequence()}\n"
+  for rebuild in snapshot.manifest.rebuilds { text.add("{rebuild.describe()}\n") }
   if snapshot.log.memtable() is some(memtable) {
     unflushed = runs.whole_table(0, memtable.summary)
     text.add("memtable  {contents_of(unflushed)}\n")

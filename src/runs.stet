@@ -237,3 +237,5 @@ pub fn Run.within(self, range: Range) -> [Piece] {
   rest = @pieces[@position_of(range.start)..]
   rest[..rest.partition_point(piece => not range.ends_by(piece.first.key))]
 }
+
+pub fn Run.part_within(self, range: Range) -> Run { Run { pieces: @within(range) } }

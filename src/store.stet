@@ -7,6 +7,7 @@ import ./folder { Kind, StoreFolder }
 import ./layout { Layout }
 import ./manifest { Manifest }
 import ./reading { Unflushed }
+import ./rebuilds { Rebuild }
 import ./rows { Sequence }
 import ./write_log { Batch, WriteLog }
 
@@ -147,6 +148,8 @@ pub data Change {
   next_table_number: Size,
   last_sequence: Sequence,
   flushed: Unflushed?,  // the whole memtable, if the layout has taken it in
+  opened: Rebuild? = none,
+  closed: Sequence? = none,  // the rebuild that's loaded or abandoned
 }
 
 // Whether no sequence number or table number could be given out again after the change.
@@ -175,6 +178,8 @@ pub fn Turn.commit(take self, change: Change) {
     last_sequence: change.last_sequence,
   }
 
+  next.rebuilds.retain(open => open.sequence != change.closed)
+  if change.opened is some(rebuild) { next.rebuilds.push(rebuild) }
   if change.flushed is some(memtable) {
     next.log_number += 1
     io.save(folder.file(:sorted, memtable.number), memtable.contents)

@@ -1,0 +1,56 @@
+// Opens and abandons rebuilds.
+import ./compaction
+import ./compaction_jobs
+import ./failures { Refused }
+import ./folder { StoreFolder }
+import ./keys { Range }
+import ./reading
+import ./rebuilds { Rebuild }
+import ./rows { Sequence }
+import ./store { Change, Snapshot }
+
+// Returns the rebuild's number.
+pub fn begin(folder: StoreFolder, range: Range) -> Sequence {
+  if range.is_empty() {
+    fail Refused { reason: "the range to rebuild can hold no key" }
+  }
+
+  turn = store.take_turn(folder)
+  change = opening(turn.state, range)
+  turn.commit(change)
+  if compaction_jobs.is_overdue(change.layout) {
+    compaction.catch_up(folder) catch e {
+      failures.warn("the rebuild is open, but the compaction after it failed: {e}")
+    }
+  }
+
+  change.last_sequence
+}
+
+// The flush leaves every earlier row in a table, so the log only ever has later ones.
+fn opening(state: Snapshot, range: Range) -> Change {
+  state.manifest.ensure_no_rebuild_in(range)
+  view = reading.flushed_view(state)
+  sequence = state.last_sequence() + 1
+  Change {
+    layout: view.layout,
+    next_table_number: state.manifest.next_table_number + Int(view.unflushed is not none),
+    last_sequence: sequence,
+    flushed: view.unflushed,
+    opened: Rebuild { sequence, range, runs: view.layout.runs.map(run => run.part_within(range)) },
+  }
+}
+
+pub fn abandon(folder: StoreFolder, sequence: Sequence) {
+  turn = store.take_turn(folder)
+  current = turn.state.manifest
+  change = Change {
+    layout: current.layout,
+    next_table_number: current.next_table_number,
+    last_sequence: current.last_sequence,
+    flushed: none,
+    closed: current.rebuild(sequence).sequence,
+  }
+
+  turn.commit(change)
+}

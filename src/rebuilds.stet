@@ -1,0 +1,17 @@
+// A rebuild is a replacement that takes its sequence number first, and gets its files later.
+import ./keys { Range }
+import ./notation { quoted }
+import ./rows { Sequence }
+import ./runs { Run }
+
+pub data Rebuild {
+  sequence: Sequence,
+  range: Range,
+  runs: List<Run>,  // the pieces that reached into the range when it began, from the top down
+}
+
+pub fn Rebuild.describe(self) -> Text {
+  start = if @range.start.is_empty() { "the start" } else { quoted(@range.start) }
+  end = if @range.end is some(key) { quoted(key) } else { "the end" }
+  "rebuild {@sequence} from {start} to {end}"
+}
