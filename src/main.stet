@@ -28,7 +28,7 @@ type Command =
   | delete(store: cli.File, key: Text)                        // delete a key
   | write(store: cli.File, input: cli.FileOrDash?, Batching)  // write rows of text through the log
   | get(store: cli.File, key: Text)                           // print a key's value, or exit with 1
-  | scan(store: cli.File, Bounds)                             // print the rows in order
+  | scan(store: cli.File, ScanOptions)                        // print the rows in order
   // move sorted files into the store, all at once
   | load(store: cli.File, files: Files, LoadOptions)
   // open a rebuild of a range, and print its number
@@ -57,6 +57,12 @@ data Bounds {
   end: Text?,    // stop before this key
 }
 
+data ScanOptions {
+  start: Text?,        // start at this key
+  end: Text?,          // stop before this key
+  rebuild: Sequence?,  // read this rebuild's range, as it was when the rebuild began
+}
+
 type Files = List<cli.File> where it.size > 0
 
 data LoadOptions {
@@ -79,6 +85,10 @@ LoadOptions is cli.Cli {
 Sizes is cli.Cli
 Batching is cli.Cli
 Bounds is cli.Cli { start as "--from KEY", end as "--to KEY" }
+
+ScanOptions is cli.Cli {
+  start as "--from KEY", end as "--to KEY", rebuild as "--rebuild N"
+}
 
 table Outcome | code: u8 {
   done        | 0
@@ -115,9 +125,14 @@ fn get(folder: StoreFolder, key: [u8]) -> Outcome {
   :done
 }
 
-fn scan(folder: StoreFolder, range: Range) {
+fn scan(folder: StoreFolder, options: ScanOptions) {
+  range = range_of(options.start, options.end)
   snapshot = store.snapshot(folder)
-  text_files.print_rows(print_row => reading.scan(snapshot, range, print_row))
+  rebuild = options.rebuild.map(number => snapshot.manifest.rebuild(number))
+  text_files.print_rows(print_row => match rebuild {
+    some(open) => reading.scan_rebuild(snapshot, open, range, print_row)
+    none => reading.scan(snapshot, range, print_row)
+  })
 }
 
 fn load(folder: StoreFolder, files: [cli.File], options: LoadOptions) {
@@ -163,7 +178,7 @@ fn run(command: Command) -> Outcome {
     :delete(folder, key) => writing.write_row(at(folder), Row { key: unescape(key), value: none })
     :write(folder, input, options) => writing.write_input(at(folder), input?.path(), options.batch)
     :get(folder, key) => return get(at(folder), unescape(key))
-    :scan(folder, bounds) => scan(at(folder), range_of(bounds.start, bounds.end))
+    :scan(folder, options) => scan(at(folder), options)
     :load(folder, files, options) => load(at(folder), files, options)
     :begin(folder, bounds) => begin(at(folder), range_of(bounds.start, bounds.end))
     :abandon(folder, number) => rebuilding.abandon(at(folder), number)

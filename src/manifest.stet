@@ -7,6 +7,7 @@ import ./keys { Range }
 import ./layout { Layout }
 import ./rebuilds { Rebuild }
 import ./rows { Sequence }
+import ./runs { Piece }
 
 pub type ByteCount = Int where 1 <= it <= 1 << 56
 
@@ -22,8 +23,13 @@ pub data Manifest {
 
 Manifest is Bytes { is_saved = true }
 
+// Every piece that a read can reach, whether it's of the store or of a rebuild.
+pub fn Manifest.pieces(self) -> List<Piece> {
+  @layout.pieces() + @rebuilds.flat_map(open => open.pieces())
+}
+
 pub fn Manifest.table_numbers(self) -> Set<Size> {
-  Set.of(@layout.pieces().map(piece => piece.file.number))
+  Set.of(@pieces().map(piece => piece.file.number))
 }
 
 pub fn Manifest.rebuild(self, sequence: Sequence) -> Rebuild {

@@ -4,6 +4,7 @@ import ./failures { Damaged }
 import ./folder { Kind, StoreFolder }
 import ./keys { Range }
 import ./layout { Layout }
+import ./rebuilds { Rebuild }
 import ./rows { Row }
 import ./runs { Piece, Run }
 import ./store { Snapshot }
@@ -147,7 +148,16 @@ pub fn View.each_version<E>(self, merged: [Run], range: Range, visit: fn(Row, Bo
 // Passes on the current row for each key in the range that has a value, in order.
 pub fn scan<E>(snapshot: Snapshot, range: Range, visit: fn(Row) fails E) {
   view = flushed_view(snapshot, range)
-  view.each_version(view.layout.runs, range, (row, is_hidden) => {
+  view.each_live_row(view.layout.runs, range, visit)
+}
+
+// The same for the part of the range that's in the rebuild's, as it was when that began.
+pub fn scan_rebuild<E>(snapshot: Snapshot, rebuild: Rebuild, range: Range, visit: fn(Row) fails E) {
+  table_view(snapshot).each_live_row(rebuild.runs, rebuild.range.intersection(range), visit)
+}
+
+fn View.each_live_row<E>(self, merged: [Run], range: Range, visit: fn(Row) fails E) {
+  @each_version(merged, range, (row, is_hidden) => {
     if not is_hidden and row.value is not none { visit(row) }
   })
 }

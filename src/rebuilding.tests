@@ -1,6 +1,6 @@
 import codec
-import server/scenarios { run_command, start_command, write_file }
-import ./commands { all_files, build_file, bytes_of, failure, lines, ok, with_store }
+import server/scenarios { main_host, run_command, start_command, write_file }
+import ./commands { all_files, build_file, bytes_of, failure, files_in, lines, ok, with_store }
 
 test "begin flushes, takes the next number and changes no row" with scenarios {
   with_store(() => {
@@ -27,7 +27,8 @@ test "abandon closes just its own rebuild, and frees its range but not its numbe
     expect ok("abandon db 2") == ""
     expect ok("levels db").lines() == ["sequence 2", `rebuild 1 from the start to "f"`]
     number = each(0, 2, 3)
-    expect run_command("abandon db {number}") == failure(2, "{number} isn't an open rebuild")
+    expect run_command("{each("abandon db", "scan db --rebuild")} {number}")
+      == failure(2, "{number} isn't an open rebuild")
     expect ok("begin db --from f") == "3\n"
   })
 }
@@ -75,6 +76,52 @@ test "the flushes of begin can't stack up in level 0 without end" with scenarios
       _ = ok("abandon db {ok("begin db").trim()}")
       expect ok("levels db").count("L0 ") == if night == 33 { 1 } else { night }
     }
+  })
+}
+
+test "a rebuild's scan shows its range as it was, whatever has happened since" with scenarios {
+  with_store(() => {
+    _ = ok("write db", lines("a=1 f=1 g=1 h=1 m=1"))
+    _ = ok("compact db")
+    _ = ok("write db", lines("g k=2"))
+    expect ok("begin db --from f --to m") == "3\n"
+    build_file("f", "f=3 g=3 h")
+    for command in ["put db i 3", "delete db k", "load db f", "compact db"] {
+      _ = ok(command)
+      expect ok("scan db --rebuild 3") == lines("f=1 h=1 k=2")
+    }
+
+    for (bounds, rows) in [
+      ("--from g --to k", "h=1"),
+      ("--from a --to z", "f=1 h=1 k=2"),
+      ("--to b", ""),
+      ("--from m", ""),
+    ] {
+      expect ok("scan db --rebuild 3 {bounds}") == lines(rows)
+    }
+  })
+}
+
+test "a closed rebuild's tables last just until the scans that are under way end" with scenarios {
+  with_store("--table-bytes 1", () => {
+    _ = ok("write db", lines("a=1 b=1 c=1"))
+    _ = ok("compact db")
+    _ = ok("begin db")
+    _ = ok("write db", lines("a b c"))
+    main_host().run_function(() => {
+      snapshot = store.snapshot(StoreFolder { path: "db" })
+      var seen = List<u8>()
+      reading.scan_rebuild(snapshot, snapshot.manifest.rebuild(2), Range {}, row => {
+        if seen.is_empty() { _ = ok("abandon db 2") }
+        _ = ok("compact db")
+        seen.extend(row.key)
+      })
+
+      expect seen == "abc".bytes
+    })
+
+    _ = ok("compact db")
+    expect files_in("tables").is_empty()
   })
 }
 

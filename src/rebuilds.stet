@@ -2,7 +2,7 @@
 import ./keys { Range }
 import ./notation { quoted }
 import ./rows { Sequence }
-import ./runs { Run }
+import ./runs { Piece, Run }
 
 pub data Rebuild {
   sequence: Sequence,
@@ -15,3 +15,5 @@ pub fn Rebuild.describe(self) -> Text {
   end = if @range.end is some(key) { quoted(key) } else { "the end" }
   "rebuild {@sequence} from {start} to {end}"
 }
+
+pub fn Rebuild.pieces(self) -> List<Piece> { @runs.flat_map(run => run.pieces) }

@@ -5,18 +5,22 @@ import ./keys { Range }
 import ./notation { quoted }
 import ./reading { View }
 import ./rows { Sequence }
-import ./runs { Piece }
+import ./runs { Piece, Run }
 import ./store { Snapshot }
 import ./tables { Mark, Table }
 
 // Returns the number of keys that have a value.
 pub fn verify(snapshot: Snapshot) -> Int {
   view = reading.flushed_view(snapshot)
-  for _, pieces in view.layout.pieces().group_by(piece => piece.file.number) {
+  for _, pieces in snapshot.manifest.pieces().group_by(piece => piece.file) {
     check_table(view.open(pieces[0]), pieces)
   }
 
-  check_order(view, snapshot.last_sequence())
+  for rebuild in snapshot.manifest.rebuilds {
+    _ = check_order(view, rebuild.runs, rebuild.range, rebuild.sequence)
+  }
+
+  check_order(view, view.layout.runs, Range {}, snapshot.last_sequence())
 }
 
 fn check_table(source: Table, pieces: [Piece]) {
@@ -32,9 +36,9 @@ fn has_row(source: Table, mark: Mark) -> Bool {
 }
 
 // Reads go by the order of the runs, so this checks that order against the sequence numbers.
-fn check_order(view: View, last_sequence: Sequence) -> Int {
+fn check_order(view: View, merged: [Run], range: Range, last_sequence: Sequence) -> Int {
   var live_keys = 0, above: Sequence = 0
-  view.each_version(view.layout.runs, Range {}, (row, is_hidden) => {
+  view.each_version(merged, range, (row, is_hidden) => {
     if not (1 <= row.sequence <= last_sequence) {
       fail misplaced(row.key, "has the number {row.sequence}, which was never given out")
     }

@@ -39,3 +39,38 @@ test "verify finds a file beneath older data" with scenarios {
       == failure(3, `manifests: a row for "b" from sequence 2 is beneath one from sequence 1`)
   })
 }
+
+test "verify checks the tables that only a rebuild still reads" with scenarios {
+  with_store(() => {
+    load_twice()
+    _ = ok("begin db")
+    _ = ok("delete db a")
+    _ = ok("compact db")
+    expect ok("verify db") == "ok: 2 keys\n"
+
+    command = each("verify db", "scan db --rebuild 3")
+    var contents = bytes_of("db/tables/000001.sst")
+    contents[4] = '9'
+    write_file("db/tables/000001.sst", contents)
+    expect run_command(command)
+      == failure(3, "000001.sst: the block at byte 0 doesn't match its checksum")
+
+    remove_file("db/tables/000001.sst")
+    expect run_command(command) == failure(3, "000001.sst: it's missing")
+    _ = ok("abandon db 3")
+    expect ok("verify db") == "ok: 2 keys\n"
+  })
+}
+
+test "verify finds a rebuild's runs out of order" with scenarios {
+  with_store(() => {
+    load_twice()
+    _ = ok("begin db")
+    path = "db/manifests/{files_in("manifests")[0]}"
+    var swapped = manifest.decode(bytes_of(path), path)
+    swapped.rebuilds[0].runs.reverse()
+    write_file(path, swapped.encode())
+    expect run_command("verify db")
+      == failure(3, `manifests: a row for "b" from sequence 2 is beneath one from sequence 1`)
+  })
+}
