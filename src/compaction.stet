@@ -6,6 +6,8 @@ import ./folder { StoreFolder }
 import ./keys { Range }
 import ./layout { bottom_level }
 import ./reading
+import ./rebuilds { Rebuild }
+import ./rows { Row }
 import ./runs { Piece, Run }
 import ./staging { Staging }
 import ./store { Change, Snapshot, Turn }
@@ -89,7 +91,7 @@ fn merge(snapshot: Snapshot, job: Job, stage: Staging) -> List<Summary> {
   beneath = view.layout.runs[view.layout.depth_of(job.level) + 1..]
   var written = List<Summary>(), open: Output? = none
   view.each_version(job.inputs, Range {}, (row, is_hidden) => {
-    if is_hidden or (row.value is none and not may_have(beneath, row.key)) { return }
+    if is_hidden or not is_needed(row, beneath, snapshot.manifest.rebuilds) { return }
 
     var output = open.take()
       else Output { file: io.create_new(stage.file(written.size), none), writer: Writer() }
@@ -105,7 +107,16 @@ fn merge(snapshot: Snapshot, job: Job, stage: Staging) -> List<Summary> {
   written
 }
 
-// A deletion has to be kept while there may be an older row for it to hide.
+// A deletion has to be kept while there may be an older row for it to hide, which includes one that
+// a rebuild has yet to load.
+fn is_needed(row: Row, beneath: [Run], open: [Rebuild]) -> Bool {
+  claim every rebuild in open {
+    if rebuild.range.has(row.key) and row.sequence > rebuild.sequence { result }
+  }
+
+  row.value is not none or may_have(beneath, row.key) or open.any(rebuild => rebuild.keeps(row))
+}
+
 fn may_have(beneath: [Run], key: [u8]) -> Bool {
   claim every run in beneath {
     every piece in run.pieces {

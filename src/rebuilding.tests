@@ -125,6 +125,19 @@ test "a closed rebuild's tables last just until the scans that are under way end
   })
 }
 
+test "compact keeps just the deletions that an open rebuild needs" with scenarios {
+  with_store(() => {
+    _ = ok("write db", lines("f=1 g"))
+    _ = ok("begin db --from f --to m")
+    _ = ok("write db", lines("e f h m"))
+    _ = ok("compact db")
+    expect ok("levels db").lines()[2..] == [`L6 000003.sst  "f" to "h", 2 rows`]
+    _ = ok("abandon db 2")
+    _ = ok("compact db")
+    expect ok("levels db") == "sequence 3\n" and files_in("tables").is_empty()
+  })
+}
+
 // The version before rebuilds saved this, after a load of "a=1 b=2".
 const old_manifest: List<Text> = [
   "864023e4543c623eb68de42ef31b0000000102018109f7666060606060a104c090d699f8bba9fd82755979a00041",

@@ -1,7 +1,7 @@
 // A rebuild is a replacement that takes its sequence number first, and gets its files later.
 import ./keys { Range }
 import ./notation { quoted }
-import ./rows { Sequence }
+import ./rows { Row, Sequence }
 import ./runs { Piece, Run }
 
 pub data Rebuild {
@@ -17,3 +17,6 @@ pub fn Rebuild.describe(self) -> Text {
 }
 
 pub fn Rebuild.pieces(self) -> List<Piece> { @runs.flat_map(run => run.pieces) }
+
+// Whether the row has to outlast the rebuild's load.
+pub fn Rebuild.keeps(self, row: Row) -> Bool { row.sequence > @sequence and @range.has(row.key) }
