@@ -109,6 +109,20 @@ pub fn Layout.place(edit self, loaded: Piece) -> Size {
   blocked_at - 1
 }
 
+// Puts the pieces in the bottom level. Those that are in their way rise by one run, and so on up.
+pub fn Layout.add_beneath(edit self, added: Run) {
+  claim every piece in added.pieces { @level(bottom_level).pieces.has(piece) }
+
+  // Each of their rows comes after every other version of its key, and those keep their order.
+  claim every probe: Probe {
+    probe.versions(@runs) == probe.versions(old @runs) + probe.in_run(added)
+  }
+
+  var rising = added
+  for depth in reverse 0..@runs.size { rising = @runs[depth].displace(rising) }
+  if not rising.pieces.is_empty() { @runs.insert(0, rising) }
+}
+
 pub fn Layout.split(edit self, depth: Size, boundary: [u8], gap: Gap) {
   claim @runs.size == (old @runs).size
   claim every other in 0..@runs.size { other == depth or @runs[other] == (old @runs)[other] }
@@ -124,28 +138,32 @@ pub fn Layout.split(edit self, depth: Size, boundary: [u8], gap: Gap) {
   @runs[depth].split(boundary, gap)
 }
 
-// Drops the pieces inside the range, once those that cross its ends have been split.
-pub fn Layout.clear(edit self, range: Range) {
-  require @runs.all(run => run.is_split_at(range))
+// Drops the pieces inside the range, once those that cross its ends have been split. The tables
+// with the `spared` numbers are left alone.
+pub fn Layout.clear(edit self, range: Range, spared: Set<Size>) {
+  require @runs.all(run => run.is_split_at(range, spared))
 
-  // A read inside the range finds no piece, and one outside it finds the same ones in the same
-  // order.
+  // A read inside the range finds just the spared pieces, and one outside it finds the same ones in
+  // the same order.
   claim @runs.size == (old @runs).size
   claim every depth in 0..@runs.size {
     every key: List<u8> {
       every piece: Piece {
         if piece.covers(key) {
           @runs[depth].pieces.has(piece)
-            == ((old @runs)[depth].pieces.has(piece) and not range.has(key))
+            == ((old @runs)[depth].pieces.has(piece)
+              and (not range.has(key) or spared.has(piece.file.number)))
         }
       }
     }
   }
 
   claim every probe: Probe {
-    if range.has(probe.key) { probe.versions(@runs).size == 0 }
+    if range.has(probe.key) {
+      probe.versions(@runs) == versions.in_tables(probe.versions(old @runs), spared)
+    }
   } by {
-    versions.none_in_any_run(probe, @runs)
+    versions.spared_in_each_run(probe, old @runs, @runs, spared)
   }
 
   claim every probe: Probe {
@@ -154,7 +172,7 @@ pub fn Layout.clear(edit self, range: Range) {
     versions.same_in_each_run(probe, old @runs, @runs)
   }
 
-  for edit run in @runs { run.clear(range) }
+  for edit run in @runs { run.clear(range, spared) }
 }
 
 // The layout after a compaction that was planned on an earlier one. Returns none if a load has

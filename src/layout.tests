@@ -32,3 +32,31 @@ test "a compaction may pass a piece beside its inputs, but not one that shares a
   expect not layout.can_sink(Set.of([upper]), layout.depth_of(each(2, 3)))
   expect not layout.can_sink(Set.of([upper, lower]), layout.depth_of(1))
 }
+
+test "a piece that's added beneath lifts just those that are in its way" {
+  var layout = Layout()
+  for added in [piece('a', 'c', 1), piece('g', 'h', 2), piece('c', 'd', 3), piece('g', 'g', 4)] {
+    _ = layout.place(added)
+  }
+
+  layout.add_beneath(try Run.of([piece('a', 'a', 5)]))
+  numbers = layout.runs.map(run => run.pieces.map(each => each.file.number))
+  expect numbers == [[], [], [], [3], [1, 4], [5, 2]]
+}
+
+test "pieces that are added beneath a full stack push it into level 0" {
+  var layout = Layout()
+  for number in 1..=8 { layout.add_beneath(try Run.of([piece('c', 'e', number)])) }
+  expect layout.pieces().map(each => each.file.number) == [1, 2, 3, 4, 5, 6, 7, 8]
+  expect layout.level_0_runs() == 2
+}
+
+test "clearing a range leaves a spared table whole" {
+  var layout = Layout()
+  for added in [piece('c', 'd', 1), piece('a', 'h', 2), piece('c', 'c', 3)] {
+    _ = layout.place(added)
+  }
+
+  layout.clear(keys.between("c", "d"), Set.of([2, 3]))
+  expect layout.pieces() == [piece('c', 'c', 3), piece('a', 'h', 2)]
+}

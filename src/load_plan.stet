@@ -228,7 +228,11 @@ pub fn plan(snapshot: Snapshot, load: Load) -> Plan {
     planner = Planner { view: reading.table_view(snapshot), gaps: planner.gaps }
   }
 
-  clips: List<Clip> = if load.replaced is some(range) { planner.clear(range) } else { [] }
+  clips: List<Clip> = if load.replaced is some(range) {
+    planner.clear(range, spared: Set())
+  } else {
+    []
+  }
 
   sequence = snapshot.last_sequence() + 1
   first_number = snapshot.manifest.next_table_number + Int(flush is not none)
@@ -359,12 +363,17 @@ fn Planner.split(edit self, depth: Size, boundary: [u8]) {
   @view.layout.split(depth, boundary, gap)
 }
 
-fn Planner.clear(edit self, range: Range) -> List<Clip> {
+fn Planner.clear(edit self, range: Range, spared: Set<Size>) -> List<Clip> {
   claim if succeeds {
     every probe: Probe {
       if probe.agrees_with(@gaps) {
         probe.agrees_with(old @gaps)
-          and @versions(probe) == if range.has(probe.key) { [] } else { (old self).versions(probe) }
+          and @versions(probe)
+            == if range.has(probe.key) {
+              versions.in_tables((old self).versions(probe), spared)
+            } else {
+              (old self).versions(probe)
+            }
       }
     }
   }
@@ -373,11 +382,13 @@ fn Planner.clear(edit self, range: Range) -> List<Clip> {
   for depth in 0..before.runs.size {
     invariant @reads_like(old self)
 
-    @split(depth, range.start)
-    if range.end is some(end) { @split(depth, end) }
+    if @view.layout.runs[depth].needs_split(range.start, spared) { @split(depth, range.start) }
+    if range.end is some(end) and @view.layout.runs[depth].needs_split(end, spared) {
+      @split(depth, end)
+    }
   }
 
-  @view.layout.clear(range)
+  @view.layout.clear(range, spared)
 
   var clips = List<Clip>()
   for depth, run in before.runs {

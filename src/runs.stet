@@ -168,26 +168,44 @@ pub fn Run.split(edit self, boundary: [u8], gap: Gap) {
   @pieces.insert(at + 1, Piece { ..whole, first: gap.after })
 }
 
-// Whether each piece is wholly inside the range or wholly outside it.
-pub fn Run.is_split_at(self, range: Range) -> Bool {
-  @find_straddling(range.start) is none
-    and (if range.end is some(end) { @find_straddling(end) is none } else { true })
+// Whether each piece is wholly inside the range or wholly outside it, unless its table is spared.
+pub fn Run.is_split_at(self, range: Range, spared: Set<Size>) -> Bool {
+  not @needs_split(range.start, spared)
+    and (if range.end is some(end) { not @needs_split(end, spared) } else { true })
 }
 
-// Drops the pieces inside the range.
-pub fn Run.clear(edit self, range: Range) {
-  require @is_split_at(range)
+pub fn Run.needs_split(self, boundary: [u8], spared: Set<Size>) -> Bool {
+  @find_straddling(boundary) is some(piece) and not spared.has(piece.file.number)
+}
 
-  // Nothing is left inside the range, and nothing changes outside it.
+// Drops the pieces inside the range, apart from those of the tables with the `spared` numbers.
+pub fn Run.clear(edit self, range: Range, spared: Set<Size>) {
+  require @is_split_at(range, spared)
+
+  // Nothing else is left inside the range, and nothing changes outside it.
   claim every key: List<u8> {
     every piece: Piece {
       if piece.covers(key) {
-        @pieces.has(piece) == ((old @pieces).has(piece) and not range.has(key))
+        @pieces.has(piece)
+          == ((old @pieces).has(piece) and (not range.has(key) or spared.has(piece.file.number)))
       }
     }
   }
 
-  @pieces.retain(piece => not range.has(piece.first.key))
+  @pieces.retain(piece => not range.has(piece.first.key) or spared.has(piece.file.number))
+}
+
+// Adds the pieces, and takes out and returns those that were in their way.
+pub fn Run.displace(edit self, added: Run) -> Run {
+  claim every piece in added.pieces { @pieces.has(piece) }
+  claim every probe: Probe {
+    probe.in_run(result) + probe.in_run(self) == probe.in_run(old self) + probe.in_run(added)
+  }
+
+  displaced = Run { pieces: @pieces.filter(piece => added.find_overlap(piece) is not none) }
+  @pieces.retain(piece => added.find_overlap(piece) is none)
+  for piece in added.pieces { @add(piece) }
+  displaced
 }
 
 pub spec fn Run.without(self, removed: Set<Piece>) -> [Piece] {

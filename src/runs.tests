@@ -23,8 +23,8 @@ test "clearing the middle of a piece leaves its two ends" {
   var run = try Run.of([piece('a', 'h')])
   range = Range { start: "c".bytes, end: "f".bytes }
   run.split("c", Gap { before: mark('b'), after: mark('d') })
-  expect not run.is_split_at(range)
+  expect not run.is_split_at(range, spared: Set())
   run.split("f", Gap { before: mark('e'), after: mark('f') })
-  run.clear(range)
+  run.clear(range, spared: Set())
   expect run.pieces == [piece('a', 'b'), piece('f', 'h')]
 }

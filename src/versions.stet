@@ -47,6 +47,11 @@ pub spec fn Probe.versions(self, stack: [Run]) -> [Version] {
   if stack.size == 0 { [] } else { @in_run(stack[0]) + @versions(stack[1..]) }
 }
 
+// Those of the versions that are in these tables, in the same order.
+pub spec fn in_tables(found: [Version], numbers: Set<Size>) -> [Version] {
+  found.filter(version => numbers.has(version.file.number))
+}
+
 pub proof fn same_in_each_run(probe: Probe, was: [Run], now: [Run]) {
   require was.size == now.size
   require every depth in 0..was.size { probe.in_run(now[depth]) == probe.in_run(was[depth]) }
@@ -55,11 +60,15 @@ pub proof fn same_in_each_run(probe: Probe, was: [Run], now: [Run]) {
   if was.size > 0 { same_in_each_run(probe, was[1..], now[1..]) }
 }
 
-pub proof fn none_in_any_run(probe: Probe, stack: [Run]) {
-  require every depth in 0..stack.size { probe.in_run(stack[depth]).size == 0 }
-  claim probe.versions(stack).size == 0
+pub proof fn spared_in_each_run(probe: Probe, was: [Run], now: [Run], spared: Set<Size>) {
+  require was.size == now.size
+  require every depth in 0..was.size {
+    probe.in_run(now[depth]) == in_tables(probe.in_run(was[depth]), spared)
+  }
 
-  if stack.size > 0 { none_in_any_run(probe, stack[1..]) }
+  claim probe.versions(now) == in_tables(probe.versions(was), spared)
+
+  if was.size > 0 { spared_in_each_run(probe, was[1..], now[1..], spared) }
 }
 
 pub proof fn versions_of_join(probe: Probe, upper: [Run], lower: [Run]) {
