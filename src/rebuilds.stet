@@ -20,3 +20,13 @@ pub fn Rebuild.pieces(self) -> List<Piece> { @runs.flat_map(run => run.pieces) }
 
 // Whether the row has to outlast the rebuild's load.
 pub fn Rebuild.keeps(self, row: Row) -> Bool { row.sequence > @sequence and @range.has(row.key) }
+
+// The parts of these runs that may have rows which the rebuild keeps. That leaves out the tables
+// that it began with, and those that it loads.
+pub fn Rebuild.newer_parts(self, stack: [Run]) -> List<Run> {
+  older = Set.of(@pieces().map(piece => piece.file.number))
+  stack.map(
+    run => run.part_within(@range)
+      .part_where(piece => not older.has(piece.file.number) and piece.loaded_as != @sequence)
+  )
+}

@@ -257,3 +257,7 @@ pub fn Run.within(self, range: Range) -> [Piece] {
 }
 
 pub fn Run.part_within(self, range: Range) -> Run { Run { pieces: @within(range) } }
+
+pub fn Run.part_where(self, is_wanted: fn(Piece) -> Bool) -> Run {
+  Run { pieces: @pieces.filter(is_wanted) }
+}
