@@ -36,7 +36,12 @@ pub fn build_file(name: Str, rows: Str) { _ = ok("build {name}", lines(rows)) }
 
 pub fn bytes_of(path: Str) -> List<u8> { read_file_bytes(path) else panic("{path} is missing") }
 
-pub fn all_files() -> Map<Text, List<u8>> { main_host().edit_disk((edit disk) => copy disk.files) }
+// The simulated disk also lists files that were removed while open, under a zero byte.
+pub fn all_files() -> Map<Text, List<u8>> {
+  var files = main_host().edit_disk((edit disk) => copy disk.files)
+  files.retain((path, _) => not path.starts_with("\u{0}"))
+  files
+}
 
 // The names of the files in one of the subfolders of a store.
 pub fn files_in(subfolder: Str, store: Str = "db") -> List<Text> {

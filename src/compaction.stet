@@ -19,6 +19,9 @@ fn lock(folder: StoreFolder, wait: Duration) -> io.Lock {
   io.lock("{folder.subfolder(:sorted)}/", wait)
 }
 
+// Waits for any compaction to end, and keeps the next from starting until the lock is dropped.
+pub fn hold_off(folder: StoreFolder) -> io.Lock { lock(folder, forever) }
+
 // Compacts until no level is too full, unless another command is compacting already.
 pub fn catch_up(folder: StoreFolder) {
   _lock = lock(folder, 0s) catch io.Error { reason: :busy, .. } { return }

@@ -1,9 +1,14 @@
 // Works out what a load does to a snapshot. It reads tables, and changes nothing.
+part rebuild_plan
+
 import ./failures { Refused }
 import ./keys { Range }
+import ./layout { Layout, bottom_level }
 import ./notation { quoted }
 import ./reading { View }
-import ./runs { Piece }
+import ./rows { Sequence }
+import ./runs { Piece, Run }
+import ./sifting { Sifted }
 import ./store { Change, Snapshot }
 import ./tables { Gap, Summary, Table }
 import ./versions { FoundGap, Probe, Version }
@@ -103,7 +108,11 @@ pub data Plan {
   placements: List<Placement?>,  // for each file of the load, or none if it has no rows
   change: Change,
   gaps: ProofOnly<List<FoundGap>>,  // all that the planner read from the tables
+  extract: PlacedExtract? = none,
+  lifts: List<Lift> = [],
 }
+
+pub fn Plan.sequence(self) -> Sequence { @change.closed else @change.last_sequence }
 
 // The key's versions in the files that have been placed.
 spec fn loaded_versions(placements: [Placement?], probe: Probe) -> [Version] {
@@ -393,6 +402,7 @@ fn Planner.clear(edit self, range: Range, spared: Set<Size>) -> List<Clip> {
   var clips = List<Clip>()
   for depth, run in before.runs {
     for piece in run.within(range) {
+      if spared.has(piece.file.number) { continue }
       kept = @view.layout.runs[depth].within(piece.range())
       clips.push(Clip { older: Located { piece, level: before.level_at(depth) }, kept })
     }

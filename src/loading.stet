@@ -9,13 +9,22 @@ import ./failures { Damaged, Refused }
 import ./folder { Kind, StoreFolder, is_in_a_store }
 import ./keys { Range }
 import ./load_plan { Incoming, Load, Plan }
+import ./reading
+import ./rows { Sequence }
+import ./sifting { Sifted }
 import ./staging { Staging }
-import ./store
+import ./store { Snapshot }
 import ./tables
+
+pub type Purpose = add | replace(Range) | rebuild(Sequence)
+
+fn Purpose.rebuild_number(self) -> Sequence? {
+  if self is :rebuild(number) { number } else { none }
+}
 
 pub data Request {
   sources: List<Path>,
-  replaced: Range?,
+  purpose: Purpose,
   keeps_sources: Bool,  // copy the files, and don't move them
 }
 
@@ -24,15 +33,18 @@ pub fn preview(folder: StoreFolder, request: Request) -> (Load, Plan) {
   // A preview only reads files. Like any reader, it takes shared locks and syncs what it sees.
   claim never uses files except [files.read, io.lock, io.File.lock, io.sync]
 
+  replaced = range_to_replace(folder, request.purpose)
   for source in request.sources { _ = inspect(folder, source, request.keeps_sources) }
-  checked = Load(request.sources.map(source => check(source, source.display())), request.replaced)
-  (checked, load_plan.plan(store.snapshot(folder), checked))
+  checked = Load(request.sources.map(source => check(source, source.display())), replaced)
+  snapshot = store.snapshot(folder)
+  sifted = request.purpose.rebuild_number().map(number => sift(snapshot, number, _ => {}))
+  (checked, make_plan(snapshot, checked, sifted))
 }
 
 pub fn load(folder: StoreFolder, request: Request) -> (Load, Plan) {
   // The files keep their names while they're checked and the load waits for the store, and are
   // moved away from them before it takes effect.
-  claim before set_aside(_, _, _) { load_plan.plan returned _ and store.Turn.commit never called }
+  claim before set_aside(_, _, _) { make_plan returned _ and store.Turn.commit never called }
 
   // A name is only removed for good once the load has been saved.
   claim before remove_original(_, _, _, _) { store.Turn.commit returned _ }
@@ -54,12 +66,14 @@ fn adopt(folder: StoreFolder, request: Request, stage: Staging) -> (Load, Plan) 
   // All of a load goes into one change, which is the one that's planned and reported.
   claim store.Turn.commit.calls.size <= 1
   claim before store.Turn.commit(_, change) {
-    last load_plan.plan returned planned and identical(planned.change, change)
+    last make_plan returned planned and identical(planned.change, change)
   }
 
   claim if succeeds {
     any store.Turn.commit(_, change) returned _ { identical(change, result.1.change) }
   }
+
+  replaced = range_to_replace(folder, request.purpose)
 
   // By now any links that an interrupted load made to these files have been swept away.
   found = request.sources.map(source => inspect(folder, source, request.keeps_sources))
@@ -69,10 +83,14 @@ fn adopt(folder: StoreFolder, request: Request, stage: Staging) -> (Load, Plan) 
     files.push(check(stage.file(at), source.display()))
   }
 
-  checked = Load(files, request.replaced)
+  checked = Load(files, replaced)
+  rebuild = request.purpose.rebuild_number()
+  _no_compaction = rebuild.map(_ => compaction.hold_off(folder))
+  sifted = rebuild.map(number => sift_to_file(folder, number, stage.file(staged.size)))
   turn = store.take_turn(folder)
   ensure_unchanged(request.sources, staged, stage)
-  plan = load_plan.plan(turn.state, checked)
+  plan = make_plan(turn.state, checked, sifted)
+  new_tables = staged.size + Int(plan.extract is not none)
 
   // A file could be overwritten through its old name, so that has to be gone before it's a table.
   moved: [Path] = if request.keeps_sources { [] } else { request.sources }
@@ -82,7 +100,7 @@ fn adopt(folder: StoreFolder, request: Request, stage: Staging) -> (Load, Plan) 
     exposed = copy_exposed(moved, stage)
     ensure_unchanged(moved, staged, stage)
     for at in exposed { io.rename(stage.spare(at), stage.file(at), durable: false) }
-    stage.install(turn, staged.size, plan.change.next_table_number - staged.size)
+    stage.install(turn, new_tables, plan.change.next_table_number - new_tables)
     turn.commit(plan.change)
     exposed
   } catch e {
@@ -103,6 +121,32 @@ fn adopt(folder: StoreFolder, request: Request, stage: Staging) -> (Load, Plan) 
   }
 
   (checked, plan)
+}
+
+fn range_to_replace(folder: StoreFolder, purpose: Purpose) -> Range? {
+  match purpose {
+    :add => none
+    :replace(range) => range
+    :rebuild(number) => store.snapshot(folder).manifest.rebuild(number).range
+  }
+}
+
+fn sift<E>(snapshot: Snapshot, number: Sequence, write: fn([u8]) fails E) -> Sifted {
+  sifting.sift(reading.table_view(snapshot), snapshot.manifest.rebuild(number), write)
+}
+
+fn sift_to_file(folder: StoreFolder, number: Sequence, path: Path) -> Sifted {
+  extract = io.create_new(path, none)
+  sifted = sift(store.snapshot(folder), number, bytes => extract.add(bytes))
+  extract.sync()
+  sifted
+}
+
+fn make_plan(snapshot: Snapshot, checked: Load, sifted: Sifted?) -> Plan {
+  match sifted {
+    some(found) => load_plan.plan_rebuild(snapshot, checked, found)
+    none => load_plan.plan(snapshot, checked)
+  }
 }
 
 fn metadata(path: Path) -> Metadata {

@@ -6,7 +6,7 @@ import ./compaction
 import ./failures { Damaged, Refused }
 import ./folder { StoreFolder }
 import ./keys { Range }
-import ./loading { Request }
+import ./loading { Purpose, Request }
 import ./manifest { ByteCount, Manifest }
 import ./notation
 import ./reading
@@ -69,9 +69,13 @@ data LoadOptions {
   replaces: Bool,       // drop every older row from --from to --to
   start: Text?,         // the first key to replace (default: from the start)
   end: Text?,           // the first key not to replace (default: to the end)
+  rebuild: Sequence?,   // replace this rebuild's range, keeping what's been written since it began
   preview: Bool,        // say what the load would do, and change nothing
   keeps_sources: Bool,  // copy the files, and leave them where they are
-} where replaces or (start is none and end is none), "--from and --to need --replace"
+}
+  where rebuild is none or (not replaces and start is none and end is none),
+    "--rebuild can't go with --replace, --from or --to",
+    replaces or (start is none and end is none), "--from and --to need --replace"
 
 Command is cli.Cli
 
@@ -79,6 +83,7 @@ LoadOptions is cli.Cli {
   replaces as "--replace"
   start as "--from KEY"
   end as "--to KEY"
+  rebuild as "--rebuild N"
   keeps_sources as "--copy"
 }
 
@@ -135,21 +140,26 @@ fn scan(folder: StoreFolder, options: ScanOptions) {
   })
 }
 
+fn LoadOptions.purpose(self) -> Purpose {
+  if @rebuild is some(number) { return :rebuild(number) }
+  if @replaces { :replace(range_of(@start, @end)) } else { :add }
+}
+
 fn load(folder: StoreFolder, files: [cli.File], options: LoadOptions) {
   request = Request {
     sources: files.map(file => file.path()),
-    replaced: if options.replaces { range_of(options.start, options.end) } else { none },
+    purpose: options.purpose(),
     keeps_sources: options.keeps_sources,
   }
 
   if options.preview {
     (checked, plan) = loading.preview(folder, request)
-    print(reports.plan(checked, plan) + "would load as sequence {plan.change.last_sequence}\n")
+    print(reports.plan(checked, plan) + "would load as sequence {plan.sequence()}\n")
     return
   }
 
   (checked, plan) = loading.load(folder, request)
-  summary = reports.plan(checked, plan) + "loaded as sequence {plan.change.last_sequence}\n"
+  summary = reports.plan(checked, plan) + "loaded as sequence {plan.sequence()}\n"
 
   // Unlike `print`, this doesn't change the exit code if the output is lost.
   io.write_stdout(summary) catch e {

@@ -1,7 +1,7 @@
 // What the commands say about the store.
 import ./compaction_jobs
 import ./folder { Kind }
-import ./load_plan { Blocker, Clip, Load, Located, Placement, Plan }
+import ./load_plan { Blocker, Clip, Lift, Load, Located, PlacedExtract, Placement, Plan }
 import ./notation { quoted }
 import ./runs { Piece }
 import ./store { Snapshot }
@@ -46,11 +46,15 @@ pub fn plan(load: Load, planned: Plan) -> Text {
     )
     reach = if flush.cause is some(name) { "of {name}" } else { "to replace" }
     text.add("  it has an earlier write to {quoted(flush.key)}, in the range {reach}\n")
+  } else if planned.change.closed is not none {
+    text.add("no flush: the memtable has no earlier write\n")
   } else {
     text.add("no flush: the memtable has no key in the load's range\n")
   }
 
+  if planned.extract is some(extract) { text.add(extract_of(extract)) }
   for clip in planned.clips { text.add(clip_of(clip)) }
+  for lift in planned.lifts { text.add(lift_of(lift)) }
   for at, file in load.files {
     text.add(match planned.placements[at] {
       some(placement) => placement_of(file.name, placement)
@@ -64,6 +68,18 @@ pub fn plan(load: Load, planned: Plan) -> Text {
   }
 
   text
+}
+
+fn extract_of(extract: PlacedExtract) -> Text {
+  Located { piece, level } = extract.placed
+  sources = extract.sources.map(number => Kind.sorted.file_name(number)).join(", ")
+  "copy the later rows of {sources} -> L{level} as {name_of(piece)}, {contents_of(piece)}\n"
+    + "  a compaction has mixed later rows with the ones to replace\n"
+}
+
+fn lift_of(lift: Lift) -> Text {
+  "lift {name_of(lift.piece)} from L{lift.from} -> L{lift.to}, {contents_of(lift.piece)}\n"
+    + "  it has to stay above a file that takes its place\n"
 }
 
 fn clip_of(clip: Clip) -> Text {
