@@ -73,7 +73,7 @@ fn commit(take turn: Turn, job: Job, outputs: [Piece], new_tables: Size) -> Bool
     flushed: none,
   }
 
-  turn.commit(change)
+  turn.commit(change).unlock()
   true
 }
 

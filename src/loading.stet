@@ -13,7 +13,7 @@ import ./reading
 import ./rows { Sequence }
 import ./sifting { Sifted }
 import ./staging { Staging }
-import ./store { Snapshot }
+import ./store { Committed, Snapshot }
 import ./tables
 
 pub type Purpose = add | replace(Range) | rebuild(Sequence)
@@ -28,8 +28,15 @@ pub data Request {
   keeps_sources: Bool,  // copy the files, and don't move them
 }
 
+// What a load has done, or would do.
+pub data Effect {
+  load: Load,
+  plan: Plan,
+  kept_keys: Int?,  // for a rebuild, those written since it began
+}
+
 // Checks the files where they are, and plans the load as `load` would.
-pub fn preview(folder: StoreFolder, request: Request) -> (Load, Plan) {
+pub fn preview(folder: StoreFolder, request: Request) -> Effect {
   // A preview only reads files. Like any reader, it takes shared locks and syncs what it sees.
   claim never uses files except [files.read, io.lock, io.File.lock, io.sync]
 
@@ -38,10 +45,14 @@ pub fn preview(folder: StoreFolder, request: Request) -> (Load, Plan) {
   checked = Load(request.sources.map(source => check(source, source.display())), replaced)
   snapshot = store.snapshot(folder)
   sifted = request.purpose.rebuild_number().map(number => sift(snapshot, number, _ => {}))
-  (checked, make_plan(snapshot, checked, sifted))
+  Effect {
+    load: checked,
+    plan: make_plan(snapshot, checked, sifted),
+    kept_keys: sifted.map(found => sifting.count_kept(snapshot, found.rebuild)),
+  }
 }
 
-pub fn load(folder: StoreFolder, request: Request) -> (Load, Plan) {
+pub fn load(folder: StoreFolder, request: Request) -> Effect {
   // The files keep their names while they're checked and the load waits for the store, and are
   // moved away from them before it takes effect.
   claim before set_aside(_, _, _) { make_plan returned _ and store.Turn.commit never called }
@@ -53,7 +64,7 @@ pub fn load(folder: StoreFolder, request: Request) -> (Load, Plan) {
   claim if fails { store.Turn.commit never returned _ }
 
   done = staging.with_staging(folder, stage => adopt(folder, request, stage))
-  if compaction_jobs.is_overdue(done.1.change.layout) {
+  if compaction_jobs.is_overdue(done.plan.change.layout) {
     compaction.catch_up(folder) catch e {
       failures.warn("the load is done, but the compaction after it failed: {e}")
     }
@@ -62,7 +73,7 @@ pub fn load(folder: StoreFolder, request: Request) -> (Load, Plan) {
   done
 }
 
-fn adopt(folder: StoreFolder, request: Request, stage: Staging) -> (Load, Plan) {
+fn adopt(folder: StoreFolder, request: Request, stage: Staging) -> Effect {
   // All of a load goes into one change, which is the one that's planned and reported.
   claim store.Turn.commit.calls.size <= 1
   claim before store.Turn.commit(_, change) {
@@ -70,7 +81,7 @@ fn adopt(folder: StoreFolder, request: Request, stage: Staging) -> (Load, Plan) 
   }
 
   claim if succeeds {
-    any store.Turn.commit(_, change) returned _ { identical(change, result.1.change) }
+    any store.Turn.commit(_, change) returned _ { identical(change, result.plan.change) }
   }
 
   replaced = range_to_replace(folder, request.purpose)
@@ -94,15 +105,14 @@ fn adopt(folder: StoreFolder, request: Request, stage: Staging) -> (Load, Plan) 
 
   // A file could be overwritten through its old name, so that has to be gone before it's a table.
   moved: [Path] = if request.keeps_sources { [] } else { request.sources }
-  copied = {
+  (copied, committed) = {
     for at, source in moved { set_aside(source, found[at], stage.aside(at)) }
     sync_moves(moved, stage)
     exposed = copy_exposed(moved, stage)
     ensure_unchanged(moved, staged, stage)
     for at in exposed { io.rename(stage.spare(at), stage.file(at), durable: false) }
     stage.install(turn, new_tables, plan.change.next_table_number - new_tables)
-    turn.commit(plan.change)
-    exposed
+    (exposed, turn.commit(plan.change))
   } catch e {
     if e.may_be_partly_done {
       failures.warn("the load may have taken effect, so its files aren't put back")
@@ -113,6 +123,7 @@ fn adopt(folder: StoreFolder, request: Request, stage: Staging) -> (Load, Plan) 
     fail e
   }
 
+  kept_keys = unlock_and_count(committed, sifted)
   for at, source in moved {
     is_table = staged[at].is_same_file(found[at]) and not copied.has(at)
     if not is_table {
@@ -120,7 +131,17 @@ fn adopt(folder: StoreFolder, request: Request, stage: Staging) -> (Load, Plan) 
     }
   }
 
-  (checked, plan)
+  Effect { load: checked, plan, kept_keys }
+}
+
+// Keys may be written right up to the commit, and be too many to count while writers wait. So
+// they're counted afterward, when it's too late to fail.
+fn unlock_and_count(take committed: Committed, sifted: Sifted?) -> Int? {
+  rebuild = (try sifted).rebuild
+  sifting.count_kept(committed.into_snapshot(), rebuild) catch e {
+    failures.warn("the load is done, but the keys that it kept weren't counted: {e}")
+    return none
+  }
 }
 
 fn range_to_replace(folder: StoreFolder, purpose: Purpose) -> Range? {

@@ -153,13 +153,13 @@ fn load(folder: StoreFolder, files: [cli.File], options: LoadOptions) {
   }
 
   if options.preview {
-    (checked, plan) = loading.preview(folder, request)
-    print(reports.plan(checked, plan) + "would load as sequence {plan.sequence()}\n")
+    effect = loading.preview(folder, request)
+    print(reports.steps(effect) + "would load as sequence {effect.plan.sequence()}\n")
     return
   }
 
-  (checked, plan) = loading.load(folder, request)
-  summary = reports.plan(checked, plan) + "loaded as sequence {plan.sequence()}\n"
+  effect = loading.load(folder, request)
+  summary = reports.steps(effect) + "loaded as sequence {effect.plan.sequence()}\n"
 
   // Unlike `print`, this doesn't change the exit code if the output is lost.
   io.write_stdout(summary) catch e {

@@ -35,6 +35,7 @@ test "a rebuild's load gives way to the writes made since it began" with scenari
       `  it keeps "apple" to "apple" and "plum" to "plum"`,
       `place night.sst -> L6 as 000002.sst, "fig" to "lime", 5 rows`,
       "  nothing older overlaps it, so it goes to the bottom",
+      "keep 4 keys written since sequence 2",
       "loaded as sequence 2",
     ]
     expect ok("scan db") == lines(rebuilt) and ok("levels db").starts_with("sequence 3\nmemtable")
@@ -53,6 +54,7 @@ test "later rows that a compaction has mixed with earlier ones are copied out" w
       `  it keeps "apple" to "apple" and "m" to "plum"`,
       `place night.sst -> L6 as 000004.sst, "fig" to "lime", 5 rows`,
       "  nothing older overlaps it, so it goes to the bottom",
+      "keep 4 keys written since sequence 2",
       "loaded as sequence 2",
     ]
     expect ok("scan db") == lines(rebuilt) and not files_in("tables").has("000001.sst")
@@ -73,9 +75,27 @@ test "a later load is lifted out of the way, and isn't rewritten" with scenarios
       "  it has to stay above a file that takes its place",
       `place night.sst -> L6 as 000004.sst, "fig" to "lime", 5 rows`,
       "  nothing older overlaps it, so it goes to the bottom",
+      "keep 6 keys written since sequence 2",
       "loaded as sequence 2",
     ]
     expect ok("scan db") == lines(rebuilt.replace("lime=50", "lime=60"))
+  })
+}
+
+test "each key is counted once, wherever its versions are, and only in the range" with scenarios {
+  with_store(() => {
+    (key, count) = each(("g", "1 key"), ("m", "0 keys"))
+    _ = ok("put db g 1")
+    _ = ok("begin db --to m")
+    build_file("night.sst", "g=2")
+    build_file("f", "{key}=3")
+    for command in ["compact db", "flush db", "load db f", "delete db {key}"] {
+      _ = ok("put db {key} 4")
+      _ = ok(command)
+    }
+
+    expect load_night().last_items(2)
+      == ["keep {count} written since sequence 2", "loaded as sequence 2"]
   })
 }
 

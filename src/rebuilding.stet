@@ -17,7 +17,7 @@ pub fn begin(folder: StoreFolder, range: Range) -> Sequence {
 
   turn = store.take_turn(folder)
   change = opening(turn.state, range)
-  turn.commit(change)
+  turn.commit(change).unlock()
   if compaction_jobs.is_overdue(change.layout) {
     compaction.catch_up(folder) catch e {
       failures.warn("the rebuild is open, but the compaction after it failed: {e}")
@@ -52,5 +52,5 @@ pub fn abandon(folder: StoreFolder, sequence: Sequence) {
     closed: current.rebuild(sequence).sequence,
   }
 
-  turn.commit(change)
+  turn.commit(change).unlock()
 }

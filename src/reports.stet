@@ -1,7 +1,8 @@
 // What the commands say about the store.
 import ./compaction_jobs
 import ./folder { Kind }
-import ./load_plan { Blocker, Clip, Lift, Load, Located, PlacedExtract, Placement, Plan }
+import ./load_plan { Blocker, Clip, Lift, Located, PlacedExtract, Placement }
+import ./loading { Effect }
 import ./notation { quoted }
 import ./runs { Piece }
 import ./store { Snapshot }
@@ -38,7 +39,8 @@ pub fn levels(snapshot: Snapshot) -> Text {
 }
 
 // Explains each step of a load.
-pub fn plan(load: Load, planned: Plan) -> Text {
+pub fn steps(effect: Effect) -> Text {
+  planned = effect.plan
   var text = ""
   if planned.flush is some(flush) {
     text.add(
@@ -55,7 +57,7 @@ pub fn plan(load: Load, planned: Plan) -> Text {
   if planned.extract is some(extract) { text.add(extract_of(extract)) }
   for clip in planned.clips { text.add(clip_of(clip)) }
   for lift in planned.lifts { text.add(lift_of(lift)) }
-  for at, file in load.files {
+  for at, file in effect.load.files {
     text.add(match planned.placements[at] {
       some(placement) => placement_of(file.name, placement)
       none => "skip {file.name}: it has no rows\n"
@@ -65,6 +67,10 @@ pub fn plan(load: Load, planned: Plan) -> Text {
   layout = planned.change.layout
   if compaction_jobs.is_overdue(layout) {
     text.add("then compact: L0 is {layout.level_0_runs()} runs deep\n")
+  }
+
+  if effect.kept_keys is some(count) {
+    text.add("keep {count.with_noun("key", "keys")} written since sequence {planned.sequence()}\n")
   }
 
   text

@@ -4,6 +4,7 @@
 import ./reading { View }
 import ./rebuilds { Rebuild }
 import ./runs { Piece, Run }
+import ./store { Snapshot }
 import ./table_writer { Writer }
 import ./tables { Summary }
 
@@ -76,4 +77,15 @@ fn tables_beneath(stack: [Run], upper: Set<Size>) -> Set<Size> {
   }
 
   found
+}
+
+// The number of keys in the range that have been put or deleted since the rebuild began.
+pub fn count_kept(snapshot: Snapshot, rebuild: Rebuild) -> Int {
+  view = reading.flushed_view(snapshot, rebuild.range)
+  var count = 0
+  view.each_version(rebuild.newer_parts(view.layout.runs), rebuild.range, (row, is_hidden) => {
+    if not is_hidden and rebuild.keeps(row) { count += 1 }
+  })
+
+  count
 }

@@ -164,10 +164,10 @@ spec fn Change.follows(self, state: Snapshot) -> Bool {
     }
 }
 
-// Makes the change by saving one manifest, and ends the turn. Any new tables, apart from the
-// flushed one, have to be durable already. After a failure the change hasn't been made, unless the
-// error says `may_be_partly_done`.
-pub fn Turn.commit(take self, change: Change) {
+// Makes the change by saving one manifest. Any new tables, apart from the flushed one, have to be
+// durable already. After a failure the change hasn't been made, unless the error says
+// `may_be_partly_done`.
+pub fn Turn.commit(take self, change: Change) -> Committed {
   proved require change.follows(@state)
 
   folder = @state.folder
@@ -195,7 +195,16 @@ pub fn Turn.commit(take self, change: Change) {
   }
 
   sweep(folder, next, number) catch e { failures.warn("unused files weren't removed: {e}") }
+  Committed { folder, lock: take @lock }
 }
+
+// A turn whose change is saved. It keeps other commands out until it's dropped.
+pub unique type Committed { folder: StoreFolder, lock: io.Lock }
+
+pub fn Committed.unlock(take self) {}
+
+// The store just as the change left it.
+pub fn Committed.into_snapshot(take self) -> Snapshot { read_snapshot(@folder) }
 
 pub fn Turn.flush(take self) {
   view = reading.flushed_view(@state)
@@ -207,7 +216,7 @@ pub fn Turn.flush(take self) {
     flushed: memtable,
   }
 
-  @commit(change)
+  @commit(change).unlock()
 }
 
 pub fn Turn.sweep(self) {
