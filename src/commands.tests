@@ -1,5 +1,6 @@
 // Helpers for the tests that run the real main on a simulated machine.
 import server/scenarios { CommandResult, main_host, read_file_bytes, run_command }
+import ./folder { Kind }
 import ./main as program
 
 // Runs the scene on a machine that has an empty store named db.
@@ -49,4 +50,11 @@ pub fn files_in(subfolder: Str, store: Str = "db") -> List<Text> {
   paths
     .filter_map(path => path.strip_prefix("{store}/{subfolder}/").map(name => copy name))
     .sorted()
+}
+
+// A second run may leave the same rows in files with other numbers, so only the rows are compared.
+pub fn numbered_files() -> List<Text> {
+  Kind.all.flat_map(
+    kind => List.filled_by(20, number => "db/{kind.subfolder}/{kind.file_name(number)}")
+  )
 }

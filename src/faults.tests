@@ -5,8 +5,7 @@ import server/scenarios {
 }
 import sim
 import tasks
-import ./commands { build_file, files_in, lines, ok, with_store }
-import ./folder { Kind }
+import ./commands { build_file, files_in, lines, numbered_files, ok, with_store }
 
 // A store with rows at the bottom, in level 0 and in the log, and two files that overlap them all.
 fn with_busy_store(scene: fn()) {
@@ -36,13 +35,6 @@ table Command | arguments: Str | input: Str = "" {
   add         | "load db f g --copy"
   replace     | "load db f g --copy --replace --from b --to h"
   scan        | "scan db"
-}
-
-// A second run may leave the same rows in files with other numbers, so only the rows are compared.
-fn numbered_files() -> List<Text> {
-  Kind.all.flat_map(
-    kind => List.filled_by(20, number => "db/{kind.subfolder}/{kind.file_name(number)}")
-  )
 }
 
 test "whatever fails, a command happens completely or not at all" with scenarios {
