@@ -19,13 +19,19 @@ fn lock(folder: StoreFolder, wait: Duration) -> io.Lock {
   io.lock("{folder.subfolder(:sorted)}/", wait)
 }
 
+// On a busy store, another job may always be due. Locking this asks `catch_up` to stop between two.
+fn gate(folder: StoreFolder) -> Path { "{folder.subfolder(:staging)}/" }
+
 // Waits for any compaction to end, and keeps the next from starting until the lock is dropped.
-pub fn hold_off(folder: StoreFolder) -> io.Lock { lock(folder, forever) }
+pub fn hold_off(folder: StoreFolder) -> io.Lock {
+  _gate = io.lock(gate(folder), shared: true)
+  lock(folder, forever)
+}
 
 // Compacts until no level is too full, unless another command is compacting already.
 pub fn catch_up(folder: StoreFolder) {
   _lock = lock(folder, 0s) catch io.Error { reason: :busy, .. } { return }
-  loop {
+  while not store.is_locked(gate(folder)) {
     snapshot = store.snapshot(folder)
     unit_bytes = max(snapshot.manifest.memtable_bytes, snapshot.manifest.table_bytes)
     job = compaction_jobs.due(snapshot.manifest.layout, unit_bytes) else return

@@ -1,5 +1,6 @@
 // Lets a load overtake a compaction, between its plan and its commit.
 import random
+import tasks
 import server/scenarios { check_concurrent, main_host }
 import ./commands { build_file, lines, ok, with_store }
 
@@ -136,5 +137,21 @@ test "whatever overtakes a compaction, of whatever store, no read changes" (seed
         () => for _ in 0..=rng.below(2) { random_change(edit rng) },
       )
     }
+  })
+}
+
+test "a rebuild's load waits for one compaction, and not for all that are due" with scenarios {
+  with_store(() => {
+    for _ in 0..40 { add_run("a=1") }
+    main_host().run_function(() => {
+      _ = tasks.all(
+        () => catch_up(db()),
+        () => {
+          _ = tasks.sleep(20ms)
+          _lock = hold_off(db())
+          expect store.snapshot(db()).manifest.layout.level_0_runs() == 8
+        },
+      )
+    })
   })
 }

@@ -243,7 +243,7 @@ fn sweep(folder: StoreFolder, current: Manifest, current_number: Size) {
   }
 }
 
-fn is_locked(path: Path) -> Bool {
+pub fn is_locked(path: Path) -> Bool {
   _lock = io.lock(path, 0s) catch e {
     if e.reason is :busy | :missing { return e.reason is :busy }
     fail e
