@@ -97,7 +97,7 @@ fn adopt(folder: StoreFolder, request: Request, stage: Staging) -> Effect {
   checked = Load(files, replaced)
   rebuild = request.purpose.rebuild_number()
   _no_compaction = rebuild.map(_ => compaction.hold_off(folder))
-  sifted = rebuild.map(number => sift_to_file(folder, number, stage.file(staged.size)))
+  sifted = rebuild.map(number => prepare_rebuild(folder, number, stage, staged.size))
   turn = store.take_turn(folder)
   ensure_unchanged(request.sources, staged, stage)
   plan = make_plan(turn.state, checked, sifted)
@@ -156,10 +156,17 @@ fn sift<E>(snapshot: Snapshot, number: Sequence, write: fn([u8]) fails E) -> Sif
   sifting.sift(reading.table_view(snapshot), snapshot.manifest.rebuild(number), write)
 }
 
-fn sift_to_file(folder: StoreFolder, number: Sequence, path: Path) -> Sifted {
-  extract = io.create_new(path, none)
+// Does the slow part of a rebuild's load, and stages any extract under `index`.
+fn prepare_rebuild(folder: StoreFolder, number: Sequence, stage: Staging, index: Size) -> Sifted {
+  extract = io.create_new(stage.file(index), none)
   sifted = sift(store.snapshot(folder), number, bytes => extract.add(bytes))
   extract.sync()
+
+  // Freeing a large table is slow too. With a second name, that waits until the store is unlocked.
+  for retired in sifted.replaced.union(sifted.rebuild.table_numbers()) {
+    _ = link(folder.file(:sorted, retired), stage.retired(retired))
+  }
+
   sifted
 }
 

@@ -130,6 +130,8 @@ test "writers go on while a rebuild's load reads the range, and begin reads none
 test "writers go on while the kept keys are counted, and a failed count is only a warning"
     with scenarios {
   with_rebuilds(() => {
+    _ = ok("abandon db 3")
+
     // Table 5 arrives while the load is sifting, so it's first read when the keys are counted.
     _ = main_host().edit_disk((edit disk) => disk.stall("db/tables/000003.sst"))
     load = start_command("load db night --rebuild 2")
@@ -142,6 +144,10 @@ test "writers go on while the kept keys are counted, and a failed count is only 
     _ = tasks.sleep(1s)
     expect start_command("delete db g").wait_for_exit(1s) == 0
     expect not ok("levels db").contains("rebuild 2") and load.stdout() == ""
+
+    // The space of the old tables is freed later still.
+    expect files_in("staging").has("000001.staging/1.retired")
+      and not files_in("tables").has("000001.sst")
 
     _ = main_host().edit_disk((edit disk) => disk.stall(none))
     expect load.wait_for_exit(1s) == 0 and load.stdout().ends_with("loaded as sequence 2\n")

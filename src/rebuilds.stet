@@ -18,13 +18,17 @@ pub fn Rebuild.describe(self) -> Text {
 
 pub fn Rebuild.pieces(self) -> List<Piece> { @runs.flat_map(run => run.pieces) }
 
+pub fn Rebuild.table_numbers(self) -> Set<Size> {
+  Set.of(@pieces().map(piece => piece.file.number))
+}
+
 // Whether the row has to outlast the rebuild's load.
 pub fn Rebuild.keeps(self, row: Row) -> Bool { row.sequence > @sequence and @range.has(row.key) }
 
 // The parts of these runs that may have rows which the rebuild keeps. That leaves out the tables
 // that it began with, and those that it loads.
 pub fn Rebuild.newer_parts(self, stack: [Run]) -> List<Run> {
-  older = Set.of(@pieces().map(piece => piece.file.number))
+  older = @table_numbers()
   stack.map(
     run => run.part_within(@range)
       .part_where(piece => not older.has(piece.file.number) and piece.loaded_as != @sequence)

@@ -40,6 +40,9 @@ pub fn Staging.aside(self, index: Size) -> Path { "{@path}/{index}.old" }
 // Where a staged table is copied to, before the copy takes its place.
 pub fn Staging.spare(self, index: Size) -> Path { "{@path}/{index}.copy" }
 
+// Where one of the store's tables is linked to, so that its space is freed with the folder.
+pub fn Staging.retired(self, number: Size) -> Path { "{@path}/{number}.retired" }
+
 // Moves the staged tables in among the store's, as `first_number` and up. They don't count until a
 // manifest names them.
 pub fn Staging.install(self, turn: Turn, count: Size, first_number: Size) {
