@@ -24,3 +24,12 @@ expected=$({ rows 0 1000000 old; rows 1000000 1500000 new; rows 2000000 3000000 
 "$PROGRAM" compact db
 [ "$("$PROGRAM" scan db | cksum)" = "$expected" ]
 [ "$("$PROGRAM" get db user01499999)" = new ]
+
+number=$("$PROGRAM" begin db)
+rows 500000 1200000 later | "$PROGRAM" write db --batch 10000
+"$PROGRAM" compact db
+[ "$("$PROGRAM" scan db --rebuild "$number" | cksum)" = "$expected" ]
+rows 0 3000000 rebuilt | "$PROGRAM" build night.sst
+"$PROGRAM" load db night.sst --rebuild "$number" | grep -q 'keep 700,000 keys'
+expected=$({ rows 0 500000 rebuilt; rows 500000 1200000 later; rows 1200000 3000000 rebuilt; } | cksum)
+[ "$("$PROGRAM" scan db | cksum)" = "$expected" ]

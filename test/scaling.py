@@ -64,9 +64,19 @@ def small_files(store, size):
         strata("load", store, "--copy", *files(size))
 
 
+def open_rebuild(store, size):
+    strata("init", store, "--table-bytes", "2000")
+    strata("load", store, "--copy", *files(size))
+    strata("begin", store)
+    strata("write", store, input=b"".join(rows(size, "y")))
+    strata("compact", store)
+
+
 def commands(store, size):
     """Each command's arguments and input, by name."""
     replace = ["--replace", "--from", "0", "--to", "1"]
+    if store is open_rebuild:
+        replace = ["--rebuild", "2"]
     batch = "1" if store is not small_files else str(size)  # There, every batch is a flush.
     return {
         "get": (["get", "db", key(0, "x")], b""),
@@ -82,7 +92,7 @@ def work_by_case(size):
     for name, contents in zip(files(size), rows(size, "x")):
         strata("build", name, input=contents)
     work = {}
-    for store in [long_log, split_table, small_files]:
+    for store in [long_log, split_table, small_files, open_rebuild]:
         store("start", size)
         for name, (arguments, input) in commands(store, size).items():
             shutil.copytree("start", "db")
