@@ -43,7 +43,17 @@ pub fn Range.intersection(self, other: Range) -> Range {
   }
 }
 
-pub fn Range.overlaps(self, other: Range) -> Bool { not @intersection(other).is_empty() }
+pub spec fn are_disjoint(a: Range, b: Range) -> Bool {
+  every key: List<u8> { not (a.has(key) and b.has(key)) }
+}
+
+pub fn Range.overlaps(self, other: Range) -> Bool {
+  claim result != are_disjoint(self, other)
+
+  shared_keys = @intersection(other)
+  prove shared_keys.is_empty() != shared_keys.has(shared_keys.start)
+  not shared_keys.is_empty()
+}
 
 test "a range has its start and not its end" {
   range = Range { start: "b".bytes, end: "d".bytes }

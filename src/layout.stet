@@ -119,7 +119,22 @@ pub fn Layout.add_beneath(edit self, added: Run) {
   }
 
   var rising = added
-  for depth in reverse 0..@runs.size { rising = @runs[depth].displace(rising) }
+  for depth in reverse 0..@runs.size {
+    invariant @runs.size == (old @runs).size and @runs[..depth] == (old @runs)[..depth]
+    invariant if depth == @runs.size {
+      rising == added
+    } else {
+      every piece in added.pieces { @runs[@runs.size - 1].pieces.has(piece) }
+    }
+
+    invariant every probe: Probe {
+      probe.in_run(rising) + probe.versions(@runs[depth..])
+        == probe.versions((old @runs)[depth..]) + probe.in_run(added)
+    }
+
+    rising = @runs[depth].displace(rising)
+  }
+
   if not rising.pieces.is_empty() { @runs.insert(0, rising) }
 }
 

@@ -207,6 +207,15 @@ pub fn plan(snapshot: Snapshot, load: Load) -> Plan {
     }
   }
 
+  // It leaves every rebuild open, and replaces no key of theirs.
+  claim if succeeds {
+    result.change.opened is none and result.change.closed is none
+  }
+
+  claim if succeeds and load.replaced is some(range) {
+    every open in snapshot.manifest.rebuilds { keys.are_disjoint(open.range, range) }
+  }
+
   // The files' numbers are new, and aren't the flushed table's.
   claim if succeeds {
     result.change.next_table_number - load.files.size

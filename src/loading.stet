@@ -76,6 +76,7 @@ pub fn load(folder: StoreFolder, request: Request) -> Effect {
 fn adopt(folder: StoreFolder, request: Request, stage: Staging) -> Effect {
   // All of a load goes into one change, which is the one that's planned and reported.
   claim store.Turn.commit.calls.size <= 1
+  claim if fails { store.Turn.commit never returned _ }
   claim before store.Turn.commit(_, change) {
     last make_plan returned planned and identical(planned.change, change)
   }
@@ -171,6 +172,8 @@ fn prepare_rebuild(folder: StoreFolder, number: Sequence, stage: Staging, index:
 }
 
 fn make_plan(snapshot: Snapshot, checked: Load, sifted: Sifted?) -> Plan {
+  claim if succeeds { result.change.follows(snapshot) }
+
   match sifted {
     some(found) => load_plan.plan_rebuild(snapshot, checked, found)
     none => load_plan.plan(snapshot, checked)

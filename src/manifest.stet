@@ -29,6 +29,16 @@ pub fn Manifest.pieces(self) -> List<Piece> {
 }
 
 pub fn Manifest.table_numbers(self) -> Set<Size> {
+  claim every run in @layout.runs {
+    every piece in run.pieces { result.has(piece.file.number) }
+  }
+
+  claim every open in @rebuilds {
+    every run in open.runs {
+      every piece in run.pieces { result.has(piece.file.number) }
+    }
+  }
+
   Set.of(@pieces().map(piece => piece.file.number))
 }
 
@@ -41,6 +51,8 @@ pub fn Manifest.rebuild(self, sequence: Sequence) -> Rebuild {
 }
 
 pub fn Manifest.ensure_no_rebuild_in(self, range: Range) {
+  claim succeeds == every open in @rebuilds { keys.are_disjoint(open.range, range) }
+
   if @rebuilds.first_where(each => each.range.overlaps(range)) is some(open) {
     fail Refused { reason: "the range overlaps {open.describe()}, which is still open" }
   }

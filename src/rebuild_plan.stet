@@ -11,58 +11,169 @@ pub data Lift { piece: Piece, from: Size, to: Size }
 // The files get the next table numbers in order, and any extract the one after them.
 pub fn plan_rebuild(snapshot: Snapshot, load: Load, sifted: Sifted) -> Plan {
   require load.replaced == sifted.rebuild.range
+  require if sifted.extract is some(made) {
+    sifted.rebuild.range.has(made.summary.first.key)
+      and sifted.rebuild.range.has(made.summary.last.key)
+  }
+
+  // A key in the range loses just its versions in the replaced tables, and any other key loses
+  // none. The rest stay in order. Beneath them comes the extract's row, and last of all the loaded
+  // one.
+  claim every probe: Probe {
+    if succeeds and probe.agrees_with(result.gaps) {
+      probe.versions(result.change.layout.runs)
+        == surviving_versions(snapshot, sifted, probe)
+          + extracted_versions(result.extract, probe)
+          + loaded_versions(result.placements, probe)
+    }
+  }
+
+  // Every key outside the range is left exactly as it was.
+  claim every probe: Probe {
+    if succeeds and probe.agrees_with(result.gaps) and not sifted.rebuild.range.has(probe.key) {
+      probe.versions(result.change.layout.runs) == probe.versions(snapshot.manifest.layout.runs)
+    }
+  } by {
+    none_loaded(result.placements, probe)
+  }
+
+  // Every file goes to the bottom whole, under the rebuild's number.
+  claim if succeeds {
+    result.placements.size == load.files.size and every at, file in load.files {
+      is_placed(
+        file,
+        result.placements[at],
+        snapshot.manifest.next_table_number + at,
+        sifted.rebuild.sequence,
+      )
+    }
+  }
+
+  claim if succeeds {
+    has_all_placed(result.change.layout.level(bottom_level), result.placements)
+  }
+
+  // The same change closes the rebuild, which has to be open, and it leaves the log alone.
+  claim if succeeds {
+    (any open in snapshot.manifest.rebuilds { open.sequence == sifted.rebuild.sequence })
+      and result.change.closed == sifted.rebuild.sequence
+      and result.change.opened is none
+      and result.change.flushed is none
+  }
+
+  claim if succeeds {
+    result.change.last_sequence == snapshot.manifest.last_sequence
+      and result.change.next_table_number
+        == snapshot.manifest.next_table_number + load.files.size + Int(result.extract is not none)
+  }
 
   current = snapshot.manifest
   sequence = current.rebuild(sifted.rebuild.sequence).sequence
   var planner = Planner { view: reading.table_view(snapshot) }
-  clips = planner.clear(sifted.rebuild.range, current.table_numbers().difference(sifted.replaced))
+  spared = current.table_numbers().difference(sifted.replaced)
+  clips = planner.clear(sifted.rebuild.range, spared)
   cleared = planner.view.layout
-
-  var placements = List<Placement?>(), loaded = Run()
-  for at, file in load.files {
-    piece =
-      file.summary.map(rows => runs.whole_table(current.next_table_number + at, rows, sequence))
-    placements.push(piece.map(whole => at_bottom(whole)))
-    if piece is some(whole) { loaded.add(whole) }
+  prove every probe: Probe {
+    if probe.agrees_with(planner.gaps) {
+      probe.versions(cleared.runs) == surviving_versions(snapshot, sifted, probe)
+    }
+  } by {
+    versions.sparing_the_rest(probe, current.layout.runs, spared, sifted.replaced)
   }
 
+  (placements, loaded) = bottom_run(load.files, current.next_table_number, sequence)
   extract_number = current.next_table_number + load.files.size
-  var extracted = Run()
-  if sifted.extract is some(extract) {
-    extracted.add(runs.whole_table(extract_number, extract.summary))
+  var after = copy cleared
+  if sifted.extract is some(made) {
+    after.add_beneath(Run.single(runs.whole_table(extract_number, made.summary)))
   }
 
-  var after = copy cleared
-  after.add_beneath(extracted)
   after.add_beneath(loaded)
 
   change = Change {
     layout: after,
-    next_table_number: extract_number + extracted.pieces.size,
+    next_table_number: extract_number + Int(sifted.extract is not none),
     last_sequence: current.last_sequence,
     flushed: none,
     closed: sequence,
   }
 
-  levels = levels_of(after)
+  extract = sifted.extract.map(made => PlacedExtract {
+    placed: locate(levels_of(after), runs.whole_table(extract_number, made.summary)),
+    sources: made.sources,
+  })
+
   Plan {
     flush: none,
     clips,
     placements,
     change,
     gaps: planner.gaps,
-    extract: sifted.extract.map(extract => PlacedExtract {
-      placed: Located { piece: extracted.pieces[0], level: level_in(levels, extracted.pieces[0]) },
-      sources: extract.sources,
-    }),
-    lifts: levels_of(cleared)
-      .map((piece, from) => Lift { piece, from, to: level_in(levels, piece) })
-      .filter(lift => lift.to != lift.from),
+    extract,
+    lifts: lifts_between(cleared, after),
   }
 }
 
-fn at_bottom(piece: Piece) -> Placement {
-  Placement { placed: Located { piece, level: bottom_level }, splits: [], blocker: none }
+spec fn surviving_versions(snapshot: Snapshot, sifted: Sifted, probe: Probe) -> [Version] {
+  found = probe.versions(snapshot.manifest.layout.runs)
+  if not sifted.rebuild.range.has(probe.key) { return found }
+  versions.outside_tables(found, sifted.replaced)
+}
+
+spec fn extracted_versions(extract: PlacedExtract?, probe: Probe) -> [Version] {
+  if extract is some(made) { probe.in_piece(made.placed.piece) } else { [] }
+}
+
+spec fn has_all_placed(run: Run, placements: [Placement?]) -> Bool {
+  every placement in placements {
+    if placement is some(made) { run.pieces.has(made.placed.piece) }
+  }
+}
+
+// The files' placements, and the run that they make up.
+fn bottom_run(
+  files: [Incoming],
+  first_number: Size,
+  sequence: Sequence,
+) -> (List<Placement?>, Run) {
+  claim result.0.size == files.size
+    and every at, file in files { is_placed(file, result.0[at], first_number + at, sequence) }
+
+  claim has_all_placed(result.1, result.0)
+  claim every probe: Probe { probe.in_run(result.1) == loaded_versions(result.0, probe) }
+
+  var placements = List<Placement?>(), run = Run()
+  for at, file in files {
+    invariant placements.size == at and every done in 0..at {
+      is_placed(files[done], placements[done], first_number + done, sequence)
+    }
+
+    invariant has_all_placed(run, placements)
+    invariant every probe: Probe { probe.in_run(run) == loaded_versions(placements, probe) }
+
+    rows = file.summary else {
+      placements.push(none)
+      continue
+    }
+
+    piece = runs.whole_table(first_number + at, rows, sequence)
+    if run.find_overlap(piece) is not none { panic("a load's files don't overlap") }
+    run.add(piece)
+    placements.push(Placement {
+      placed: Located { piece, level: bottom_level },
+      splits: [],
+      blocker: none,
+    })
+  }
+
+  (placements, run)
+}
+
+fn lifts_between(before: Layout, after: Layout) -> List<Lift> {
+  levels = levels_of(after)
+  levels_of(before)
+    .map((piece, from) => Lift { piece, from, to: locate(levels, piece).level })
+    .filter(lift => lift.to != lift.from)
 }
 
 fn levels_of(stack: Layout) -> Map<Piece, Size> {
@@ -74,6 +185,6 @@ fn levels_of(stack: Layout) -> Map<Piece, Size> {
   levels
 }
 
-fn level_in(levels: Map<Piece, Size>, piece: Piece) -> Size {
-  levels.get(piece) else panic("adding pieces beneath loses none")
+fn locate(levels: Map<Piece, Size>, piece: Piece) -> Located {
+  Located { piece, level: levels.get(piece) else panic("adding pieces beneath loses none") }
 }

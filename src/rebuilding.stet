@@ -8,6 +8,7 @@ import ./reading
 import ./rebuilds { Rebuild }
 import ./rows { Sequence }
 import ./store { Change, Snapshot }
+import ./versions { Probe }
 
 // Returns the rebuild's number.
 pub fn begin(folder: StoreFolder, range: Range) -> Sequence {
@@ -29,6 +30,22 @@ pub fn begin(folder: StoreFolder, range: Range) -> Sequence {
 
 // The flush leaves every earlier row in a table, so the log only ever has later ones.
 fn opening(state: Snapshot, range: Range) -> Change {
+  // The rebuild starts with every version that the store has of each key in its range.
+  claim if succeeds { result.opened is some(rebuild) and rebuild.range == range }
+  claim every probe: Probe {
+    if succeeds and result.opened is some(rebuild) and range.has(probe.key) {
+      probe.versions(rebuild.runs) == probe.versions(result.layout.runs)
+    }
+  } by {
+    if result.opened is some(rebuild) {
+      versions.same_in_each_run(probe, result.layout.runs, rebuild.runs)
+    }
+  }
+
+  claim if succeeds and state.log.memtable() returns some(memtable) {
+    result.flushed is some(saved) and saved.contents == memtable.contents
+  }
+
   state.manifest.ensure_no_rebuild_in(range)
   view = reading.flushed_view(state)
   sequence = state.last_sequence() + 1

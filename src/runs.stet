@@ -76,6 +76,12 @@ pub Run is Bytes
 
 pub fn Run.new() -> Run { Run {} }
 
+pub fn Run.single(piece: Piece) -> Run {
+  claim every probe: Probe { probe.in_run(result) == probe.in_piece(piece) }
+
+  Run { pieces: [piece] }
+}
+
 // Returns none if any of the pieces overlap.
 pub fn Run.of(take pieces: List<Piece>) -> Run? {
   claim (result is not none) == are_apart(old pieces)
@@ -116,6 +122,10 @@ pub fn Run.add(edit self, take added: Piece) {
   proved require every piece in @pieces { not overlap(piece, added) }
   claim every piece: Piece {
     @pieces.has(piece) == ((old @pieces).has(piece) or piece == old added)
+  }
+
+  claim every probe: Probe {
+    probe.in_run(self) == probe.in_piece(old added) + probe.in_run(old self)
   }
 
   @pieces.insert(@position_of(added.first.key), added)
@@ -200,11 +210,21 @@ pub fn Run.displace(edit self, added: Run) -> Run {
   claim every piece in added.pieces { @pieces.has(piece) }
   claim every probe: Probe {
     probe.in_run(result) + probe.in_run(self) == probe.in_run(old self) + probe.in_run(added)
+  } by {
+    versions.displaced_comes_first(probe, old self, self, added, result)
   }
 
   displaced = Run { pieces: @pieces.filter(piece => added.find_overlap(piece) is not none) }
   @pieces.retain(piece => added.find_overlap(piece) is none)
-  for piece in added.pieces { @add(piece) }
+  spec left = @pieces
+  for at, piece in added.pieces {
+    invariant every other: Piece {
+      @pieces.has(other) == (left.has(other) or added.pieces[..at].has(other))
+    }
+
+    @add(piece)
+  }
+
   displaced
 }
 

@@ -4,6 +4,7 @@ import file_trees
 import io
 import ./failures { Damaged, Refused }
 import ./folder { Kind, StoreFolder }
+import ./keys
 import ./layout { Layout }
 import ./manifest { Manifest }
 import ./reading { Unflushed }
@@ -152,13 +153,20 @@ pub data Change {
   closed: Sequence? = none,  // the rebuild that's loaded or abandoned
 }
 
-// Whether no sequence number or table number could be given out again after the change.
-spec fn Change.follows(self, state: Snapshot) -> Bool {
+// Whether no sequence number or table number could be given out again after the change, and any
+// rebuild that it opens has a new number and a range of its own.
+pub spec fn Change.follows(self, state: Snapshot) -> Bool {
   @next_table_number >= state.manifest.next_table_number
     and @last_sequence >= state.manifest.last_sequence
     and if @flushed is some(memtable) {
       @last_sequence >= state.last_sequence()
         and state.manifest.next_table_number <= memtable.number < @next_table_number
+    } else {
+      true
+    }
+    and if @opened is some(rebuild) {
+      state.last_sequence() < rebuild.sequence <= @last_sequence
+        and every other in state.manifest.rebuilds { keys.are_disjoint(other.range, rebuild.range) }
     } else {
       true
     }

@@ -52,6 +52,10 @@ pub spec fn in_tables(found: [Version], numbers: Set<Size>) -> [Version] {
   found.filter(version => numbers.has(version.file.number))
 }
 
+pub spec fn outside_tables(found: [Version], numbers: Set<Size>) -> [Version] {
+  found.filter(version => not numbers.has(version.file.number))
+}
+
 pub proof fn same_in_each_run(probe: Probe, was: [Run], now: [Run]) {
   require was.size == now.size
   require every depth in 0..was.size { probe.in_run(now[depth]) == probe.in_run(was[depth]) }
@@ -100,5 +104,61 @@ pub proof fn added_comes_first(probe: Probe, was: [Run], now: [Run], at: Int, ad
     prove now[0].pieces.has(added)
     prove probe.in_run(now[0])
       == if probe.is_in(added) { probe.in_piece(added) } else { probe.in_run(was[0]) }
+  }
+}
+
+// A piece that's displaced overlaps one that's added, so a key's two versions stay in order.
+pub proof fn displaced_comes_first(probe: Probe, was: Run, now: Run, added: Run, displaced: Run) {
+  require every piece: Piece {
+    displaced.pieces.has(piece)
+      == (was.pieces.has(piece) and any other in added.pieces { runs.overlap(other, piece) })
+  }
+
+  require every piece: Piece {
+    now.pieces.has(piece)
+      == (added.pieces.has(piece) or (was.pieces.has(piece) and not displaced.pieces.has(piece)))
+  }
+
+  claim probe.in_run(displaced) + probe.in_run(now) == probe.in_run(was) + probe.in_run(added)
+
+  if added.pieces.first_where(piece => probe.is_in(piece)) is some(arrived) {
+    prove now.pieces.has(arrived)
+    prove probe.in_run(now) == probe.in_run(added)
+    if was.pieces.first_where(piece => probe.is_in(piece)) is some(older) {
+      prove displaced.pieces.has(older)
+    }
+
+    prove probe.in_run(displaced) == probe.in_run(was)
+  } else if was.pieces.first_where(piece => probe.is_in(piece)) is some(older) {
+    prove every piece: Piece {
+      if was.pieces.has(piece) and probe.is_in(piece) { piece == older }
+    }
+
+    if displaced.pieces.has(older) {
+      prove probe.in_run(now).size == 0
+    } else {
+      prove now.pieces.has(older)
+      prove probe.in_run(displaced).size == 0
+    }
+  } else {
+    prove probe.in_run(now).size == 0
+    prove probe.in_run(displaced).size == 0
+  }
+}
+
+// Sparing every table but some is the same as dropping just those.
+pub proof fn sparing_the_rest(probe: Probe, stack: [Run], spared: Set<Size>, dropped: Set<Size>) {
+  require every run in stack {
+    every piece in run.pieces {
+      spared.has(piece.file.number) != dropped.has(piece.file.number)
+    }
+  }
+
+  claim in_tables(probe.versions(stack), spared) == outside_tables(probe.versions(stack), dropped)
+
+  if stack.size > 0 {
+    sparing_the_rest(probe, stack[1..], spared, dropped)
+    prove in_tables(probe.in_run(stack[0]), spared)
+      == outside_tables(probe.in_run(stack[0]), dropped)
   }
 }
