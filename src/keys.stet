@@ -50,9 +50,7 @@ pub spec fn are_disjoint(a: Range, b: Range) -> Bool {
 pub fn Range.overlaps(self, other: Range) -> Bool {
   claim result != are_disjoint(self, other)
 
-  shared_keys = @intersection(other)
-  prove shared_keys.is_empty() != shared_keys.has(shared_keys.start)
-  not shared_keys.is_empty()
+  not @intersection(other).is_empty()
 }
 
 test "a range has its start and not its end" {

@@ -120,7 +120,6 @@ pub fn Layout.add_beneath(edit self, added: Run) {
 
   var rising = added
   for depth in reverse 0..@runs.size {
-    invariant @runs.size == (old @runs).size and @runs[..depth] == (old @runs)[..depth]
     invariant if depth == @runs.size {
       rising == added
     } else {

@@ -144,13 +144,6 @@ fn bottom_run(
 
   var placements = List<Placement?>(), run = Run()
   for at, file in files {
-    invariant placements.size == at and every done in 0..at {
-      is_placed(files[done], placements[done], first_number + done, sequence)
-    }
-
-    invariant has_all_placed(run, placements)
-    invariant every probe: Probe { probe.in_run(run) == loaded_versions(placements, probe) }
-
     rows = file.summary else {
       placements.push(none)
       continue

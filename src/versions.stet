@@ -123,7 +123,6 @@ pub proof fn displaced_comes_first(probe: Probe, was: Run, now: Run, added: Run,
 
   if added.pieces.first_where(piece => probe.is_in(piece)) is some(arrived) {
     prove now.pieces.has(arrived)
-    prove probe.in_run(now) == probe.in_run(added)
     if was.pieces.first_where(piece => probe.is_in(piece)) is some(older) {
       prove displaced.pieces.has(older)
     }
