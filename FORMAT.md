@@ -48,3 +48,7 @@ order that they were written.
 
 The manifest lists *pieces*. A piece is a table's rows from one key to another, and has the load's
 sequence number if the table was loaded. Clipping a table only changes its pieces.
+
+It also lists the open rebuilds, each with its number, its range and the pieces that reached into
+that range when it began. Their tables stay until it's closed. A manifest from before there were
+rebuilds can still be read, but a program from then can't read one that's saved now.

@@ -51,8 +51,8 @@ None.
 - `--from ''` is the same as no `--from`, so `levels` calls it `the start`.
 - A `--replace` whose range can hold no key overlaps no rebuild.
 - A deletion in a later load's file counts as a key written since.
-- A rebuild's load waits for a compaction that's under way, and none starts until it's done. Writes,
-  flushes and other loads go on, and leave their compactions to a later flush.
+- A rebuild's load waits for a compaction or another rebuild's load that's under way, and `compact`
+  waits for it. Writes, flushes and other loads go on, and leave their compactions to a later flush.
 - The kept keys are counted once the load is saved. If that fails, it warns and leaves out that line.
 
 ### Moving files

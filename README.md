@@ -38,10 +38,11 @@ would load as sequence 3
 | `init STORE` | Makes a store. `--memtable-bytes` and `--table-bytes` set its sizes. |
 | `put STORE KEY VALUE`, `delete STORE KEY` | Writes one row through the log. |
 | `write STORE [FILE]` | Writes rows of text through the log, all at once or `--batch N` at a time. |
-| `get STORE KEY`, `scan STORE` | Reads. A scan takes `--from` and `--to`. |
+| `get STORE KEY`, `scan STORE` | Reads. A scan takes `--from`, `--to` and `--rebuild N`. |
 | `build OUTPUT [FILE]`, `dump FILE` | Makes a sorted file from sorted rows of text, or prints one. |
 | `load STORE FILE...` | Loads sorted files that don't overlap each other. |
-| `levels STORE`, `verify STORE` | Lists what's in each level, or checks every file and their order. |
+| `begin STORE`, `abandon STORE N` | Opens a rebuild of a range, or closes one without loading it. |
+| `levels STORE`, `verify STORE` | Lists the open rebuilds and each level, or checks every file and their order. |
 | `flush STORE`, `compact STORE` | Empties the log, or rewrites everything into the bottom level. |
 
 - **A load moves its files into the store.** `--copy` leaves them where they are. Your own job can
@@ -62,12 +63,38 @@ would load as sequence 3
 On one machine, with the file in the page cache, loading 20 million rows (2 GB) took 0.5 s and 14 MB
 of memory. Writing 3 million rows in random order through the log took 7 s.
 
+### The nightly job
+
+`--replace` wipes whatever was written in its range while the job ran. A rebuild doesn't, since its
+load counts as made at the moment that it began.
+
+```sh
+set -e -o pipefail
+n=$(strata begin db --from f --to m)
+strata scan db --rebuild "$n" | awk -F '\t' '{ print $1 "\t" $2 * 10 }' | strata build night.sst &&
+  strata load db night.sst --rebuild "$n" ||
+  { strata abandon db "$n"; exit 1; }
+```
+
+- `scan --rebuild` always prints the range as it was at `begin`. `--from` and `--to` narrow it.
+- After the load, a key that's been put, deleted or loaded since `begin` is as that left it. Every
+  other key in the range is as the files have it, or is gone. `--copy` and `--preview` work as usual.
+- The files go to L6, and the report counts the keys that are kept. It may also *lift* a table that's
+  in the way by one level, or *copy* later rows that a compaction has mixed with the old ones.
+- **A rebuild stays open until it's loaded or abandoned,** even if its job dies. Until then it holds
+  on to the range's old tables, and any `begin` or `--replace` that overlaps it is refused. `levels`
+  lists the open ones.
+
+Loading a rebuild of 20 million rows, half of them written since and compacted, took 4.5 s and 14 MB.
+The slowest of the 2,300 puts that were made meanwhile took 0.2 s.
+
 ### If a load is killed
 
 The store has all of the load or none, and needs no repair. It's safe to write new files at the old
 names. The same goes for a power cut, or a disk that fails during the load.
 
-1. Look for the load's rows with `scan`, or for its files with `levels`.
+1. Look for the load's rows with `scan`, or for its files with `levels`. A rebuild's are there just
+   if `levels` no longer lists it, unless it was abandoned.
 2. If they're there, it's done. Any of its files that's still at its old name can be removed.
 3. If not, run it again. A load that was checking its files or waiting for the store has left them
    in place. One that was committing may have lost some, so build those again first. Don't fetch
@@ -82,14 +109,31 @@ them. Those about a load or a write are about one that succeeds. They cover how 
 out. Passing them the command's files and range, and writing their answer into the manifest, are
 only tested.
 
-Proved of a whole load, for every store and set of files:
+Proved of a load that adds or replaces, for every store and set of files:
 - Its rows come before every older version of their keys, so none is placed beneath older data.
 - A replacement leaves no older version inside its range, and every key outside it with exactly the
   versions that it had. A load that only adds takes none away.
 - It either flushes the whole memtable, or the memtable has no row in a range that it loads or
   replaces.
-- Its files don't overlap. Each is placed whole, and all get one sequence number, which is later
-  than the manifest's last and than any in the log.
+- Each file is placed whole, and all get one sequence number, which is later than the manifest's
+  last and than any in the log.
+- It closes no rebuild, and replaces no key in an open one's range.
+
+Proved of a rebuild:
+- `begin` flushes the whole memtable, and takes a new number and a range that shares no key with an
+  open rebuild's. The rebuild gets exactly the store's versions of each key in that range.
+- Its load takes away just the versions that are both in the range and in the tables chosen for
+  replacing. The rest stay in order, above any copy of later rows, and the files' rows come last.
+  Choosing those tables, and copying the right rows from them, are only tested.
+- Its load leaves every key outside the range with exactly the versions that it had.
+- Each file goes to the bottom level whole, under the rebuild's number. The same change closes the
+  rebuild, which has to be open.
+- The list of tables that a manifest needs has all those of its open rebuilds, and a compaction's
+  rule for dropping deletions spares those made in a rebuild's range since it began. That the sweep
+  and the merge go by these is only tested.
+
+Proved of every load:
+- Its files don't overlap.
 - It asks to save just one change, the one that was planned. Once that has succeeded, none of its
   later steps passes on a failure. Its report and its exit code are only tested.
 - The step that moves a file from its name only runs after the load is planned, and never once it
@@ -109,6 +153,7 @@ Checked as the program runs, on every call:
 - A compaction takes every piece that's in its way. Given that, it's proved that its outputs stay
   beneath what was above its inputs, and above the older pieces that those overlap.
 - The pieces that cross the ends of a range are split before it's cleared.
+- A rebuild's copy of later rows is inside its range.
 - A block that's read matches its checksum.
 
 The compiler checks that a preview does nothing to files but read, lock and sync them.
@@ -118,7 +163,10 @@ The rest is only tested:
   ones, against a plain map. That has empty keys, prefixes, zero and 0xff bytes, open ends and tables
   of many blocks. Finding a table's neighboring rows is also tested against a plain list.
 - Every line of a preview, each file's exact depth, and that a flush is only forced when it has to
-  be, against a model that works them out from the rows on disk.
+  be, against a model that works them out from the rows on disk. A rebuild's has examples instead.
+- That a rebuild's scan never changes, that its load keeps and counts just the later writes, and that
+  its space is freed, against a history that's replayed with each load at its `begin`.
+- That writers go on while a rebuild's load reads its range.
 - That a change reaches the disk, is all or nothing and lasts, under simulated kills, power cuts and
   failing disks.
 - That commands can run at once, both in simulation and as real processes, and that a compaction
@@ -128,6 +176,7 @@ The rest is only tested:
 - That a load which fails gives its files back, and that writing to their names after a kill does the
   store no harm, both in simulation and on real files.
 - That loads and builds keep out of a store's own folders, however the path reaches them.
+- That no command changes anything outside its store and the files that it's given, on real files.
 - That a command's reading and writing grow in step with the data, with a long log, a table that's
   split many times, or many small files.
 - That unsorted and damaged files are refused.
