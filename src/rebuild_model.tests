@@ -85,10 +85,14 @@ fn Model.run_on_span(self, command: Str, span: Span) -> Text? {
   none
 }
 
-fn Model.take_step(edit self, edit rng: Rng) {
+// A step is drawn from the first so many choices.
+const writes_and_adding_loads = 11
+const any_step = 20
+
+fn Model.take_step(edit self, edit rng: Rng, choices: Int) {
   span = random_span(edit rng)
   rows = random_rows(edit rng, span, 2)
-  match rng.below(20) {
+  match rng.below(choices) {
     0..=6 => {
       _ = ok("write db", lines(spelled(rows)))
       if not rows.is_empty() { @history.push(Event { rows }) }
@@ -180,7 +184,7 @@ test "any history with rebuilds reads as if each was loaded when it began" (seed
   with_store(sizes[rng.below(sizes.size)], () => {
     var model = Model {}
     for _ in 0..60 {
-      model.take_step(edit rng)
+      model.take_step(edit rng, any_step)
       model.check()
     }
 
@@ -188,5 +192,20 @@ test "any history with rebuilds reads as if each was loaded when it began" (seed
     for rebuild in model.open { _ = ok("abandon db {rebuild.number}") }
     _ = ok("compact db")
     expect files_in("tables").map(name => ok("dump db/tables/{name}")).join("") == ok("scan db")
+  })
+}
+
+// Here later loads sink past the earlier row, and compactions then mix it with still later writes.
+test "so does one rebuild that stays open through many flushes" (seed: u64) with scenarios {
+  set_time_limit(120s)
+  var rng = random.new(seed)
+  with_store("--memtable-bytes 1", () => {
+    rows: List<Entry> = [Entry { slot: rng.below(keys.size), value: 0 }]
+    _ = ok("write db", lines(spelled(rows)))
+    _ = ok("begin db")
+    var model = Model { history: [Event { rows }, Event {}] }
+    for _ in 0..rng.below(30) { model.take_step(edit rng, writes_and_adding_loads) }
+    model.load(Open { number: 2, span: Span { low: 0, high: keys.size } }, edit rng)
+    model.check()
   })
 }
