@@ -20,8 +20,8 @@ None.
 11. After a rebuild's load, the store reads exactly as if that replacement had been made at `begin`,
     and every later write and load had followed it.
 12. While a rebuild is open, scanning it always gives the same rows.
-13. Unless it's abandoned, a rebuild is closed just when its load has taken effect, even if the power
-    fails.
+13. Unless it's abandoned, a rebuild is closed just when its load has taken effect, even if the
+    power fails.
 14. No other rebuild and no replacement shares a key with an open rebuild's range.
 15. No command changes anything outside its store and the files that it's given.
 
@@ -53,7 +53,8 @@ None.
 - A deletion in a later load's file counts as a key written since.
 - A rebuild's load waits for a compaction or another rebuild's load that's under way, and `compact`
   waits for it. Writes, flushes and other loads go on, and leave their compactions to a later flush.
-- The kept keys are counted once the load is saved. If that fails, it warns and leaves out that line.
+- The kept keys are counted once the load is saved. If that fails, it warns and leaves out that
+  line.
 
 ### Moving files
 - A file is copied into the store, and then removed, if it's on another disk, has another name or is

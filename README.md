@@ -78,9 +78,11 @@ strata scan db --rebuild "$n" | awk -F '\t' '{ print $1 "\t" $2 * 10 }' | strata
 
 - `scan --rebuild` always prints the range as it was at `begin`. `--from` and `--to` narrow it.
 - After the load, a key that's been put, deleted or loaded since `begin` is as that left it. Every
-  other key in the range is as the files have it, or is gone. `--copy` and `--preview` work as usual.
-- The files go to L6, and the report counts the keys that are kept. It may also *lift* a table that's
-  in the way by one level, or *copy* later rows that a compaction has mixed with the old ones.
+  other key in the range is as the files have it, or is gone. `--copy` and `--preview` work as
+  usual.
+- The files go to L6, and the report counts the keys that are kept. It may also *lift* a table
+  that's in the way by one level, or *copy* later rows that a compaction has mixed with the old
+  ones.
 - **A rebuild stays open until it's loaded or abandoned,** even if its job dies. Until then it holds
   on to the range's old tables, and any `begin` or `--replace` that overlaps it is refused. `levels`
   lists the open ones.
@@ -164,8 +166,8 @@ The rest is only tested:
   of many blocks. Finding a table's neighboring rows is also tested against a plain list.
 - Every line of a preview, each file's exact depth, and that a flush is only forced when it has to
   be, against a model that works them out from the rows on disk. A rebuild's has examples instead.
-- That a rebuild's scan never changes, that its load keeps and counts just the later writes, and that
-  its space is freed, against a history that's replayed with each load at its `begin`.
+- That a rebuild's scan never changes, that its load keeps and counts just the later writes, and
+  that its space is freed, against a history that's replayed with each load at its `begin`.
 - That writers go on while a rebuild's load reads its range.
 - That a change reaches the disk, is all or nothing and lasts, under simulated kills, power cuts and
   failing disks.
