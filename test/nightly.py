@@ -47,6 +47,10 @@ def load(night, kill_after=None):
         process.wait()
         if visible_night() == night:
             return
+        # A load that's killed as it commits may lose its files. Any that it left must still load.
+        for name, rows in zip(names, parts[night]):
+            if not os.path.exists(name):
+                strata("build", name, input=rows)
     strata(*arguments)
     assert visible_night() == night
 
