@@ -1,7 +1,9 @@
 # Notes
 
 ## Open questions about the spec
-None.
+- How long should `trim` wait for a reader that still needs an old file? The ticket has the file gone
+  when `trim` exits, but removing it would break the read, and a stalled `scan` may never end. For
+  now it waits up to 5 seconds, and then warns and leaves the file.
 
 ## Rules that must always hold
 1. I see all of a load or none of it, even if I read during it or the power fails.
@@ -24,6 +26,8 @@ None.
     power fails.
 14. No other rebuild and no replacement shares a key with an open rebuild's range.
 15. No command changes anything outside its store and the files that it's given.
+16. The store reads the same after `trim` as before, even if it fails, is killed or loses power.
+17. `trim` never rewrites a table that still has more than half of its rows.
 
 ## Other rules
 - "Overlaps" goes by rows. A file is stopped by an older row or deletion between its first and last
@@ -42,8 +46,8 @@ None.
   runs deep.
 - If that upkeep fails, or a load can't print its report, or `begin` its number, the command warns
   and exits with 0, since its own change is saved.
-- Clipped rows take up space until their file is compacted or wholly dropped. A file that a reader
-  still needed is removed by a later flush, load or compaction.
+- Clipped rows take up space until their file is trimmed, compacted or wholly dropped. A file that a
+  reader still needed is removed by a later flush, load, compaction or `trim`.
 
 ### Rebuilds
 - Loading or abandoning a rebuild takes no new sequence number.
@@ -55,6 +59,17 @@ None.
   waits for it. Writes, flushes and other loads go on, and leave their compactions to a later flush.
 - The kept keys are counted once the load is saved. If that fails, it warns and leaves out that
   line.
+
+### Trimming
+- A deletion in L6 stays if it was made in an open rebuild's range since that began. It has yet to
+  hide the rebuild's row (rule 11).
+- An open rebuild goes over to the new table. If it needs rows that `levels` no longer lists, the old
+  file stays until it's closed (rule 12), and `trim` warns.
+- Each table is saved by itself, so a `trim` that fails keeps those that it has finished.
+- Before it saves a table, it waits for a compaction or a rebuild's load that's under way.
+- Rows that are clipped or compacted while it copies aren't listed or counted, but take up space in
+  the new table. If that's all of them, or another `trim` gets there first, it prints no line.
+- If it can't print a table's line, it warns and goes on.
 
 ### Moving files
 - A file is copied into the store, and then removed, if it's on another disk, has another name or is
