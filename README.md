@@ -136,8 +136,10 @@ Proved of a rebuild:
 
 Proved of every load:
 - Its files don't overlap.
-- It asks to save just one change, the one that was planned. Once that has succeeded, none of its
-  later steps passes on a failure. Its report and its exit code are only tested.
+- It asks to save just one change. That's exactly the one that the proofs above describe for its kind
+  of load, worked out from the files that it checked and the store as it has it locked.
+- Once that has succeeded, none of its later steps passes on a failure. Its report and its exit code
+  are only tested.
 - The step that moves a file from its name only runs after the load is planned, and never once it
   has asked to save. That the step is run for every file, and does its job, is only tested.
 

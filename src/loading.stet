@@ -55,7 +55,10 @@ pub fn preview(folder: StoreFolder, request: Request) -> Effect {
 pub fn load(folder: StoreFolder, request: Request) -> Effect {
   // The files keep their names while they're checked and the load waits for the store, and are
   // moved away from them before it takes effect.
-  claim before set_aside(_, _, _) { make_plan returned _ and store.Turn.commit never called }
+  claim before set_aside(_, _, _) {
+    (load_plan.plan returned _ or load_plan.plan_rebuild returned _)
+      and store.Turn.commit never called
+  }
 
   // A name is only removed for good once the load has been saved.
   claim before remove_original(_, _, _, _) { store.Turn.commit returned _ }
@@ -77,8 +80,23 @@ fn adopt(folder: StoreFolder, request: Request, stage: Staging) -> Effect {
   // All of a load goes into one change, which is the one that's planned and reported.
   claim store.Turn.commit.calls.size <= 1
   claim if fails { store.Turn.commit never returned _ }
-  claim before store.Turn.commit(_, change) {
-    last make_plan returned planned and identical(planned.change, change)
+
+  // This has to name the planners themselves, since theirs are the claims about what a load does.
+  // Through a helper, it would allow whatever the helper did to their answer.
+  claim before store.Turn.commit(turn, change) {
+    if request.purpose is :rebuild(_) {
+      last load_plan.plan_rebuild(state, given, _) returned planned
+        and identical(state, turn.state)
+        and last load_plan.Load.new returned checked
+        and identical(given, checked)
+        and identical(planned.change, change)
+    } else {
+      last load_plan.plan(state, given) returned planned
+        and identical(state, turn.state)
+        and last load_plan.Load.new returned checked
+        and identical(given, checked)
+        and identical(planned.change, change)
+    }
   }
 
   claim if succeeds {
