@@ -19,6 +19,12 @@ pub Layout is Bytes
 
 pub fn Layout.new() -> Layout { Layout { runs: List.filled(bottom_level, Run()) } }
 
+pub fn Layout.of(take stack: List<Run>) -> Layout {
+  proved require stack.size >= bottom_level
+
+  Layout { runs: stack }
+}
+
 pub fn Layout.level_0_runs(self) -> Size { @runs.size - bottom_level }
 
 // A run's depth is its position in `runs`.

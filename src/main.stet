@@ -15,6 +15,7 @@ import ./reports
 import ./rows { Row, Sequence }
 import ./store
 import ./text_files
+import ./trimming
 import ./verifying
 import ./writing
 
@@ -37,6 +38,7 @@ type Command =
   | levels(store: cli.File)  // list what's in each level
   | flush(store: cli.File)  // move the log's rows into a table
   | compact(store: cli.File)  // merge everything into the bottom level
+  | trim(store: cli.File)  // rewrite each table that has lost half or more of its rows
   | verify(store: cli.File)  // check every file, and that no row is beneath an older one
   | build(output: cli.File, input: cli.FileOrDash?)  // make a sorted file from sorted rows of text
   | dump(file: cli.File)  // print the rows of a sorted file
@@ -174,6 +176,16 @@ fn begin(folder: StoreFolder, range: Range) {
   }
 }
 
+fn trim(folder: StoreFolder) {
+  count = trimming.trim(folder, trimmed => {
+    io.write_stdout(reports.trim_line(trimmed)) catch e {
+      failures.warn("a table is trimmed, but its line was lost: {e}")
+    }
+  })
+
+  if count == 0 { print("nothing to trim\n") }
+}
+
 fn verify(folder: StoreFolder) {
   live_keys = verifying.verify(store.snapshot(folder))
   print("ok: {live_keys.with_noun("key", "keys")}\n")
@@ -195,6 +207,7 @@ fn run(command: Command) -> Outcome {
     :levels(folder) => print(reports.levels(store.snapshot(at(folder))))
     :flush(folder) => writing.flush(store.take_turn(at(folder)))
     :compact(folder) => compaction.compact_all(at(folder))
+    :trim(folder) => trim(at(folder))
     :verify(folder) => verify(at(folder))
     :build(output, input) => text_files.build(output.path(), input?.path())
     :dump(file) => text_files.dump(file.path())

@@ -6,6 +6,7 @@ import ./loading { Effect }
 import ./notation { quoted }
 import ./runs { Piece }
 import ./store { Snapshot }
+import ./trimming { Trimmed }
 
 fn name_of(piece: Piece) -> Text { Kind.sorted.file_name(piece.file.number) }
 
@@ -36,6 +37,12 @@ pub fn levels(snapshot: Snapshot) -> Text {
   }
 
   text
+}
+
+pub fn trim_line(trimmed: Trimmed) -> Text {
+  Trimmed { file, kept_rows } = trimmed
+  name = Kind.sorted.file_name(file.number)
+  "trim {name}, keeping {kept_rows.with_commas()} of {rows_of(file.row_count)}\n"
 }
 
 // Explains each step of a load.

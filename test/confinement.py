@@ -32,6 +32,8 @@ CASES = [
     ("verify db", 0, ""),
     ("flush db", 0, "db"),
     ("compact db", 0, "db"),
+    ("trim other", 0, "other"),
+    ("trim in", 2, ""),
     ("begin db --from x", 0, "db"),
     ("begin in", 2, ""),
     ("abandon db 2", 0, "db"),
@@ -76,6 +78,7 @@ def set_up():
         *(f"write {store} in/rows" for store in ["db", "other"]),
         *(f"build {name} in/rows" for name in ["in/f", "../away/twin", "../away/target"]),
         *["build in/empty", "begin db --to x", "put db b 2", "compact db", "put db c 2"],
+        "load other in/empty --copy --replace --to c",
     ]:
         strata(command, input=b"", check=True)
     os.link(WORLD / "away/twin", WORK / "in/hard")

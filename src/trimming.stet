@@ -1,0 +1,74 @@
+// Rewrites the tables that have lost half or more of their rows. Each is copied while every other
+// command goes on, and the store is only locked to save it.
+import io
+import ./compaction
+import ./folder { StoreFolder }
+import ./keys { Range }
+import ./layout { bottom_level }
+import ./reading
+import ./rebuilds { Rebuild }
+import ./rows { Row }
+import ./runs { Run, TableFile }
+import ./staging { Staging }
+import ./store { Snapshot }
+import ./table_writer { Writer }
+import ./tables { Summary }
+import ./trim_plan { Rewrite }
+
+pub data Trimmed { file: TableFile, kept_rows: Int }
+
+// Reports each table once it's saved, and returns how many there were.
+pub fn trim(folder: StoreFolder, report: fn(Trimmed)) -> Size {
+  thinned = trim_plan.thinned_tables(store.snapshot(folder).manifest.layout)
+  var trimmed = List<Size>()
+  for file in thinned {
+    report(staging.with_staging(folder, stage => trim_table(folder, file, stage)) else continue)
+    trimmed.push(file.number)
+  }
+
+  trimmed.size
+}
+
+// Returns none if another command has taken the table's last piece meanwhile.
+fn trim_table(folder: StoreFolder, file: TableFile, stage: Staging) -> Trimmed? {
+  snapshot = store.snapshot(folder)
+  remnant = try trim_plan.remnant(snapshot.manifest.layout, file)
+  rewrite = Rewrite { file, remnant, made: copy_rows(snapshot, file, remnant, stage.file(0)) }
+
+  // Freeing a large table is slow. With the file open, that waits until the store is unlocked.
+  _old_file = io.open(folder.file(:sorted, file.number))
+  snapshot.release()
+
+  // A rebuild's load chooses the tables to replace before it locks the store, and by their numbers.
+  _no_rebuild_load = compaction.hold_off(folder)
+  turn = store.take_turn(folder)
+  current = turn.state.manifest
+  if trim_plan.pieces_of(current.layout, file).is_empty() { return none }
+  stage.install(turn, Int(rewrite.made is not none), current.next_table_number)
+  plan = trim_plan.plan(turn.state, rewrite)
+  turn.commit(plan.change).unlock()
+  Trimmed { file, kept_rows: plan.kept_rows }
+}
+
+fn copy_rows(snapshot: Snapshot, file: TableFile, remnant: Run, path: Path) -> Summary? {
+  view = reading.table_view(snapshot)
+  at_bottom = view.layout.level(bottom_level).part_where(piece => piece.file == file)
+  output = io.create_new(path, none)
+  var writer = Writer()
+  view.each_version([remnant], Range {}, (row, _) => {
+    if is_kept(row, at_bottom, snapshot.manifest.rebuilds) {
+      writer.add(row, bytes => output.add(bytes))
+    }
+  })
+
+  summary = writer.finish(bytes => output.add(bytes))
+  output.sync()
+  summary
+}
+
+// A deletion at the bottom hides nothing, unless a rebuild has yet to load a row beneath it.
+fn is_kept(row: Row, at_bottom: Run, open: [Rebuild]) -> Bool {
+  row.value is not none
+    or at_bottom.within(keys.between(row.key, row.key)).is_empty()
+    or open.any(rebuild => rebuild.keeps(row))
+}

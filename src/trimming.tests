@@ -1,0 +1,103 @@
+import server/scenarios { run_command, write_file }
+import ./commands { all_files, build_file, bytes_of, failure, files_in, lines, ok, with_store }
+
+fn load(rows: Str, options: Str = "") {
+  build_file("f", rows)
+  _ = ok("load db f {options}")
+}
+
+fn clip(start: Str, end: Str) { load("", "--replace --from {start} --to {end}") }
+
+// Returns what `trim` prints. It mustn't change a read.
+fn trim_db() -> Text {
+  (rows, verdict) = (ok("scan db"), ok("verify db"))
+  report = ok("trim db")
+  expect ok("scan db") == rows and ok("verify db") == verdict
+  report
+}
+
+test "a table's listed rows go into a new one, in the same places" with scenarios {
+  with_store(() => {
+    load("a=1 b c=3 d=4 e=5 f=6 g=7 h=8")
+    load("d=40 e=50", "--replace --from d --to h")
+    expect trim_db() == "trim 000001.sst, keeping 3 of 8 rows\n"
+    expect ok("levels db").lines() == [
+      "sequence 2",
+      `L6 000003.sst  "a" to "c", 2 rows, loaded as sequence 1`,
+      `L6 000002.sst  "d" to "e", 2 rows, loaded as sequence 2`,
+      `L6 000003.sst  "h" to "h", 1 row, loaded as sequence 1`,
+    ]
+    expect files_in("tables") == ["000002.sst", "000003.sst"] and files_in("staging").is_empty()
+    expect ok("dump db/tables/000003.sst") == lines("a=1 c=3 h=8")
+    expect trim_db() == "nothing to trim\n"
+  })
+}
+
+test "a table with more than half of its rows is left, even if they're deletions" with scenarios {
+  with_store(() => {
+    load("a b c d=1 e=1")
+    clip("d", "z")
+    before = all_files()
+    expect trim_db() == "nothing to trim\n" and all_files() == before
+    clip("c", "z")
+    expect trim_db() == "trim 000001.sst, keeping 0 of 5 rows\n"
+  })
+}
+
+test "a line with no rows left goes, and a table with none takes no number" with scenarios {
+  with_store(() => {
+    load("a b=1 c=1 d")
+    load("m n=1 o=1 p=1 q=1 r=1 s t=1 u v=1")
+    for (start, end) in [("b", "d"), ("n", "s"), ("v", "w")] { clip(start, end) }
+    expect trim_db().lines()
+      == ["trim 000001.sst, keeping 0 of 4 rows", "trim 000002.sst, keeping 1 of 10 rows"]
+    expect ok("levels db").lines()
+      == ["sequence 5", `L6 000006.sst  "t" to "t", 1 row, loaded as sequence 2`]
+    expect files_in("tables") == ["000006.sst"]
+  })
+}
+
+test "tables go in order of number, and keep their deletions above the bottom" with scenarios {
+  with_store(() => {
+    load("a=1 b=1 c=1 d=1")
+    _ = ok("write db", lines("a b=2 c=2 d=2"))
+    _ = ok("flush db")
+    clip("c", "z")
+    _ = ok("put db b 3")
+    expect trim_db().lines()
+      == ["trim 000001.sst, keeping 2 of 4 rows", "trim 000002.sst, keeping 2 of 4 rows"]
+    expect ok("levels db").lines() == [
+      "sequence 4",
+      `memtable  "b" to "b", 1 row`,
+      `L0 000005.sst  "a" to "b", 2 rows`,
+      `L6 000004.sst  "a" to "b", 2 rows, loaded as sequence 1`,
+    ]
+  })
+}
+
+test "a deletion at the bottom stays if it has yet to hide a rebuild's row" with scenarios {
+  with_store(() => {
+    expect ok("begin db --from b --to c") == "1\n"
+    load("a b x=1 y=1")
+    clip("x", "z")
+    expect trim_db() == "trim 000001.sst, keeping 1 of 4 rows\n"
+    load("b=9 bb=9", "--rebuild 1")
+    expect ok("scan db") == lines("bb=9")
+  })
+}
+
+test "a damaged table isn't copied, and those before it stay trimmed" with scenarios {
+  with_store(() => {
+    load("a=1 b=1")
+    load("c=1 d=1")
+    clip("b", "d")
+    var damaged = bytes_of("db/tables/000002.sst")
+    damaged[4] ^= 1
+    write_file("db/tables/000002.sst", damaged)
+    result = run_command("trim db")
+    expect result.exit_code == 3 and result.stdout == "trim 000001.sst, keeping 1 of 2 rows\n"
+    expect files_in("tables") == ["000002.sst", "000004.sst"] and files_in("staging").is_empty()
+    expect run_command("trim nowhere")
+      == failure(2, "nowhere isn't a store. `strata init` makes one")
+  })
+}
