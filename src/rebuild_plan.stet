@@ -58,6 +58,7 @@ pub fn plan_rebuild(snapshot: Snapshot, load: Load, sifted: Sifted) -> Plan {
     (any open in snapshot.manifest.rebuilds { open.sequence == sifted.rebuild.sequence })
       and result.change.closed == sifted.rebuild.sequence
       and result.change.opened is none
+      and result.change.redirected.is_empty()
       and result.change.flushed is none
   }
 

@@ -10,6 +10,7 @@ import ./manifest { Manifest }
 import ./reading { Unflushed }
 import ./rebuilds { Rebuild }
 import ./rows { Sequence }
+import ./runs { Run }
 import ./write_log { Batch, WriteLog }
 
 pub fn create(folder: StoreFolder, first: Manifest) {
@@ -151,6 +152,7 @@ pub data Change {
   flushed: Unflushed?,  // the whole memtable, if the layout has taken it in
   opened: Rebuild? = none,
   closed: Sequence? = none,  // the rebuild that's loaded or abandoned
+  redirected: Map<Sequence, List<Run>> = Map(),  // new runs for these open rebuilds to read
 }
 
 // Whether no sequence number or table number could be given out again after the change, and any
@@ -187,6 +189,10 @@ pub fn Turn.commit(take self, change: Change) -> Committed {
   }
 
   next.rebuilds.retain(open => open.sequence != change.closed)
+  for edit open in next.rebuilds {
+    if change.redirected.get(open.sequence) is some(stack) { open.runs = stack }
+  }
+
   if change.opened is some(rebuild) { next.rebuilds.push(rebuild) }
   if change.flushed is some(memtable) {
     next.log_number += 1

@@ -2,7 +2,9 @@
 // changes nothing.
 import ./keys { Range }
 import ./layout { Layout }
-import ./reading
+import ./reading { View }
+import ./rebuilds { Rebuild }
+import ./rows { Sequence }
 import ./runs { Piece, Run, TableFile }
 import ./store { Change, Snapshot }
 import ./tables { Summary, Table }
@@ -44,15 +46,40 @@ pub fn plan(snapshot: Snapshot, rewrite: Rewrite) -> Plan {
   target = whole.map(piece => Target { whole: piece, source: view.open(piece) })
   var after = Layout.of(redirect(current.layout.runs, rewrite.file, target))
   after.drop_empty_runs()
+
+  var redirected = Map<Sequence, List<Run>>()
+  for open in current.rebuilds {
+    if can_redirect(view, open, rewrite) {
+      redirected[open.sequence] = redirect(open.runs, rewrite.file, target)
+    }
+  }
+
   Plan {
     change: Change {
       layout: after,
       next_table_number: current.next_table_number + Int(whole is not none),
       last_sequence: current.last_sequence,
       flushed: none,
+      redirected,
     },
     kept_rows: if whole is some(piece) { rows_in(pieces_of(after, piece.file)) } else { 0 },
   }
+}
+
+// Whether the rebuild reads the old table, and just rows of its remnant. It may need others too, if a
+// compaction has taken some of the table's pieces since it began.
+fn can_redirect(view: View, rebuild: Rebuild, rewrite: Rewrite) -> Bool {
+  held = rebuild.pieces().filter(piece => piece.file == rewrite.file)
+  source = view.open(held.first() else return false)
+  held.filter_map(piece => part_within(source, piece, rebuild.range)).all(needed => {
+    copied = rewrite.remnant.within(needed.range())
+    copied.sum(piece => shared_rows(piece, needed)) == needed.row_count()
+  })
+}
+
+// The pieces have to overlap, and be of one table.
+fn shared_rows(a: Piece, b: Piece) -> Int {
+  min(a.last.row, b.last.row) - max(a.first.row, b.first.row) + 1
 }
 
 // The new table.

@@ -1,8 +1,10 @@
 // Rewrites the tables that have lost half or more of their rows. Each is copied while every other
 // command goes on, and the store is only locked to save it.
 import io
+import tasks
 import ./compaction
-import ./folder { StoreFolder }
+import ./failures
+import ./folder { Kind, StoreFolder }
 import ./keys { Range }
 import ./layout { bottom_level }
 import ./reading
@@ -15,6 +17,9 @@ import ./table_writer { Writer }
 import ./tables { Summary }
 import ./trim_plan { Rewrite }
 
+// A scan whose output isn't being read may never end.
+const longest_wait_for_readers = 5s
+
 pub data Trimmed { file: TableFile, kept_rows: Int }
 
 // Reports each table once it's saved, and returns how many there were.
@@ -26,7 +31,34 @@ pub fn trim(folder: StoreFolder, report: fn(Trimmed)) -> Size {
     trimmed.push(file.number)
   }
 
+  remove_old_files(folder, trimmed)
   trimmed.size
+}
+
+// A commit removes the old file, unless something still needs it. This also removes any that an
+// earlier trim had to leave.
+fn remove_old_files(folder: StoreFolder, numbers: [Size]) {
+  deadline = Clock.monotonic() + longest_wait_for_readers
+  loop {
+    needed = sweep(folder)
+    left = numbers.filter(number => io.exists(folder.file(:sorted, number)))
+    is_being_read = left.any(number => not needed.has(number))
+    if is_being_read and Clock.monotonic() < deadline and tasks.sleep(100ms) is :woke { continue }
+
+    for number in left {
+      holder = if needed.has(number) { "an open rebuild" } else { "a reader" }
+      failures.warn("{Kind.sorted.file_name(number)} stays for now, since {holder} needs it")
+    }
+
+    return
+  }
+}
+
+// Returns the numbers of the tables that the current manifest needs.
+fn sweep(folder: StoreFolder) -> Set<Size> {
+  turn = store.take_turn(folder)
+  turn.sweep()
+  turn.state.manifest.table_numbers()
 }
 
 // Returns none if another command has taken the table's last piece meanwhile.

@@ -1,4 +1,4 @@
-import server/scenarios { run_command, write_file }
+import server/scenarios { CommandResult, main_host, run_command, start_command, write_file }
 import ./commands { all_files, build_file, bytes_of, failure, files_in, lines, ok, with_store }
 
 fn load(rows: Str, options: Str = "") {
@@ -99,5 +99,71 @@ test "a damaged table isn't copied, and those before it stay trimmed" with scena
     expect files_in("tables") == ["000002.sst", "000004.sst"] and files_in("staging").is_empty()
     expect run_command("trim nowhere")
       == failure(2, "nowhere isn't a store. `strata init` makes one")
+  })
+}
+
+test "an open rebuild goes over to the new table, so the old file is gone" with scenarios {
+  with_store(() => {
+    load("a=1 b c=1 e=1 g=1 h=1 i=1 j=1 k=1 l=1")
+    expect ok("begin db --from b --to f") == "2\n"
+    expect ok("begin db --from gg --to h") == "3\n"
+    load("d=2")
+    clip("f", "gg")
+    clip("h", "z")
+    expect trim_db() == "trim 000001.sst, keeping 3 of 10 rows\n"
+    expect not files_in("tables").has("000001.sst")
+    expect ok("scan db --rebuild 2") == lines("c=1 e=1") and ok("scan db --rebuild 3") == ""
+
+    load("b=9 d=9", "--rebuild 2")
+    expect ok("scan db") == lines("a=1 b=9 d=2")
+  })
+}
+
+fn stays(holder: Str) -> Text {
+  "strata: warning: 000001.sst stays for now, since {holder} needs it\n"
+}
+
+test "the old file stays for a rebuild that needs rows which are no longer listed" with scenarios {
+  with_store("--memtable-bytes 1", () => {
+    _ = ok("write db", lines("a=1 b=1 x=1 y=1"))
+    for key in ["z1", "z2", "z3"] { _ = ok("put db {key} 1") }
+    expect ok("begin db --to m") == "5\n"
+
+    // The table is in level 1. This splits it, and the next compaction takes just its first half.
+    load("m=2")
+    for _ in 0..4 { _ = ok("put db a 3") }
+    expect ok("levels db").count("000001.sst") == 1
+    expect run_command("trim db") == CommandResult {
+      stdout: "trim 000001.sst, keeping 2 of 4 rows\n",
+      stderr: stays("an open rebuild"),
+    }
+
+    expect ok("scan db --rebuild 5") == lines("a=1 b=1")
+    expect trim_db() == "nothing to trim\n"
+
+    _ = ok("abandon db 5")
+    expect not files_in("tables").has("000001.sst")
+  })
+}
+
+test "trim waits a while for a reader of the old file, and never takes it away" with scenarios {
+  with_store(() => {
+    load("a=1 b=1")
+    clip("b", "z")
+    main_host().run_function(() => {
+      reader = store.snapshot(StoreFolder { path: "db" })
+      command = start_command("trim db")
+      is_stalled = each(false, true)
+      _ = tasks.sleep(if is_stalled { 10s } else { 2s })
+      expect start_command("put db c 1").wait_for_exit(1s) == 0
+      expect reading.get(reader, "a") == "1".bytes
+
+      reader.release()
+      expect command.wait_for_exit(1s) == 0
+      expect command.stderr() == if is_stalled { stays("a reader") } else { "" }
+      expect files_in("tables").has("000001.sst") == is_stalled
+    })
+
+    expect trim_db() == "nothing to trim\n" and files_in("tables") == ["000003.sst"]
   })
 }
