@@ -6,6 +6,7 @@ import ./commands { all_files, ok, with_store }
 import ./load_model { Bounds, listed_pieces, manifest_of }
 import ./notation
 import ./table_writer { Writer }
+import ./trim_model
 
 // In order, and as they're printed. Some are prefixes of the next, and some have no key at all
 // between them and the next.
@@ -37,7 +38,14 @@ table Blocks | bytes: Size {
 
 data Files { cells: [Cell; 12], second_file_from: Slot, blocks: Blocks }
 
-type Step = put(Slot) | delete(Slot) | flush | compact | load(Files) | replace(Files, Slot?, Slot?)
+type Step =
+  | put(Slot)
+  | delete(Slot)
+  | flush
+  | compact
+  | trim
+  | load(Files)
+  | replace(Files, Slot?, Slot?)
 
 fn key_at(slot: Int) -> List<u8> { notation.unescape(keys[slot]) }
 
@@ -90,6 +98,7 @@ fn Model.take_step(edit self, step: Step, value: Str) {
     }
     :flush => _ = ok("flush db")
     :compact => _ = ok("compact db")
+    :trim => trim_model.check_trim()
     :load(files) => {
       @build_both(files, 0, 12, value)
       @load(none, "")
@@ -201,6 +210,7 @@ test "any steps agree with a plain map" (steps: List<Step>, sizes: Sizes) with s
 test "long runs with sparse files agree with a plain map" with scenarios {
   set_time_limit(120s)
   var rng = random.new(u64(each(0..4))), steps = List<Step>()
+  is_trimmed = each(false, true)
   for _ in 0..120 {
     var cells = [Cell.untouched; 12]
     for _ in 0..3 {
@@ -218,9 +228,22 @@ test "long runs with sparse files agree with a plain map" with scenarios {
       10 => :replace(files, start, end)
       else => :flush
     })
+
+    if is_trimmed and steps.last() is some(:replace(_, _, _)) { steps.push(:trim) }
   }
 
   run_steps(steps, each(Sizes.all))
+}
+
+test "a table that's clipped and then trimmed agrees with a plain map" (
+  older: Files,
+  newer: Files,
+  start: Slot?,
+  end: Slot?,
+  sizes: Sizes,
+) with scenarios {
+  set_time_limit(120s)
+  run_steps([:load(older), :load(newer), :replace(older, start, end), :trim, :trim], sizes)
 }
 
 test "loads that stack up until one of them compacts agree with a plain map" with scenarios {

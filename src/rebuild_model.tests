@@ -73,7 +73,9 @@ fn replayed(history: [Event], span: Span) -> Text {
 }
 
 data Open { number: Int, span: Span }
-type Model { history: List<Event> = [], open: List<Open> = [] }
+pub type Model { history: List<Event> = [], open: List<Open> = [] }
+
+pub fn Model.new() -> Model { Model {} }
 
 // Returns none if the command is refused, as it has to be just if it overlaps an open rebuild.
 fn Model.run_on_span(self, command: Str, span: Span) -> Text? {
@@ -87,9 +89,9 @@ fn Model.run_on_span(self, command: Str, span: Span) -> Text? {
 
 // A step is drawn from the first so many choices.
 const writes_and_adding_loads = 11
-const any_step = 20
+pub const any_step = 20
 
-fn Model.take_step(edit self, edit rng: Rng, choices: Int) {
+pub fn Model.take_step(edit self, edit rng: Rng, choices: Int) {
   span = random_span(edit rng)
   rows = random_rows(edit rng, span, 2)
   match rng.below(choices) {
@@ -156,7 +158,7 @@ fn Model.load(edit self, rebuild: Open, edit rng: Rng) {
   }
 }
 
-fn Model.check(self) {
+pub fn Model.check(self) {
   expect ok("scan db") == replayed(@history, Span { low: 0, high: keys.size })
   for rebuild in @open {
     expect ok("scan db --rebuild {rebuild.number}")
@@ -170,7 +172,7 @@ fn Model.check(self) {
 }
 
 // These flush after every write, after every few, or only when asked.
-const sizes: List<Text> = [
+pub const sizes: List<Text> = [
   "--memtable-bytes 1 --table-bytes 1",
   "--memtable-bytes 1",
   "--memtable-bytes 80 --table-bytes 20",

@@ -70,16 +70,19 @@ fn trim_table(folder: StoreFolder, file: TableFile, stage: Staging) -> Trimmed? 
   // Freeing a large table is slow. With the file open, that waits until the store is unlocked.
   _old_file = io.open(folder.file(:sorted, file.number))
   snapshot.release()
+  save(folder, rewrite, stage)
+}
 
+fn save(folder: StoreFolder, rewrite: Rewrite, stage: Staging) -> Trimmed? {
   // A rebuild's load chooses the tables to replace before it locks the store, and by their numbers.
   _no_rebuild_load = compaction.hold_off(folder)
   turn = store.take_turn(folder)
   current = turn.state.manifest
-  if trim_plan.pieces_of(current.layout, file).is_empty() { return none }
+  if trim_plan.pieces_of(current.layout, rewrite.file).is_empty() { return none }
   stage.install(turn, Int(rewrite.made is not none), current.next_table_number)
   plan = trim_plan.plan(turn.state, rewrite)
   turn.commit(plan.change).unlock()
-  Trimmed { file, kept_rows: plan.kept_rows }
+  Trimmed { file: rewrite.file, kept_rows: plan.kept_rows }
 }
 
 fn copy_rows(snapshot: Snapshot, file: TableFile, remnant: Run, path: Path) -> Summary? {

@@ -1,5 +1,8 @@
+import random
 import server/scenarios { CommandResult, main_host, run_command, start_command, write_file }
 import ./commands { all_files, build_file, bytes_of, failure, files_in, lines, ok, with_store }
+import ./load_model
+import ./rebuild_model { Model, any_step, sizes }
 
 fn load(rows: Str, options: Str = "") {
   build_file("f", rows)
@@ -165,5 +168,54 @@ test "trim waits a while for a reader of the old file, and never takes it away" 
     })
 
     expect trim_db() == "nothing to trim\n" and files_in("tables") == ["000003.sst"]
+  })
+}
+
+// Copies the table, and saves it after `meanwhile`.
+fn overtake(file: TableFile, meanwhile: fn()) -> Trimmed? {
+  folder = StoreFolder { path: "db" }
+  main_host().run_function(() => staging.with_staging(folder, stage => {
+    snapshot = store.snapshot(folder)
+    remnant = try trim_plan.remnant(snapshot.manifest.layout, file)
+    made = copy_rows(snapshot, file, remnant, stage.file(0))
+    snapshot.release()
+    meanwhile()
+    save(folder, Rewrite { file, remnant, made }, stage)
+  }))
+}
+
+fn thinned_tables() -> List<TableFile> {
+  trim_plan.thinned_tables(load_model.manifest_of("db").layout)
+}
+
+test "rows that are clipped during the copy don't come back" with scenarios {
+  with_store(() => {
+    load("a=1 b=1 c=1 d=1 e=1 f=1")
+    clip("d", "z")
+    (start, end, left, kept_rows): (Str, Str, Str, Int?) =
+      each(("b", "c", "a=1 c=1", 2), ("aa", "b", "a=1 b=1 c=1", 3), ("a", "d", "", none))
+    expect overtake(thinned_tables()[0], () => clip(start, end))?.kept_rows == kept_rows
+    expect ok("scan db") == lines(left) and not files_in("tables").has("000001.sst")
+  })
+}
+
+test "no trim changes a history with rebuilds, whatever overtakes it" (seed: u64) with scenarios {
+  set_time_limit(120s)
+  var rng = random.new(seed)
+  with_store(sizes[rng.below(sizes.size)], () => {
+    var model = Model()
+    for _ in 0..60 {
+      model.take_step(edit rng, any_step)
+      file = rng.choice(thinned_tables()) else continue
+      if rng.below(3) == 0 {
+        expect run_command("trim db").exit_code == 0 and thinned_tables().is_empty()
+      } else {
+        _ = overtake(file, () => for _ in 0..rng.below(8) { model.take_step(edit rng, any_step) })
+      }
+
+      model.check()
+    }
+
+    model.check()
   })
 }
