@@ -33,3 +33,10 @@ rows 0 3000000 rebuilt | "$PROGRAM" build night.sst
 "$PROGRAM" load db night.sst --rebuild "$number" | grep -q 'keep 700,000 keys'
 expected=$({ rows 0 500000 rebuilt; rows 500000 1200000 later; rows 1200000 3000000 rebuilt; } | cksum)
 [ "$("$PROGRAM" scan db | cksum)" = "$expected" ]
+
+rows 200000 2000000 last | "$PROGRAM" build night.sst
+"$PROGRAM" load db night.sst --replace --from user00200000 --to user02000000 > /dev/null
+"$PROGRAM" trim db | grep -q 'keeping 1,200,000 of 3,000,000 rows'
+expected=$({ rows 0 200000 rebuilt; rows 200000 2000000 last; rows 2000000 3000000 rebuilt; } | cksum)
+[ "$("$PROGRAM" scan db | cksum)" = "$expected" ]
+[ "$("$PROGRAM" verify db)" = 'ok: 3,000,000 keys' ]

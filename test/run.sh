@@ -67,3 +67,10 @@ expect_refusal build to_tables/new.sst
 "$PROGRAM" put db "$(printf '\377')" ''
 expect_equal "$("$PROGRAM" scan db --from '\xff')" "$(printf '\\xff\t')"
 expect_equal "$("$PROGRAM" verify db)" 'ok: 4 keys'
+
+# A trim that's done succeeds too, even if there's no room for its report.
+if [ -c /dev/full ]; then
+  "$PROGRAM" trim db > /dev/full 2> warning
+  grep -q 'a table is trimmed, but its line was lost' warning
+  [ ! -e db/tables/000001.sst ]
+fi

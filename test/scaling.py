@@ -58,6 +58,12 @@ def split_table(store, size):
     strata("load", store, "--copy", *files(size))
 
 
+def clipped_table(store, size):
+    split_table(store, size)
+    strata("build", "empty")
+    strata("load", store, "empty", "--replace", "--from", key(size // 2 - 1, "y"))
+
+
 def small_files(store, size):
     strata("init", store, "--memtable-bytes", "1", "--table-bytes", str(300 * size))
     for _ in range(6):
@@ -84,6 +90,7 @@ def commands(store, size):
         "load": (["load", "db", "--copy", *files(size)], b""),
         "replace": (["load", "db", "--copy", *files(size), *replace], b""),
         "preview": (["load", "db", "--preview", *files(size)], b""),
+        "trim": (["trim", "db"], b""),
         **{name: ([name, "db"], b"") for name in ["scan", "levels", "verify", "flush", "compact"]},
     }
 
@@ -92,7 +99,7 @@ def work_by_case(size):
     for name, contents in zip(files(size), rows(size, "x")):
         strata("build", name, input=contents)
     work = {}
-    for store in [long_log, split_table, small_files, open_rebuild]:
+    for store in [long_log, split_table, clipped_table, small_files, open_rebuild]:
         store("start", size)
         for name, (arguments, input) in commands(store, size).items():
             shutil.copytree("start", "db")
