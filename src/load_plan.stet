@@ -209,7 +209,9 @@ pub fn plan(snapshot: Snapshot, load: Load) -> Plan {
 
   // It leaves every rebuild as it is, and replaces no key of theirs.
   claim if succeeds {
-    result.change.opened is none and result.change.closed is none and result.change.redirected.is_empty()
+    result.change.opened is none
+      and result.change.closed is none
+      and result.change.redirected.is_empty()
   }
 
   claim if succeeds and load.replaced is some(range) {

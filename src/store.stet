@@ -151,7 +151,7 @@ pub data Change {
   last_sequence: Sequence,
   flushed: Unflushed?,  // the whole memtable, if the layout has taken it in
   opened: Rebuild? = none,
-  closed: Sequence? = none,  // the rebuild that's loaded or abandoned
+  closed: Sequence? = none,                      // the rebuild that's loaded or abandoned
   redirected: Map<Sequence, List<Run>> = Map(),  // new runs for these open rebuilds to read
 }
 

@@ -44,4 +44,6 @@ pub fn check_trim() {
 }
 
 // The sequence number and the memtable.
-fn unlisted_lines() -> Text { ok("levels db").lines().filter(line => line[0] != 'L').join("\n") }
+fn unlisted_lines() -> Text {
+  ok("levels db").lines().filter(line => line[0] != 'L').join("\n")
+}

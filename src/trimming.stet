@@ -63,6 +63,25 @@ fn sweep(folder: StoreFolder) -> Set<Size> {
 
 // Returns none if another command has taken the table's last piece meanwhile.
 fn trim_table(folder: StoreFolder, file: TableFile, stage: Staging) -> Trimmed? {
+  // A table that still has more than half of its rows is never copied or replaced.
+  claim before copy_rows(seen, copied, _, _) {
+    trim_plan.has_lost_half(seen.manifest.layout, copied)
+  }
+
+  claim before trim_plan.plan(_, rewrite) {
+    last copy_rows(_, copied, _, _) returned made
+      and rewrite.file == copied
+      and rewrite.made == made
+  }
+
+  // It saves just the change that was planned, for the store as it has it locked.
+  claim store.Turn.commit.calls.size <= 1
+  claim before store.Turn.commit(turn, change) {
+    last trim_plan.plan(state, _) returned planned
+      and identical(state, turn.state)
+      and identical(planned.change, change)
+  }
+
   snapshot = store.snapshot(folder)
   remnant = try trim_plan.remnant(snapshot.manifest.layout, file)
   rewrite = Rewrite { file, remnant, made: copy_rows(snapshot, file, remnant, stage.file(0)) }
@@ -103,6 +122,13 @@ fn copy_rows(snapshot: Snapshot, file: TableFile, remnant: Run, path: Path) -> S
 
 // A deletion at the bottom hides nothing, unless a rebuild has yet to load a row beneath it.
 fn is_kept(row: Row, at_bottom: Run, open: [Rebuild]) -> Bool {
+  claim result
+    == (row.value is not none
+      or not (any piece in at_bottom.pieces { piece.covers(row.key) })
+      or any rebuild in open {
+        rebuild.range.has(row.key) and row.sequence > rebuild.sequence
+      })
+
   row.value is not none
     or at_bottom.within(keys.between(row.key, row.key)).is_empty()
     or open.any(rebuild => rebuild.keeps(row))
