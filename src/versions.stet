@@ -133,12 +133,7 @@ pub proof fn displaced_comes_first(probe: Probe, was: Run, now: Run, added: Run,
       if was.pieces.has(piece) and probe.is_in(piece) { piece == older }
     }
 
-    if displaced.pieces.has(older) {
-      prove probe.in_run(now).size == 0
-    } else {
-      prove now.pieces.has(older)
-      prove probe.in_run(displaced).size == 0
-    }
+    if displaced.pieces.has(older) { prove probe.in_run(now).size == 0 }
   } else {
     prove probe.in_run(now).size == 0
     prove probe.in_run(displaced).size == 0
