@@ -43,12 +43,13 @@ order that they were written.
 |-|-|
 | manifests/ | The highest number is the current manifest. An older one stays, with its tables, while a reader has it locked. Each is the record in src/manifest.stet, and then a checksum. |
 | logs/ | The write log. A flush starts a new one. |
-| tables/ | Sorted files, whether they were flushed, compacted or loaded. They never change. |
-| staging/ | A folder for each load or compaction that's under way. |
+| tables/ | Sorted files, whether they were flushed, compacted, trimmed or loaded. They never change. |
+| staging/ | A folder for each load, compaction or trim that's under way. |
 
 The manifest lists *pieces*. A piece is a table's rows from one key to another, and has the load's
 sequence number if the table was loaded. Clipping a table only changes its pieces.
 
 It also lists the open rebuilds, each with its number, its range and the pieces that reached into
-that range when it began. Their tables stay until it's closed. A manifest from before there were
-rebuilds can still be read, but a program from then can't read one that's saved now.
+that range when it began. Their tables stay until it's closed, or a trim moves those pieces to a new
+one. A manifest from before there were rebuilds can still be read, but a program from then can't
+read one that's saved now.

@@ -67,6 +67,7 @@
   file stays until it's closed (rule 12), and `trim` warns.
 - Each table is saved by itself, so a `trim` that fails keeps those that it has finished.
 - Before it saves a table, it waits for a compaction or a rebuild's load that's under way.
+- A `trim` that can't remove an old file exits with 4, though its tables are saved.
 - Rows that are clipped or compacted while it copies aren't listed or counted, but take up space in
   the new table. If that's all of them, or another `trim` gets there first, it prints no line.
 - If it can't print a table's line, it warns and goes on.

@@ -44,6 +44,7 @@ would load as sequence 3
 | `begin STORE`, `abandon STORE N` | Opens a rebuild of a range, or closes one without loading it. |
 | `levels STORE`, `verify STORE` | Lists the open rebuilds and each level, or checks every file and their order. |
 | `flush STORE`, `compact STORE` | Empties the log, or rewrites everything into the bottom level. |
+| `trim STORE` | Rewrites each table that has lost half or more of its rows, to give back their space. |
 
 - **A load moves its files into the store.** `--copy` leaves them where they are. Your own job can
   write them directly, as [FORMAT.md](FORMAT.md) describes. A load that fails leaves them at their
@@ -74,6 +75,7 @@ n=$(strata begin db --from f --to m)
 strata scan db --rebuild "$n" | awk -F '\t' '{ print $1 "\t" $2 * 10 }' | strata build night.sst &&
   strata load db night.sst --rebuild "$n" ||
   { strata abandon db "$n"; exit 1; }
+strata trim db
 ```
 
 - `scan --rebuild` always prints the range as it was at `begin`. `--from` and `--to` narrow it.
@@ -84,11 +86,26 @@ strata scan db --rebuild "$n" | awk -F '\t' '{ print $1 "\t" $2 * 10 }' | strata
   that's in the way by one level, or *copy* later rows that a compaction has mixed with the old
   ones.
 - **A rebuild stays open until it's loaded or abandoned,** even if its job dies. Until then it holds
-  on to the range's old tables, and any `begin` or `--replace` that overlaps it is refused. `levels`
+  on to the range's old rows, and any `begin` or `--replace` that overlaps it is refused. `levels`
   lists the open ones.
 
 Loading a rebuild of 20 million rows, half of them written since and compacted, took 4.5 s and 14 MB.
 The slowest of the 2,300 puts that were made meanwhile took 0.2 s.
+
+A table that a load has clipped keeps all of its space. So the last step, `trim`, rewrites each one
+for which `levels` lists half of its rows or fewer. It prints a line for each, such as
+`trim 000001.sst, keeping 1,600,000 of 10,000,000 rows`, or else `nothing to trim`.
+
+- The listed rows go into one new table, and keep their places, levels and sequence numbers.
+  Deletions in L6 are left out, apart from those that an open rebuild still needs.
+- It takes no sequence number and doesn't flush. Writes, reads and loads go on while it copies, and
+  if it's killed, the store reads the same and you can just run it again.
+- **The old file is gone when it exits, unless it warns otherwise.** It waits up to 5 seconds for
+  any reads that began before the change, and leaves a file that one of them, or an open rebuild,
+  still needs. The next `trim` or load removes it once it's free.
+
+Trimming a table of 20 million rows (2 GB) to half of that took 2.3 s and 22 MB. The slowest of the
+700 puts that were made meanwhile took 0.2 s.
 
 ### If a load is killed
 
@@ -107,9 +124,9 @@ names. The same goes for a power cut, or a disk that fails during the load.
 The proofs are about the manifest's *pieces*: each is a table's rows from one key to another. A key's
 *versions* are its rows in those pieces, in the order that a read tries them. The proofs can't see
 into files, so they take it as given that two rows which a table calls neighbors have none between
-them. Those about a load or a write are about one that succeeds. They cover how a change is worked
-out. Passing them the command's files and range, and writing their answer into the manifest, are
-only tested.
+them. Those about a load, a trim or a write are about one that succeeds. They cover how a change is
+worked out. Passing them the command's files and range, and writing their answer into the manifest,
+are only tested.
 
 Proved of a load that adds or replaces, for every store and set of files:
 - Its rows come before every older version of their keys, so none is placed beneath older data.
@@ -143,6 +160,18 @@ Proved of every load:
 - The step that moves a file from its name only runs after the load is planned, and never once it
   has asked to save. That the step is run for every file, and does its job, is only tested.
 
+Proved of trimming a table:
+- It's only copied and replaced if the manifest that the copy is made from lists at most half of its
+  rows. That every such table is found is only tested.
+- Every key keeps its versions, in order and with their loads' numbers. Only the old table's changes:
+  it becomes the new table's row for that key, or goes if there's none. That takes it as given that
+  the new table has no key which the old one lacks.
+- The rule for leaving a row out picks just the deletions in the pieces that it's told are in L6,
+  and spares those made in an open rebuild's range since it began. That the copy goes by this rule
+  and has the right rows is only tested, and so is moving an open rebuild over to the new table.
+- It asks to save at most one change, which is exactly that one. It takes no sequence number,
+  doesn't flush, and opens or closes no rebuild.
+
 Proved of the parts:
 - No two pieces overlap in any of levels 1 to 6, or in one run of level 0.
 - A loaded file is placed above every piece that overlaps it, and either at the bottom or directly
@@ -150,7 +179,7 @@ Proved of the parts:
 - The search for a range's pieces finds all those that reach into it, in order, and no others.
 - A compaction's commit puts its outputs in place of its inputs, and keeps every other piece, in
   order. It's refused just when an input is gone or the outputs don't fit.
-- A write gets a later number than the manifest's last and any in the log. No load, flush or
+- A write gets a later number than the manifest's last and any in the log. No load, flush, trim or
   compaction asks to turn that counter back, or the one that numbers tables.
 
 Checked as the program runs, on every call:
@@ -171,6 +200,8 @@ The rest is only tested:
 - That a rebuild's scan never changes, that its load keeps and counts just the later writes, and
   that its space is freed, against a history that's replayed with each load at its `begin`.
 - That writers go on while a rebuild's load reads its range.
+- What `trim` prints and leaves on disk, against a model. That it changes no read, of the store or of
+  a rebuild, whatever fails or overtakes it, and that other commands go on while it copies.
 - That a change reaches the disk, is all or nothing and lasts, under simulated kills, power cuts and
   failing disks.
 - That commands can run at once, both in simulation and as real processes, and that a compaction

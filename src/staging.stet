@@ -1,5 +1,5 @@
-// A private folder in the store, where a load or a compaction gets its tables ready without holding
-// up other commands. Its owner keeps it locked, so one that's unlocked was left by a crash.
+// A private folder in the store, where a load, a compaction or a trim gets its tables ready without
+// holding up other commands. Its owner keeps it locked, so one that's unlocked was left by a crash.
 import io
 import ./failures
 import ./folder { StoreFolder }
