@@ -58,6 +58,9 @@ fn remove_old_files(folder: StoreFolder, numbers: [Size]) {
 fn sweep(folder: StoreFolder) -> Set<Size> {
   turn = store.take_turn(folder)
   turn.sweep()
+
+  // A trim that was killed may have removed a file, which a power cut could still bring back.
+  io.sync(folder.subfolder(:sorted))
   turn.state.manifest.table_numbers()
 }
 
