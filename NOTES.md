@@ -1,9 +1,9 @@
 # Notes
 
 ## Open questions about the spec
-- How long should `trim` wait for a reader that still needs an old file? The ticket has the file gone
-  when `trim` exits, but removing it would break the read, and a stalled `scan` may never end. For
-  now it waits up to 5 seconds, and then warns and leaves the file.
+- How long should `trim` wait for a reader that still needs an old file? The ticket has the file
+  gone when `trim` exits, but removing it would break the read, and a stalled `scan` may never end.
+  For now it waits up to 5 seconds, and then warns and leaves the file.
 
 ## Rules that must always hold
 1. I see all of a load or none of it, even if I read during it or the power fails.
@@ -63,8 +63,8 @@
 ### Trimming
 - A deletion in L6 stays if it was made in an open rebuild's range since that began. It has yet to
   hide the rebuild's row (rule 11).
-- An open rebuild goes over to the new table. If it needs rows that `levels` no longer lists, the old
-  file stays until it's closed (rule 12), and `trim` warns.
+- An open rebuild goes over to the new table. If it needs rows that `levels` no longer lists, the
+  old file stays until it's closed (rule 12), and `trim` warns.
 - Each table is saved by itself, so a `trim` that fails keeps those that it has finished.
 - Before it saves a table, it waits for a compaction or a rebuild's load that's under way.
 - A `trim` that can't remove an old file exits with 4, though its tables are saved.

@@ -153,8 +153,8 @@ Proved of a rebuild:
 
 Proved of every load:
 - Its files don't overlap.
-- It asks to save just one change. That's exactly the one that the proofs above describe for its kind
-  of load, worked out from the files that it checked and the store as it has it locked.
+- It asks to save just one change. That's exactly the one that the proofs above describe for its
+  kind of load, worked out from the files that it checked and the store as it has it locked.
 - Once that has succeeded, none of its later steps passes on a failure. Its report and its exit code
   are only tested.
 - The step that moves a file from its name only runs after the load is planned, and never once it
@@ -163,9 +163,9 @@ Proved of every load:
 Proved of trimming a table:
 - It's only copied and replaced if the manifest that the copy is made from lists at most half of its
   rows. That every such table is found is only tested.
-- Every key keeps its versions, in order and with their loads' numbers. Only the old table's changes:
-  it becomes the new table's row for that key, or goes if there's none. That takes it as given that
-  the new table has no key which the old one lacks.
+- Every key keeps its versions, in order and with their loads' numbers. Only the old table's
+  changes: it becomes the new table's row for that key, or goes if there's none. That takes it as
+  given that the new table has no key which the old one lacks.
 - The rule for leaving a row out picks just the deletions in the pieces that it's told are in L6,
   and spares those made in an open rebuild's range since it began. That the copy goes by this rule
   and has the right rows is only tested, and so is moving an open rebuild over to the new table.
@@ -200,8 +200,8 @@ The rest is only tested:
 - That a rebuild's scan never changes, that its load keeps and counts just the later writes, and
   that its space is freed, against a history that's replayed with each load at its `begin`.
 - That writers go on while a rebuild's load reads its range.
-- What `trim` prints and leaves on disk, against a model. That it changes no read, of the store or of
-  a rebuild, whatever fails or overtakes it, and that other commands go on while it copies.
+- What `trim` prints and leaves on disk, against a model. That it changes no read, of the store or
+  of a rebuild, whatever fails or overtakes it, and that other commands go on while it copies.
 - That a change reaches the disk, is all or nothing and lasts, under simulated kills, power cuts and
   failing disks.
 - That commands can run at once, both in simulation and as real processes, and that a compaction

@@ -41,7 +41,8 @@ def keep_loading():
 
 
 def clip_and_trim(night):
-    strata("load", "db", "empty.sst", "--copy", "--replace", "--from", key(ROWS >> night), "--to", "n")
+    second_half = ["--from", key(ROWS >> night), "--to", "n"]
+    strata("load", "db", "empty.sst", "--copy", "--replace", *second_half)
     if night % 2:
         process = subprocess.Popen([PROGRAM, "trim", "db"], stdout=subprocess.DEVNULL)
         time.sleep(0.03 / night)
