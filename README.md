@@ -121,15 +121,21 @@ names. The same goes for a power cut, or a disk that fails during the load.
 
 ## What's proved, and what's tested
 
-The proofs are about the manifest's *pieces*: each is a table's rows from one key to another. A key's
-*versions* are its rows in those pieces, in the order that a read tries them. The proofs can't see
-into files, so they take it as given that two rows which a table calls neighbors have none between
-them. Those about a load, a trim or a write are about one that succeeds. They cover how a change is
-worked out. Passing them the command's files and range, and writing their answer into the manifest,
-are only tested.
+The proofs cover how a change is worked out. They're about the *manifest*, which is the store's list
+of what's in each level. It lists *pieces*: each is a table's rows from one key to another. A key's
+*versions* are its rows in those pieces, in the order that a read tries them.
+
+These limits apply to all of the proofs:
+- They can't see into files. They take it as given that two rows which a table calls neighbors have
+  none between them. That a flush, a compaction or a trim writes the right rows is only tested.
+- That a change is worked out from all of your files, with your range or rebuild, is only tested. So
+  is carrying it out, by putting its files in place and saving the manifest.
+- They say what a command does if it succeeds, and not that it will succeed or finish.
 
 Proved of a load that adds or replaces, for every store and set of files:
 - Its rows come before every older version of their keys, so none is placed beneath older data.
+- Each file goes to the bottom, or directly above the highest piece that overlaps it. That it first
+  splits any piece which it could pass is only tested.
 - A replacement leaves no older version inside its range, and every key outside it with exactly the
   versions that it had. A load that only adds takes none away.
 - It either flushes the whole memtable, or the memtable has no row in a range that it loads or
@@ -139,43 +145,41 @@ Proved of a load that adds or replaces, for every store and set of files:
 - It closes no rebuild, and replaces no key in an open one's range.
 
 Proved of a rebuild:
-- `begin` flushes the whole memtable, and takes a new number and a range that shares no key with an
-  open rebuild's. The rebuild gets exactly the store's versions of each key in that range.
-- Its load takes away just the versions that are both in the range and in the tables chosen for
-  replacing. The rest stay in order, above any copy of later rows, and the files' rows come last.
-  Choosing those tables, and copying the right rows from them, are only tested.
+- `begin` takes a new number, and a range that shares no key with an open rebuild's. The rebuild
+  starts with the same versions in that range as the store has once `begin` is done. That `begin`
+  itself loses no row, as it flushes the memtable, is only tested.
+- Inside the range, its load removes just the versions in the tables that it chooses to replace. The
+  rest stay in order, and the files' rows go beneath them. Choosing those tables and copying their
+  later rows out are only tested, so it isn't proved that a write made since `begin` is kept.
 - Its load leaves every key outside the range with exactly the versions that it had.
 - Each file goes to the bottom level whole, under the rebuild's number. The same change closes the
   rebuild, which has to be open.
-- The list of tables that a manifest needs has all those of its open rebuilds, and a compaction's
-  rule for dropping deletions spares those made in a rebuild's range since it began. That the sweep
-  and the merge go by these is only tested.
+- An open rebuild's tables count as in use, and deletions made in its range since it began count as
+  needed. That the removal of old files and compactions go by those rules is only tested.
 
 Proved of every load:
 - Its files don't overlap.
-- It asks to save just one change. That's exactly the one that the proofs above describe for its
-  kind of load, worked out from the files that it checked and the store as it has it locked.
-- Once that has succeeded, none of its later steps passes on a failure. Its report and its exit code
+- It asks to save the whole load as one change. That's exactly the change that the proofs above
+  describe, worked out while it has the store locked.
+- Once that's saved, an error in a later step doesn't fail the load. Its report and its exit code
   are only tested.
-- The step that moves a file from its name only runs after the load is planned, and never once it
-  has asked to save. That the step is run for every file, and does its job, is only tested.
+- The step that moves your files from their names only runs after the load is planned, and before
+  it's saved. That it moves every one is only tested.
 
 Proved of trimming a table:
-- It's only copied and replaced if the manifest that the copy is made from lists at most half of its
-  rows. That every such table is found is only tested.
-- Every key keeps its versions, in order and with their loads' numbers. Only the old table's
-  changes: it becomes the new table's row for that key, or goes if there's none. That takes it as
-  given that the new table has no key which the old one lacks.
-- The rule for leaving a row out picks just the deletions in the pieces that it's told are in L6,
-  and spares those made in an open rebuild's range since it began. That the copy goes by this rule
-  and has the right rows is only tested, and so is moving an open rebuild over to the new table.
-- It asks to save at most one change, which is exactly that one. It takes no sequence number,
-  doesn't flush, and opens or closes no rebuild.
+- It's only rewritten if the store lists half of its rows or fewer when the copy starts. That every
+  such table is found is only tested.
+- The new table takes the old one's place among each key's versions, under the same load's number,
+  and no other version changes. This assumes that the new table has no key which the old one lacks.
+- It isn't proved that the store reads the same afterward, since a copy that lost rows would meet
+  these proofs. That's only tested, and so is moving an open rebuild over to the new table.
+- The rule for leaving rows out picks just the deletions in L6, and spares those made in an open
+  rebuild's range since it began. Finding the pieces in L6, and applying the rule, are only tested.
+- It asks to save at most one change, which is exactly the one described here. It takes no sequence
+  number, doesn't flush, and opens or closes no rebuild.
 
 Proved of the parts:
 - No two pieces overlap in any of levels 1 to 6, or in one run of level 0.
-- A loaded file is placed above every piece that overlaps it, and either at the bottom or directly
-  above one that does. That the pieces it could pass were split first is only tested.
 - The search for a range's pieces finds all those that reach into it, in order, and no others.
 - A compaction's commit puts its outputs in place of its inputs, and keeps every other piece, in
   order. It's refused just when an input is gone or the outputs don't fit.
@@ -205,7 +209,10 @@ The rest is only tested:
 - That a change reaches the disk, is all or nothing and lasts, under simulated kills, power cuts and
   failing disks.
 - That commands can run at once, both in simulation and as real processes, and that a compaction
-  which loads or flushes overtake changes no read. Each command gets its turn on a busy store.
+  which loads or flushes overtake changes no read.
+- That each command gets its turn at the store's lock. That doesn't cover compactions: a stream of
+  loads or writes can hold one up without end, and a `trim` or a rebuild's load waits for one that
+  has started. See [REVIEWS.md](REVIEWS.md).
 - That a file which is written into, replaced, renamed, linked or held open at any moment of its
   load does the store no harm. NOTES.md says where that ends.
 - That a load which fails gives its files back, and that writing to their names after a kill does the
