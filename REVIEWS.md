@@ -98,3 +98,78 @@ README.md or NOTES.md gives each of these, and I reproduced each.
   someone abandons it. README.md's script only abandons it when a step fails.
 - **`trim` exits with 0 and leaves the old file** if a reader holds it for over 5 seconds. It warns,
   and the next `trim` removed the file. This is the open question in NOTES.md.
+
+## 2027-01-08, at 3aeca7d
+
+I looked where the review above didn't, and found two bugs. Both lose data without a warning. The
+code is the same as it was then, so that review's four bugs are still open.
+
+**Tried,** on the built program. All of these held, apart from what's listed below:
+- Power cuts: 4,010 disk images, made from traces of each kind of load, `trim`, `compact`, `begin`,
+  `abandon` and `put`. Each dropped or tore some of what wasn't yet synced. No real power was cut.
+- 12,456 runs with a failing system call, once or from then on, such as a full disk or a bad read.
+- Twelve jobs on one store at once, each with its own keys, loads and rebuilds: 159,000 commands,
+  against a plain map.
+- 6,000 sorted files from another writer, many of them malformed but with good checksums.
+- A 5 GB table, a 4.4 GB batch, loads of 30,000 files, and a store from before there were rebuilds.
+- Every non-ASCII character in an argument, closed streams, signals, one store inside another, a
+  load whose folder is renamed or removed, and a store that's replaced while in use.
+
+### Bugs
+
+**1. If a store is swapped for another during a `write`, the write destroys the other store.**
+
+```sh
+strata init blue; strata init green; ln -s blue db
+for k in a b c; do strata put green $k 1; strata flush green; done
+awk 'BEGIN { for (i = 0; i < 3000000; i++) printf "k%08d\t%090d\n", i, 0 }' | strata write db &
+until [ -s db/logs/000001.log ]; do sleep 0.01; done; sleep 0.5
+ln -sfn green db; wait
+strata scan green --to d; strata verify green
+```
+
+- Right: green still has `a`, `b` and `c`, whether the write finishes or fails. A finished write is
+  never lost, and no command changes anything outside its store (NOTES.md, rules 5 and 15). Moving a
+  link or renaming a folder is a usual way to bring in a rebuilt or restored store.
+- Seen, in 5 runs of 5: the write exited with 0 and printed nothing. Green's three rows were gone,
+  and so were their tables. It had blue's rows in their place, and `verify` said "ok: 3,000,000
+  keys". With real folders, `mv db old; mv green db` did the same, in 5 runs of 5.
+- It doesn't take a large batch. I swapped the store at a random moment under one
+  `write --batch 1000`, with the default sizes. In 16 runs of 80, green could no longer be scanned.
+  `verify` said that a table or the log was missing, or that it "isn't a store". In 13 of those, the
+  write exited with 0, and only warned that its upkeep had failed.
+
+**2. One wiped page at the start of the log silently drops every finished write in the log.**
+
+```sh
+strata init db
+for i in $(seq 100); do strata put db k$i $i; done
+seq -f 'b%04g' 1000 | sed 's/$/\t1/' | strata write db
+dd if=/dev/zero of=db/logs/000001.log bs=4096 count=1 conv=notrunc
+strata verify db; strata get db k1
+```
+
+- Right: both exit with 3, as they do with `bs=512`. README.md and NOTES.md only excuse damage to
+  the last record, or an end that's cut off or wiped, and NOTES.md says "Other damage stops every
+  command on the store". Here the log's last 8,112 bytes, of 12,208, are untouched.
+- Seen: `verify` said "ok: 0 keys", and `get` exited with 1. All 101 finished writes were lost, and
+  the next `put` erased what was left of the log. This is akin to the first named gap above, but it
+  isn't one that's named.
+
+### For the owner to decide
+
+I reproduced each of these. None breaks a rule plainly enough to count as a bug.
+
+- **A backup made with `cp -al` shares the live store's log.** After `cp -al db bak`, a `put` or a
+  `delete` in either store changes the other's rows too, with no warning.
+- **A `begin` whose last sync fails exits with 4, but leaves its rebuild open.** It prints no
+  number, and doesn't warn that it may have taken effect, as a load does. README.md's script stops
+  there, so each later night's `begin` is refused.
+- **A store can't keep its logs/ or tables/ on another disk through a symbolic link.** Commands that
+  need them exit with 4, "access is denied", and advise editing package.stet. README.md doesn't say
+  so.
+- **`strata put db k -h` prints the help, writes nothing and exits with 0.** So a script can lose a
+  row whose key or value is `-h` or `--help`. Putting `--` first avoids it, but README.md doesn't
+  mention that.
+- **A load of very many files holds up writes.** During one of 30,000 two-row files, a `put` waited
+  4.7 s.
