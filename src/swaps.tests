@@ -1,8 +1,11 @@
 // Gives a store's name to another store, while a command is running.
 import file_details
 import io
-import server/scenarios { becomes_true, main_host, run_command, start_command }
-import ./commands { lines, ok }
+import sim
+import server/scenarios {
+  CommandResult, becomes_true, main_host, run_command, start_command, write_file,
+}
+import ./commands { all_files, build_file, lines, ok }
 import ./main as program
 
 // The commands are given db, which is the store blue until green takes its name.
@@ -52,4 +55,90 @@ test "a write keeps to its store, when another takes the name between two batche
     (blue, green) = swap.names()
     expect ok("scan {green}") == lines("g=1") and ok("scan {blue}") == lines("a=1 b=2")
   })
+}
+
+// Makes a store with work for every command. Any two have files of the same names and sizes.
+fn make_store(name: Str, v: Str) {
+  _ = ok("init {name} --memtable-bytes 60")
+  for (rows, options) in [("a={v} b={v} m={v} n={v}", ""), ("n={v}", "--replace --from m")] {
+    build_file("f", rows)
+    _ = ok("load {name} f {options}")
+  }
+
+  _ = ok("begin {name} --from x")
+  _ = ok("write {name} --batch 1", lines("c={v} y={v} c={v} e={v} c={v} d={v} a={v}"))
+}
+
+fn files_of(store: Str) -> Map<Text, List<u8>> {
+  var files = Map<Text, List<u8>>()
+  for path, contents in all_files() {
+    if path.strip_prefix("{store}/") is some(name) { files[name] = contents }
+  }
+
+  files
+}
+
+// What follows the store's name goes in `rest`.
+table Command  | word: Str | rest: Str = "" | input: Str = "" {
+  put          | "put"     | "p 3"
+  write        | "write"   | "--batch 1"    | "c\t3\np\t3\n"
+  get          | "get"     | "b"
+  scan         | "scan"
+  load         | "load"    | "f"
+  load_copy    | "load"    | "f --copy"
+  load_rebuild | "load"    | "f --rebuild 3"
+  preview      | "load"    | "f --rebuild 3 --preview"
+  begin        | "begin"   | "--to c"
+  abandon      | "abandon" | "3"
+  levels       | "levels"
+  compact      | "compact"
+  trim         | "trim"
+  verify       | "verify"
+}
+
+fn Command.run(self, store: Str) -> CommandResult { run_command("{@word} {store} {@rest}", @input) }
+
+// Runs the command on db, and `swap` at each moment after it has opened that. Passes on how it
+// ended, and how it would have without the swap. The store named alone is as it would have left it.
+fn swap_during(
+  command: Command,
+  swap: Swap,
+  happen: concurrent fn(),
+  check: fn(CommandResult, CommandResult),
+) {
+  scenarios.run(program.main, autostart: false, () => {
+    make_store("blue", "1")
+    make_store("green", "2")
+    for name, contents in files_of("blue") { write_file("alone/{name}", contents) }
+    build_file("f", "x=3")
+    alone = command.run("alone")
+    expect alone.exit_code == 0
+
+    build_file("f", "x=3")
+    swap.prepare()
+    green_files = files_of("green")
+    operation = each(2..=most_operations)
+    (result, done) =
+      sim.pause_at_file_operation(operation, 1m, () => command.run("db"), _ => happen())
+    if operation == most_operations { expect done is none }
+    if done is none { return }
+
+    expect files_of(swap.names().1) == green_files
+    check(result, alone)
+  })
+}
+
+const most_operations = 400
+
+test "whenever its name is taken, a command goes on as if it hadn't been" with scenarios {
+  set_time_limit(120s)
+  swap = each(Swap.relink, :rename)
+  swap_during(
+    each(Command.all),
+    swap,
+    () => swap.happen(),
+    (result, alone) => {
+      expect result == alone and files_of("blue") == files_of("alone")
+    },
+  )
 }
