@@ -25,7 +25,8 @@
 13. Unless it's abandoned, a rebuild is closed just when its load has taken effect, even if the
     power fails.
 14. No other rebuild and no replacement shares a key with an open rebuild's range.
-15. No command changes anything outside its store and the files that it's given.
+15. No command changes anything outside its store and the files that it's given. Its store is the
+    one that it first opened, even if another takes that name.
 16. The store reads the same after `trim` as before, even if it fails, is killed or loses power.
 17. `trim` never rewrites a table that still has more than half of its rows.
 
@@ -48,6 +49,13 @@
   and exits with 0, since its own change is saved.
 - Clipped rows take up space until their file is trimmed, compacted or wholly dropped. A file that a
   reader still needed is removed by a later flush, load, compaction or `trim`.
+
+### Swapped stores
+- A command opens its store as it starts, before it reads any input.
+- A store is its folders. Files that are copied over those inside them count as the same store's.
+- If a store has lost its name, a missing file or a failed upkeep means exit code 4, since it may be
+  being removed. A load that's been saved still only warns (rule 9).
+- A load's files go by the names that it's given, even if those pass through the store's name.
 
 ### Rebuilds
 - Loading or abandoning a rebuild takes no new sequence number.

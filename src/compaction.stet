@@ -5,6 +5,7 @@ import ./compaction_jobs { Job }
 import ./folder { StoreFolder }
 import ./keys { Range }
 import ./layout { bottom_level }
+import ./locks
 import ./reading
 import ./rebuilds { Rebuild }
 import ./rows { Row }
@@ -15,23 +16,21 @@ import ./table_writer { Writer }
 import ./tables { Summary }
 
 // Only one compaction runs at a time.
-fn lock(folder: StoreFolder, wait: Duration) -> io.Lock {
-  io.lock("{folder.subfolder(:sorted)}/", wait)
-}
+fn lock(folder: StoreFolder, wait: Duration) -> io.Lock { folder.subfolder(:sorted).lock(wait) }
 
 // On a busy store, another job may always be due. Locking this asks `catch_up` to stop between two.
-fn gate(folder: StoreFolder) -> Path { "{folder.subfolder(:staging)}/" }
+fn gate(folder: StoreFolder) -> read io.Folder { folder.subfolder(:staging) }
 
 // Waits for any compaction to end, and keeps the next from starting until the lock is dropped.
 pub fn hold_off(folder: StoreFolder) -> io.Lock {
-  _gate = io.lock(gate(folder), shared: true)
+  _gate = gate(folder).lock(shared: true)
   lock(folder, forever)
 }
 
 // Compacts until no level is too full, unless another command is compacting already.
 pub fn catch_up(folder: StoreFolder) {
   _lock = lock(folder, 0s) catch io.Error { reason: :busy, .. } { return }
-  while not store.is_locked(gate(folder)) {
+  while not locks.is_taken(gate(folder)) {
     snapshot = store.snapshot(folder)
     unit_bytes = max(snapshot.manifest.memtable_bytes, snapshot.manifest.table_bytes)
     job = compaction_jobs.due(snapshot.manifest.layout, unit_bytes) else return
@@ -102,8 +101,7 @@ fn merge(snapshot: Snapshot, job: Job, stage: Staging) -> List<Summary> {
   view.each_version(job.inputs, Range {}, (row, is_hidden) => {
     if is_hidden or not is_needed(row, beneath, snapshot.manifest.rebuilds) { return }
 
-    var output = open.take()
-      else Output { file: io.create_new(stage.file(written.size), none), writer: Writer() }
+    var output = open.take() else Output { file: stage.create(written.size), writer: Writer() }
     output.writer.add(row, bytes => output.file.add(bytes))
     if output.writer.size() < snapshot.manifest.table_bytes {
       open = output

@@ -4,12 +4,18 @@ import tasks
 import server/scenarios { check_concurrent, main_host }
 import ./commands { build_file, lines, ok, with_store }
 
-fn db() -> StoreFolder { StoreFolder { path: "db" } }
+// Does the work on the simulated machine, with db open.
+fn in_db<T: Owned>(work: fn(StoreFolder) -> T) -> T {
+  main_host().run_function(() => {
+    db = folder.open("db")
+    work(db)
+  })
+}
 
 // Adds a run to level 0, without the compaction that `strata flush` would do.
 fn add_run(rows: Str) {
   _ = ok("write db", lines(rows))
-  main_host().run_function(() => store.take_turn(db()).flush())
+  in_db(db => store.take_turn(db).flush())
 }
 
 fn load(rows: Str, options: Str = "") -> Text {
@@ -35,8 +41,8 @@ fn with_gapped_store(kind: JobKind, scene: fn()) {
 // Plans a job, and finishes it after `meanwhile`. That mustn't change what any read finds.
 // Returns whether the job was committed, or none if none was due.
 fn overtake(is_whole_store: Bool, unit_bytes: Size, meanwhile: fn()) -> Bool? {
-  main_host().run_function(() => {
-    snapshot = store.snapshot(db())
+  in_db(db => {
+    snapshot = store.snapshot(db)
     layout = snapshot.manifest.layout
     job = if is_whole_store {
       compaction_jobs.toward_bottom(layout)
@@ -143,13 +149,13 @@ test "whatever overtakes a compaction, of whatever store, no read changes" (seed
 test "a rebuild's load waits for one compaction, and not for all that are due" with scenarios {
   with_store(() => {
     for _ in 0..40 { add_run("a=1") }
-    main_host().run_function(() => {
+    in_db(db => {
       _ = tasks.all(
-        () => catch_up(db()),
+        () => catch_up(db),
         () => {
           _ = tasks.sleep(20ms)
-          _lock = hold_off(db())
-          expect store.snapshot(db()).manifest.layout.level_0_runs() == 8
+          _lock = hold_off(db)
+          expect store.snapshot(db).manifest.layout.level_0_runs() == 8
         },
       )
     })

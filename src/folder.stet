@@ -1,8 +1,9 @@
-// The names of the files in a store's folder.
+// A store's folder, and the names of the files in it.
+import file_details
 import file_trees
 import io
 import system
-import ./failures { Refused }
+import ./failures { Damaged, Refused }
 
 // Each kind of file has a subfolder, in which the files are numbered.
 pub table Kind | subfolder: Str | extension: Str {
@@ -20,54 +21,157 @@ pub fn Kind.number_in(self, name: Str) -> Size? {
   if @file_name(number) == name { number } else { none }
 }
 
-pub data StoreFolder { path: Path }
+// A store's folders, held open. Its files are only reached through these, and never by a path, so a
+// command keeps to the store that it opened even if another takes its name.
+pub type StoreFolder { path: Path, pub readonly top: io.Folder, subfolders: List<Subfolder> }
 
-pub fn StoreFolder.subfolder(self, kind: Kind) -> Path { "{@path}/{kind.subfolder}" }
+// One that can't be opened only stops the commands that need it.
+type Subfolder = open(io.Folder) | failed(io.Error)
 
-pub fn StoreFolder.file(self, kind: Kind, number: Size) -> Path {
-  "{@subfolder(kind)}/{kind.file_name(number)}"
+pub type Access = read_only | editable
+
+pub fn open(path: Path, access: Access = :editable) -> StoreFolder {
+  top = match access {
+    :read_only => io.Folder.open_to_read(path)
+    :editable => io.Folder.open_to_edit(path)
+  } catch io.Error { reason: :missing | :not_folder, .. } {
+    fail not_a_store(path)
+  }
+
+  var folder = hold(path, top)
+  if not folder.has_manifest() {
+    if not folder.has_its_name() { fail folder.gone() }
+    fail not_a_store(path)
+  }
+
+  // A copy of a store may have left out this folder, since it's empty.
+  if access is :editable
+      and folder.subfolders[Int(Kind.staging)] is :failed(e)
+      and e.reason is :missing {
+    folder.top.make_folders(Kind.staging.subfolder, durable: false)
+    folder.open_subfolders()
+  }
+
+  folder
+}
+
+// Opens a folder that needn't be a store yet, and makes it if it's missing.
+pub fn open_or_create(path: Path) -> StoreFolder {
+  io.make_folders(path)
+  hold(path, io.Folder.open_to_edit(path))
+}
+
+fn hold(path: Path, take top: io.Folder) -> StoreFolder {
+  var folder = StoreFolder { path, top, subfolders: [] }
+  folder.open_subfolders()
+  folder
+}
+
+// Opens those that it has now.
+pub fn StoreFolder.open_subfolders(edit self) {
+  @subfolders = Kind.all.map(kind => Subfolder.open(open_subfolder(@path, @top, kind)) catch e {
+    Subfolder.failed(e)
+  })
+}
+
+// It may be a link to another place in the store.
+fn open_subfolder(path: Path, top: io.Folder, kind: Kind) -> io.Folder {
+  top.subfolder(kind.subfolder) catch io.Error { reason: :link, .. } {
+    top.subfolder(file_details.resolve_inside_text(path, kind.subfolder, :follow))
+  }
+}
+
+fn not_a_store(path: Path) -> Refused {
+  Refused { reason: "{path.display()} isn't a store. `strata init` makes one" }
+}
+
+pub fn StoreFolder.subfolder(self, kind: Kind) -> read io.Folder {
+  match @subfolders[Int(kind)] {
+    :open(subfolder) => subfolder
+    :failed(e) => fail e
+  }
+}
+
+// Opens a file that the store has to have.
+pub fn StoreFolder.open_file(self, kind: Kind, number: Size) -> io.File {
+  name = kind.file_name(number)
+  @subfolder(kind).open(name) catch io.Error { reason: :missing, .. } {
+    if @is_gone() { fail @gone() }
+    fail Damaged { file: name, problem: "it's missing" }
+  }
+}
+
+pub fn StoreFolder.has_file(self, kind: Kind, number: Size) -> Bool {
+  @subfolder(kind).exists(kind.file_name(number))
+}
+
+pub fn StoreFolder.save(self, kind: Kind, number: Size, contents: [u8]) {
+  @subfolder(kind).save(kind.file_name(number), contents)
 }
 
 pub fn StoreFolder.numbers(self, kind: Kind) -> List<Size> {
-  names = io.list_names(@subfolder(kind)) catch io.Error { reason: :missing, .. } { return [] }
+  names = @subfolder(kind).list_names() catch io.Error { reason: :missing, .. } { return [] }
   names.filter_map(name => kind.number_in(name))
 }
 
 // Removes the other files of this kind, and the hidden drafts that interrupted saves leave.
 pub fn StoreFolder.keep_only(self, kind: Kind, kept: Set<Size>) {
-  unused = io.list_names(@subfolder(kind)).filter(name => match kind.number_in(name) {
+  subfolder = @subfolder(kind)
+  unused = subfolder.list_names().filter(name => match kind.number_in(name) {
     some(number) => not kept.has(number)
     none => file_trees.is_unfinished(name)
   })
 
-  for name in unused { io.remove("{@subfolder(kind)}/{name}", durable: false) }
-  if not unused.is_empty() { io.sync(@subfolder(kind)) }
+  for name in unused { subfolder.remove(name, durable: false) }
+  if not unused.is_empty() { subfolder.sync() }
 }
 
 // Every command holds this lock only briefly: alone to change the store, or shared to read it.
 pub fn StoreFolder.lock(self, shared: Bool = false) -> io.Lock {
   // Locks don't serve their waiters in order. So a command holds a gate while it waits, which keeps
   // later ones from getting in ahead of it. There's none until the store has been made.
-  _gate: io.Lock? = io.lock("{@subfolder(:manifest)}/", shared: shared) catch io.Error {
+  _gate: io.Lock? = @subfolder(:manifest).lock(shared: shared) catch io.Error {
     reason: :missing | :not_folder,
     ..,
   } {
     none
   }
 
-  io.lock("{@path}/", shared: shared) catch io.Error { reason: :missing | :not_folder, .. } {
-    fail @not_a_store()
-  }
+  @top.lock(shared: shared)
 }
 
-pub fn StoreFolder.not_a_store(self) -> Refused {
-  Refused { reason: "{@path.display()} isn't a store. `strata init` makes one" }
-}
-
-// A store that's damaged still counts.
-fn StoreFolder.is_store(self) -> Bool {
+fn StoreFolder.has_manifest(self) -> Bool {
   manifests = @numbers(:manifest) catch io.Error { reason: :not_folder, .. } { return false }
   not manifests.is_empty()
+}
+
+fn StoreFolder.has_its_name(self) -> Bool {
+  named = file_details.metadata(@path, follow: true) else return false
+  named.is_same_file(file_details.metadata_of(@top))
+}
+
+// Whether the store has been removed, or has lost its name and so may be being removed.
+pub fn StoreFolder.is_gone(self) -> Bool { not (@has_its_name() and @has_manifest()) }
+
+pub fn StoreFolder.gone(self) -> io.Error { io.error(@path, :changed) }
+
+// Whether the path leads into one of this store's own folders.
+pub fn StoreFolder.owns(self, path: Path) -> Bool {
+  Kind.all.any(kind => io.is_within(path, kind.folder_in(@path)))
+}
+
+fn Kind.folder_in(self, store: Path) -> Path { "{store}/{@subfolder}" }
+
+// A store that's damaged still counts.
+fn is_store(path: Path) -> Bool {
+  names = io.list_names(Kind.manifest.folder_in(path)) catch io.Error {
+    reason: :missing | :not_folder,
+    ..,
+  } {
+    return false
+  }
+
+  names.any(name => Kind.manifest.number_in(name) is not none)
 }
 
 // Whether the name is in the own folders of any store, or is one of them. It needn't exist. If it's
@@ -79,9 +183,9 @@ pub fn is_in_a_store(path: Path) -> Bool {
 // Goes by the names in the path, so it covers an own folder that's missing or is a link.
 fn passes_through_store(path: Path) -> Bool {
   name = path.name() else return false
-  above = StoreFolder { path: path.parent() else "." }
-  (Kind.all.any(kind => kind.subfolder.bytes == name.bytes) and above.is_store())
-    or passes_through_store(above.path)
+  above = path.parent() else "."
+  (Kind.all.any(kind => kind.subfolder.bytes == name.bytes) and is_store(above))
+    or passes_through_store(above)
 }
 
 // Whether a store above this folder has it within one of its own.
@@ -89,14 +193,13 @@ fn is_owned(real: Path) -> Bool {
   var above = copy real
   loop {
     above = above.parent() else return false
-    store = StoreFolder { path: above }
-    if Kind.all.any(kind => store.holds(kind, real)) and store.is_store() { return true }
+    if Kind.all.any(kind => holds(above, kind, real)) and is_store(above) { return true }
   }
 }
 
 // Most folders that are asked aren't stores, so their links may lead anywhere, or nowhere.
-fn StoreFolder.holds(self, kind: Kind, path: Path) -> Bool {
-  own = @subfolder(kind).any_links()
+fn holds(store: Path, kind: Kind, path: Path) -> Bool {
+  own = kind.folder_in(store).any_links()
   (io.exists(own) and io.is_within(path, own)) catch io.Error {
     reason: :denied | :invalid | :missing | :not_folder,
     ..,

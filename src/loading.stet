@@ -38,11 +38,11 @@ pub data Effect {
 // Checks the files where they are, and plans the load as `load` would.
 pub fn preview(folder: StoreFolder, request: Request) -> Effect {
   // A preview only reads files. Like any reader, it takes shared locks and syncs what it sees.
-  claim never uses files except [files.read, io.lock, io.File.lock, io.sync]
+  claim never uses files except [files.read, io.Folder.lock, io.File.lock, io.Folder.sync]
 
   replaced = range_to_replace(folder, request.purpose)
   for source in request.sources { _ = inspect(folder, source, request.keeps_sources) }
-  checked = Load(request.sources.map(source => check(source, source.display())), replaced)
+  checked = Load(request.sources.map(source => check(io.open(source), source.display())), replaced)
   snapshot = store.snapshot(folder)
   sifted = request.purpose.rebuild_number().map(number => sift(snapshot, number, _ => {}))
   Effect {
@@ -55,13 +55,13 @@ pub fn preview(folder: StoreFolder, request: Request) -> Effect {
 pub fn load(folder: StoreFolder, request: Request) -> Effect {
   // The files keep their names while they're checked and the load waits for the store, and are
   // moved away from them before it takes effect.
-  claim before set_aside(_, _, _) {
+  claim before set_aside(_, _, _, _) {
     (load_plan.plan returned _ or load_plan.plan_rebuild returned _)
       and store.Turn.commit never called
   }
 
   // A name is only removed for good once the load has been saved.
-  claim before remove_original(_, _, _, _) { store.Turn.commit returned _ }
+  claim before remove_original(_, _, _, _, _) { store.Turn.commit returned _ }
 
   // A load that has been saved never reports a failure.
   claim if fails { store.Turn.commit never returned _ }
@@ -109,8 +109,8 @@ fn adopt(folder: StoreFolder, request: Request, stage: Staging) -> Effect {
   found = request.sources.map(source => inspect(folder, source, request.keeps_sources))
   var files = List<Incoming>(), staged = List<Metadata>()
   for at, source in request.sources {
-    staged.push(take_in(source, found[at], stage.file(at), request.keeps_sources))
-    files.push(check(stage.file(at), source.display()))
+    staged.push(take_in(source, found[at], stage, at, request.keeps_sources))
+    files.push(check(stage.folder.open(staging.staged(at)), source.display()))
   }
 
   checked = Load(files, replaced)
@@ -125,18 +125,21 @@ fn adopt(folder: StoreFolder, request: Request, stage: Staging) -> Effect {
   // A file could be overwritten through its old name, so that has to be gone before it's a table.
   moved: [Path] = if request.keeps_sources { [] } else { request.sources }
   (copied, committed) = {
-    for at, source in moved { set_aside(source, found[at], stage.aside(at)) }
+    for at, source in moved { set_aside(source, found[at], stage, at) }
     sync_moves(moved, stage)
     exposed = copy_exposed(moved, stage)
     ensure_unchanged(moved, staged, stage)
-    for at in exposed { io.rename(stage.spare(at), stage.file(at), durable: false) }
+    for at in exposed {
+      stage.folder.rename(staging.spare(at), staging.staged(at), durable: false)
+    }
+
     stage.install(turn, new_tables, plan.change.next_table_number - new_tables)
     (exposed, turn.commit(plan.change))
   } catch e {
     if e.may_be_partly_done {
       failures.warn("the load may have taken effect, so its files aren't put back")
     } else {
-      for at, source in moved { put_back(source, stage.aside(at)) }
+      for at, source in moved { put_back(source, stage, at) }
     }
 
     fail e
@@ -146,7 +149,7 @@ fn adopt(folder: StoreFolder, request: Request, stage: Staging) -> Effect {
   for at, source in moved {
     is_table = staged[at].is_same_file(found[at]) and not copied.has(at)
     if not is_table {
-      remove_original(source, found[at], stage.aside(at), copied.has(at))
+      remove_original(source, found[at], stage, at, copied.has(at))
     }
   }
 
@@ -177,13 +180,17 @@ fn sift<E>(snapshot: Snapshot, number: Sequence, write: fn([u8]) fails E) -> Sif
 
 // Does the slow part of a rebuild's load, and stages any extract under `index`.
 fn prepare_rebuild(folder: StoreFolder, number: Sequence, stage: Staging, index: Size) -> Sifted {
-  extract = io.create_new(stage.file(index), none)
+  extract = stage.create(index)
   sifted = sift(store.snapshot(folder), number, bytes => extract.add(bytes))
   extract.sync()
 
   // Freeing a large table is slow too. With a second name, that waits until the store is unlocked.
   for retired in sifted.replaced.union(sifted.rebuild.table_numbers()) {
-    _ = link(folder.file(:sorted, retired), stage.retired(retired))
+    _ = stage.link(
+      folder.subfolder(:sorted),
+      Kind.sorted.file_name(retired),
+      staging.retired(retired),
+    )
   }
 
   sifted
@@ -202,21 +209,27 @@ fn metadata(path: Path) -> Metadata {
   file_details.metadata(path, follow: false) else fail io.error(path, :missing)
 }
 
-fn is_unchanged(path: Path, was: Metadata) -> Bool {
-  file_details.metadata(path, follow: false) is some(now)
+fn is_unchanged(found: Metadata?, was: Metadata) -> Bool {
+  found is some(now)
     and (now.device, now.inode, now.size) == (was.device, was.inode, was.size)
     and now.modified == was.modified
+}
+
+fn is_still_at(path: Path, was: Metadata) -> Bool {
+  is_unchanged(file_details.metadata(path, follow: false), was)
 }
 
 // Fails if a file has been written to since it was taken in.
 fn ensure_unchanged(sources: [Path], staged: [Metadata], stage: Staging) {
   for at, source in sources {
-    if not is_unchanged(stage.file(at), staged[at]) { fail io.error(source, :changed) }
+    if not is_unchanged(stage.find(staging.staged(at)), staged[at]) {
+      fail io.error(source, :changed)
+    }
   }
 }
 
 fn inspect(folder: StoreFolder, source: Path, keeps_source: Bool) -> Metadata {
-  if Kind.all.any(kind => io.is_within(source, folder.subfolder(kind))) {
+  if folder.owns(source) {
     fail Refused { reason: "{source.display()} is one of the store's own files" }
   }
 
@@ -231,57 +244,66 @@ fn inspect(folder: StoreFolder, source: Path, keeps_source: Bool) -> Metadata {
 // Gives the file a second name in the store, where it can. The first is kept until the commit, so
 // that a load that fails takes nothing away. A file that has other names or is open for writing
 // is copied, since it could be overwritten. Returns what the staged file has to go on matching.
-fn take_in(source: Path, found: Metadata, staged: Path, keeps_source: Bool) -> Metadata {
+fn take_in(
+  source: Path,
+  found: Metadata,
+  stage: Staging,
+  at: Size,
+  keeps_source: Bool,
+) -> Metadata {
+  staged = staging.staged(at)
   can_link = not keeps_source and found.kind is :file and found.links == 1
-  if can_link and io.is_open_for_writing(source) != true and link(source, staged) {
-    if not is_unchanged(staged, found) { fail io.error(source, :changed) }
-    io.sync(staged)
+  if can_link and io.is_open_for_writing(source) != true and link(source, stage, staged) {
+    if not is_unchanged(stage.find(staged), found) { fail io.error(source, :changed) }
+    stage.folder.sync(staged)
     found
   } else {
-    copy_in(source, staged, source)
-    metadata(staged)
+    file = file_details.open_regular_file(source) catch e { fail io.error(source, e.reason) }
+    copy_in(file, stage, staged, source)
+    stage.metadata(staged)
   }
 }
 
 // A failure names `source`, which is the name that the user knows.
-fn copy_in(from: Path, to: Path, source: Path) {
-  io.copy_file(from, to) catch e {
-    // A copy fails with `busy` if the file changes as it's read.
+fn copy_in(file: io.File, stage: Staging, to: Str, source: Path) {
+  stage.copy_in(file, to) catch e {
+    // A copy fails with `busy` if the file is cut as it's read.
     fail io.error(source, if e.reason is :busy { :changed } else { e.reason })
   }
 }
 
-// Returns false if the disk can't link these two names, or the source has gone.
-fn link(source: Path, staged: Path) -> Bool {
-  file_details.make_hard_link(source, staged) catch io.Error {
-    reason: :cross_device | :unsupported | :denied | :read_only | :missing,
+fn link(source: Path, stage: Staging, to: Str) -> Bool {
+  file_details.with_parent(source, (parent, name) => stage.link(parent, name, to)) catch io.Error {
+    reason: :denied | :missing,
     ..,
   } {
-    return false
+    false
   }
-
-  true
 }
 
-fn check(path: Path, name: Str) -> Incoming {
-  summary = tables.open(path, name).check() catch Damaged(e) { fail Refused { reason: "{e}" } }
+fn check(take file: io.File, name: Str) -> Incoming {
+  summary = tables.in_file(file, name).check() catch Damaged(e) { fail Refused { reason: "{e}" } }
   Incoming { name, summary }
 }
 
 // A name can't be checked and removed in one step. So it's moved to where no other program will
 // take it, and checked there. If another file had taken it, such as the next night's, that goes
 // back.
-fn set_aside(source: Path, found: Metadata, aside: Path) {
-  if not is_unchanged(source, found) { return }
+fn set_aside(source: Path, found: Metadata, stage: Staging, at: Size) {
+  if not is_still_at(source, found) { return }
 
   // A name that can't be moved, as on another disk, is left for `remove_original`.
-  io.rename(source, aside, durable: false) catch io.Error(_) {}
-  if not is_unchanged(aside, found) { put_back(source, aside) }
+  aside = staging.aside(at)
+  file_details.with_parent(
+    source,
+    (parent, name) => parent.rename(name, aside, durable: false, into: stage.folder),
+  ) catch io.Error(_) {}
+  if not is_unchanged(stage.find(aside), found) { put_back(source, stage, at) }
 }
 
 // A move only lasts once both folders are synced, the new one first.
 fn sync_moves(sources: [Path], stage: Staging) {
-  if not sources.is_empty() { io.sync_parent(stage.aside(0)) }
+  if not sources.is_empty() { stage.folder.sync() }
   for source in sources { io.sync_parent(source) }
 }
 
@@ -290,8 +312,8 @@ fn sync_moves(sources: [Path], stage: Staging) {
 fn copy_exposed(sources: [Path], stage: Staging) -> Set<Size> {
   var copied = Set<Size>()
   for at, source in sources {
-    if not is_exposed(stage.file(at), stage.aside(at)) { continue }
-    copy_in(stage.file(at), stage.spare(at), source)
+    if not is_exposed(stage, at) { continue }
+    copy_in(stage.folder.open(staging.staged(at)), stage, staging.spare(at), source)
     copied.add(at)
   }
 
@@ -299,17 +321,21 @@ fn copy_exposed(sources: [Path], stage: Staging) -> Set<Size> {
 }
 
 // The names are counted first, since a file that has none outside the store can't be opened again.
-fn is_exposed(path: Path, aside: Path) -> Bool {
-  now = metadata(path)
-  is_aside = file_details.metadata(aside, follow: false)?.is_same_file(now) else false
-  now.links > 1 + Int(is_aside) or io.is_open_for_writing(path) == true
+fn is_exposed(stage: Staging, at: Size) -> Bool {
+  now = stage.metadata(staging.staged(at))
+  is_aside = stage.find(staging.aside(at))?.is_same_file(now) else false
+  now.links > 1 + Int(is_aside) or stage.folder.is_open_for_writing(staging.staged(at)) == true
 }
 
 // This can't fail, so that one file's trouble doesn't cost the others.
-fn put_back(source: Path, aside: Path) {
+fn put_back(source: Path, stage: Staging, at: Size) {
+  aside = staging.aside(at)
   {
-    if not io.exists(aside) { return }
-    io.rename_new(aside, source, durable: false)
+    if not stage.folder.exists(aside) { return }
+    file_details.with_parent(
+      source,
+      (parent, name) => stage.folder.rename_new(aside, name, durable: false, into: parent),
+    )
     io.sync_parent(source)
   } catch e {
     // A still newer file would have replaced this one anyway.
@@ -319,12 +345,13 @@ fn put_back(source: Path, aside: Path) {
 
 // Removes a file whose copy has been loaded, unless a job has since begun to put new rows into it.
 // Being open only shows that if the file was closed when it was taken in.
-fn remove_original(source: Path, found: Metadata, aside: Path, was_closed: Bool) {
+fn remove_original(source: Path, found: Metadata, stage: Staging, at: Size, was_closed: Bool) {
+  aside = staging.aside(at)
   {
-    if io.exists(aside) {
-      is_reopened = was_closed and io.is_open_for_writing(aside) == true
-      if is_reopened or not is_unchanged(aside, found) { put_back(source, aside) }
-    } else if is_unchanged(source, found) {
+    if stage.folder.exists(aside) {
+      is_reopened = was_closed and stage.folder.is_open_for_writing(aside) == true
+      if is_reopened or not is_unchanged(stage.find(aside), found) { put_back(source, stage, at) }
+    } else if is_still_at(source, found) {
       io.remove(source)
     }
   } catch e {

@@ -57,6 +57,8 @@ test "writes on both sides of a file, or between two files, force no flush" with
 
 test "a file that's copied can be overwritten afterward" with scenarios {
   with_store(() => {
+    supports_clones = each(false, true)
+    main_host().edit_disk((edit disk) => disk.supports_clones = supports_clones)
     build_file("f", "a=1")
     _ = ok("load db f --copy")
     expect ok("dump f") == lines("a=1")

@@ -120,7 +120,9 @@ fn range_of(start: Text?, end: Text?) -> Range {
   range
 }
 
-fn at(folder: cli.File) -> StoreFolder { StoreFolder { path: folder.path() } }
+fn at(store: cli.File) -> StoreFolder { folder.open(store.path()) }
+
+fn to_read(store: cli.File) -> StoreFolder { folder.open(store.path(), :read_only) }
 
 fn print(output: [u8]) { io.with_stdout(add => add(output)) }
 
@@ -194,21 +196,22 @@ fn verify(folder: StoreFolder) {
 fn run(command: Command) -> Outcome {
   match command {
     :init(folder, Sizes { memtable_bytes, table_bytes }) =>
-      store.create(at(folder), Manifest { memtable_bytes, table_bytes })
+      store.create(folder.path(), Manifest { memtable_bytes, table_bytes })
     :put(folder, key, value) =>
       writing.write_row(at(folder), Row { key: unescape(key), value: unescape(value) })
     :delete(folder, key) => writing.write_row(at(folder), Row { key: unescape(key), value: none })
     :write(folder, input, options) => writing.write_input(at(folder), input?.path(), options.batch)
-    :get(folder, key) => return get(at(folder), unescape(key))
-    :scan(folder, options) => scan(at(folder), options)
-    :load(folder, files, options) => load(at(folder), files, options)
+    :get(folder, key) => return get(to_read(folder), unescape(key))
+    :scan(folder, options) => scan(to_read(folder), options)
+    :load(folder, files, options) =>
+      load(if options.preview { to_read(folder) } else { at(folder) }, files, options)
     :begin(folder, bounds) => begin(at(folder), range_of(bounds.start, bounds.end))
     :abandon(folder, number) => rebuilding.abandon(at(folder), number)
-    :levels(folder) => print(reports.levels(store.snapshot(at(folder))))
+    :levels(folder) => print(reports.levels(store.snapshot(to_read(folder))))
     :flush(folder) => writing.flush(store.take_turn(at(folder)))
     :compact(folder) => compaction.compact_all(at(folder))
     :trim(folder) => trim(at(folder))
-    :verify(folder) => verify(at(folder))
+    :verify(folder) => verify(to_read(folder))
     :build(output, input) => text_files.build(output.path(), input?.path())
     :dump(file) => text_files.dump(file.path())
   }

@@ -1,5 +1,4 @@
 // Reads the store's rows, by merging its runs.
-import io
 import ./failures { Damaged }
 import ./folder { Kind, StoreFolder }
 import ./keys { Range }
@@ -17,7 +16,7 @@ const most_parked_tables = 4
 pub data Unflushed { number: Size, contents: List<u8> }
 
 // Runs, and the means to open their tables.
-pub data View { folder: StoreFolder, layout: Layout, unflushed: Unflushed? = none }
+pub data View { folder: read StoreFolder, layout: Layout, unflushed: Unflushed? = none }
 
 // A view of the tables alone.
 pub fn table_view(snapshot: Snapshot) -> View {
@@ -41,13 +40,7 @@ pub fn View.open(self, piece: Piece) -> Table {
     return tables.in_memory(memtable.contents, name)
   }
 
-  opened = tables.open(
-    @folder.file(:sorted, number),
-    name,
-  ) catch io.Error { reason: :missing, .. } {
-    fail Damaged { file: name, problem: "it's missing" }
-  }
-
+  opened = tables.in_file(@folder.open_file(:sorted, number), name)
   if opened.identity != piece.file.identity {
     fail Damaged { file: name, problem: "it isn't the file that the manifest names" }
   }

@@ -21,6 +21,7 @@ pub fn begin(folder: StoreFolder, range: Range) -> Sequence {
   turn.commit(change).unlock()
   if compaction_jobs.is_overdue(change.layout) {
     compaction.catch_up(folder) catch e {
+      if folder.is_gone() { fail folder.gone() }
       failures.warn("the rebuild is open, but the compaction after it failed: {e}")
     }
   }

@@ -109,7 +109,8 @@ test "a closed rebuild's tables last just until the scans that are under way end
     _ = ok("begin db")
     _ = ok("write db", lines("a b c"))
     main_host().run_function(() => {
-      snapshot = store.snapshot(StoreFolder { path: "db" })
+      db = folder.open("db")
+      snapshot = store.snapshot(db)
       var seen = List<u8>()
       reading.scan_rebuild(snapshot, snapshot.manifest.rebuild(2), Range {}, row => {
         if seen.is_empty() { _ = ok("abandon db 2") }

@@ -1,6 +1,6 @@
 import server/scenarios { main_host, write_file }
 import ./commands { build_file, lines, ok, with_store }
-import ./folder { StoreFolder }
+import ./folder
 import ./store
 
 // Table 2 is at the bottom, and rebuild 2 is of "f" to "m".
@@ -27,7 +27,8 @@ fn load(rows: Str) {
 fn sifted() -> (List<Size>, List<Size>, Text) {
   var contents = List<u8>()
   result = main_host().run_function(() => {
-    snapshot = store.snapshot(StoreFolder { path: "db" })
+    db = folder.open("db")
+    snapshot = store.snapshot(db)
     sift(
       reading.table_view(snapshot),
       snapshot.manifest.rebuilds[0],

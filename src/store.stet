@@ -2,10 +2,11 @@
 import file_details
 import file_trees
 import io
-import ./failures { Damaged, Refused }
+import ./failures { Refused }
 import ./folder { Kind, StoreFolder }
 import ./keys
 import ./layout { Layout }
+import ./locks
 import ./manifest { Manifest }
 import ./reading { Unflushed }
 import ./rebuilds { Rebuild }
@@ -13,36 +14,36 @@ import ./rows { Sequence }
 import ./runs { Run }
 import ./write_log { Batch, WriteLog }
 
-pub fn create(folder: StoreFolder, first: Manifest) {
-  io.make_folders(folder.path)
-  _lock = folder.lock()
-  if not folder.numbers(:manifest).is_empty() {
+pub fn create(path: Path, first: Manifest) {
+  var found = folder.open_or_create(path)
+  _lock = found.lock()
+  found.open_subfolders()  // Another `create` may have had the lock first.
+  if not found.numbers(:manifest).is_empty() {
     // An earlier `create` may have stopped just short of this.
-    io.sync(folder.subfolder(:manifest))
-    fail Refused { reason: "{folder.path.display()} is a store already" }
+    found.subfolder(:manifest).sync()
+    fail Refused { reason: "{path.display()} is a store already" }
   }
 
-  if not is_unused(folder) {
-    fail Refused { reason: "{folder.path.display()} isn't empty" }
-  }
-
-  for kind in Kind.all { io.make_folders(folder.subfolder(kind)) }
-  io.save(folder.file(:log, first.log_number), [])
-  io.save(folder.file(:manifest, 1), first.encode())
+  if not is_unused(found) { fail Refused { reason: "{path.display()} isn't empty" } }
+  for kind in Kind.all { found.top.make_folders(kind.subfolder) }
+  found.open_subfolders()
+  found.save(:log, first.log_number, [])
+  found.save(:manifest, 1, first.encode())
 }
 
 // Whether the folder has nothing but what an interrupted `create` leaves.
 fn is_unused(folder: StoreFolder) -> Bool {
-  io.list_names(folder.path).all(name => {
+  folder.top.list_names().all(name => {
     kind = Kind.all.first_where(each => each.subfolder == name) else return false
-    io.list(folder.subfolder(kind))
+    folder.subfolder(kind)
+      .list()
       .all(entry => file_trees.is_unfinished(entry.name) or entry.stat.size == 0)
   })
 }
 
 // The store as it was at one moment. Its tables stay on disk for as long as it's held.
 pub type Snapshot {
-  pub readonly folder: StoreFolder,
+  pub readonly folder: read StoreFolder,
   pub readonly manifest: Manifest,
   pub readonly log: WriteLog,
   manifest_number: Size,
@@ -56,30 +57,24 @@ pub fn snapshot(folder: StoreFolder) -> Snapshot {
 
 // The caller has to hold the store's lock.
 fn read_snapshot(folder: StoreFolder, take since: Bookmark? = none) -> Snapshot {
-  manifest_number = folder.numbers(:manifest).max() else fail folder.not_a_store()
+  manifest_number = folder.numbers(:manifest).max() else fail folder.gone()
   if take since is some(bookmark) and bookmark.resume(manifest_number) is some(state) {
     return state
   }
 
   // A command that was killed may have left a manifest that shows but isn't synced. Once anyone has
   // seen it, or written after it, a power cut mustn't undo it.
-  io.sync(folder.subfolder(:manifest))
+  folder.subfolder(:manifest).sync()
   current = read_manifest(folder, manifest_number)
-  log_name = Kind.log.file_name(current.log_number)
-  contents = io.read(
-    folder.file(:log, current.log_number)
-  ) catch io.Error { reason: :missing, .. } {
-    fail Damaged { file: log_name, problem: "it's missing" }
-  }
-
-  pin = io.open(folder.file(:manifest, manifest_number))
+  contents = folder.open_file(:log, current.log_number).read_all()
+  pin = folder.open_file(:manifest, manifest_number)
   pin.lock(shared: true)
-  log = write_log.parse(contents, log_name)
+  log = write_log.parse(contents, Kind.log.file_name(current.log_number))
   Snapshot { folder, manifest: current, log, manifest_number, pin }
 }
 
 fn read_manifest(folder: StoreFolder, number: Size) -> Manifest {
-  manifest.decode(io.read(folder.file(:manifest, number)), Kind.manifest.file_name(number))
+  manifest.decode(folder.open_file(:manifest, number).read_all(), Kind.manifest.file_name(number))
 }
 
 // Lets a sweep remove the snapshot's tables, so they mustn't be read after this.
@@ -103,7 +98,7 @@ pub fn take_turn(folder: StoreFolder, take since: Bookmark? = none) -> Turn {
 
   // A writer that was killed may have left a torn record, or a whole one that isn't synced. Those
   // are settled first, so that only the log's last record can ever be torn.
-  var appender = io.open_appender(folder.file(:log, state.manifest.log_number))
+  var appender = folder.subfolder(:log).open_appender(Kind.log.file_name(state.manifest.log_number))
   if appender.size > state.log.size() { appender.cut_to(state.log.size()) }
   appender.sync()
   Turn { state, appender, lock }
@@ -133,11 +128,13 @@ pub fn Turn.into_bookmark(take self) -> Bookmark {
 // Under one manifest, all that changes is that the log grows. Returns none if more has changed.
 fn Bookmark.resume(take self, manifest_number: Size) -> Snapshot? {
   var state = take @state
-  current = try file_details.metadata(state.folder.file(:manifest, manifest_number), follow: true)
+  current = try file_details.metadata_in(
+    state.folder.subfolder(:manifest),
+    Kind.manifest.file_name(manifest_number),
+  )
   if not current.is_same_file(file_details.metadata_of(state.pin)) { return none }
 
-  log_path = state.folder.file(:log, state.manifest.log_number)
-  log_file = io.open(log_path) catch io.Error { reason: :missing, .. } { return none }
+  log_file = state.folder.open_file(:log, state.manifest.log_number)
   added_size = try Size.of(log_file.size() - state.log.size())
   state.log.read_on(try log_file.read_exact(state.log.size(), added_size))
   state.pin.lock(shared: true)
@@ -196,16 +193,18 @@ pub fn Turn.commit(take self, change: Change) -> Committed {
   if change.opened is some(rebuild) { next.rebuilds.push(rebuild) }
   if change.flushed is some(memtable) {
     next.log_number += 1
-    io.save(folder.file(:sorted, memtable.number), memtable.contents)
-    io.save(folder.file(:log, next.log_number), [])
+    folder.save(:sorted, memtable.number, memtable.contents)
+    folder.save(:log, next.log_number, [])
   }
 
   number = @state.manifest_number + 1
   @state.release()
-  path = folder.file(:manifest, number)
-  io.save(path, next.encode()) catch e {
+  folder.save(:manifest, number, next.encode()) catch e {
     // If only the last sync failed, the manifest is in place.
-    fail io.Error { ..e, may_be_partly_done: io.exists(path) catch io.Error(_) { true } }
+    fail io.Error {
+      ..e,
+      may_be_partly_done: folder.has_file(:manifest, number) catch io.Error(_) { true },
+    }
   }
 
   sweep(folder, next, number) catch e { failures.warn("unused files weren't removed: {e}") }
@@ -213,7 +212,7 @@ pub fn Turn.commit(take self, change: Change) -> Committed {
 }
 
 // A turn whose change is saved. It keeps other commands out until it's dropped.
-pub unique type Committed { folder: StoreFolder, lock: io.Lock }
+pub unique type Committed { folder: read StoreFolder, lock: io.Lock }
 
 pub fn Committed.unlock(take self) {}
 
@@ -242,7 +241,7 @@ pub fn Turn.sweep(self) {
 fn sweep(folder: StoreFolder, current: Manifest, current_number: Size) {
   var manifests = Set.of([current_number]), tables = current.table_numbers()
   for number in folder.numbers(:manifest) {
-    if number != current_number and is_locked(folder.file(:manifest, number)) {
+    if number != current_number and is_pinned(folder, number) {
       manifests.add(number)
       tables.add_all(read_manifest(folder, number).table_numbers())
     }
@@ -252,16 +251,20 @@ fn sweep(folder: StoreFolder, current: Manifest, current_number: Size) {
   folder.keep_only(:sorted, tables)
   folder.keep_only(:log, Set.of([current.log_number]))
   for number in folder.numbers(:staging) {
-    path = folder.file(:staging, number)
-    if not is_locked("{path}/") { io.remove_tree(path) }
+    (staging, name) = (folder.subfolder(:staging), Kind.staging.file_name(number))
+    if not is_in_use(staging, name) { staging.remove_tree(name) }
   }
 }
 
-pub fn is_locked(path: Path) -> Bool {
-  _lock = io.lock(path, 0s) catch e {
-    if e.reason is :busy | :missing { return e.reason is :busy }
-    fail e
+fn is_pinned(folder: StoreFolder, manifest_number: Size) -> Bool {
+  folder.open_file(:manifest, manifest_number).lock(0s) catch io.Error { reason: :busy, .. } {
+    return true
   }
 
   false
+}
+
+// Its owner may be removing it.
+fn is_in_use(staging: io.Folder, name: Str) -> Bool {
+  locks.is_taken(staging.subfolder(name)) catch io.Error { reason: :missing, .. } { false }
 }

@@ -6,7 +6,7 @@ import ./commands { build_file, bytes_of, lines, ok, with_store }
 fn keep_busy(shared: Bool, delay: Duration) {
   _ = tasks.sleep(delay)
   for _ in 0..100 {
-    _lock = StoreFolder { path: "db" }.lock(shared)
+    _lock = folder.open("db").lock(shared)
     _ = tasks.sleep(100ms)
   }
 }
@@ -49,7 +49,6 @@ table Meanwhile | rows: Str {
   flush         | "a=1"
   load          | "a=1 b=2"
   replace       | "b=2"
-  new_store     | "b=2 c=2"
 }
 
 fn Meanwhile.happen(self) {
@@ -67,11 +66,6 @@ fn Meanwhile.happen(self) {
     :flush => _ = ok("flush db")
     :load => _ = ok("load db f")
     :replace => _ = ok("load db f --replace")
-    :new_store => {
-      main_host().run_function(() => io.remove_tree("db"))
-      _ = ok("init db")
-      _ = ok("write db", lines("b=2 c=2"))
-    }
   }
 }
 

@@ -32,8 +32,7 @@ pub type Table {
 }
 
 // `name` is what messages call it.
-pub fn open(path: Path, name: Str) -> Table {
-  file = io.open(path)
+pub fn in_file(take file: io.File, name: Str) -> Table {
   size = file.size()
   read_index(:file(file), size, name)
 }

@@ -59,6 +59,6 @@ pub fn build(output: Path, input: Path?) {
 }
 
 pub fn dump(path: Path) {
-  opened = tables.open(path, path.display())
+  opened = tables.in_file(io.open(path), path.display())
   print_rows(print => opened.each_row(print))
 }

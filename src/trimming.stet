@@ -1,6 +1,5 @@
 // Rewrites the tables that have lost half or more of their rows. Each is copied while every other
 // command goes on, and the store is only locked to save it.
-import io
 import tasks
 import ./compaction
 import ./failures
@@ -41,7 +40,7 @@ fn remove_old_files(folder: StoreFolder, numbers: [Size]) {
   deadline = Clock.monotonic() + longest_wait_for_readers
   loop {
     needed = sweep(folder)
-    left = numbers.filter(number => io.exists(folder.file(:sorted, number)))
+    left = numbers.filter(number => folder.has_file(:sorted, number))
     is_being_read = left.any(number => not needed.has(number))
     if is_being_read and Clock.monotonic() < deadline and tasks.sleep(100ms) is :woke { continue }
 
@@ -60,7 +59,7 @@ fn sweep(folder: StoreFolder) -> Set<Size> {
   turn.sweep()
 
   // A trim that was killed may have removed a file, which a power cut could still bring back.
-  io.sync(folder.subfolder(:sorted))
+  folder.subfolder(:sorted).sync()
   turn.state.manifest.table_numbers()
 }
 
@@ -87,10 +86,10 @@ fn trim_table(folder: StoreFolder, file: TableFile, stage: Staging) -> Trimmed? 
 
   snapshot = store.snapshot(folder)
   remnant = try trim_plan.remnant(snapshot.manifest.layout, file)
-  rewrite = Rewrite { file, remnant, made: copy_rows(snapshot, file, remnant, stage.file(0)) }
+  rewrite = Rewrite { file, remnant, made: copy_rows(snapshot, file, remnant, stage) }
 
   // Freeing a large table is slow. With the file open, that waits until the store is unlocked.
-  _old_file = io.open(folder.file(:sorted, file.number))
+  _old_file = folder.open_file(:sorted, file.number)
   snapshot.release()
   save(folder, rewrite, stage)
 }
@@ -107,10 +106,10 @@ fn save(folder: StoreFolder, rewrite: Rewrite, stage: Staging) -> Trimmed? {
   Trimmed { file: rewrite.file, kept_rows: plan.kept_rows }
 }
 
-fn copy_rows(snapshot: Snapshot, file: TableFile, remnant: Run, path: Path) -> Summary? {
+fn copy_rows(snapshot: Snapshot, file: TableFile, remnant: Run, stage: Staging) -> Summary? {
   view = reading.table_view(snapshot)
   at_bottom = view.layout.level(bottom_level).part_where(piece => piece.file == file)
-  output = io.create_new(path, none)
+  output = stage.create(0)
   var writer = Writer()
   view.each_version([remnant], Range {}, (row, _) => {
     if is_kept(row, at_bottom, snapshot.manifest.rebuilds) {

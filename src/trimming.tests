@@ -154,7 +154,8 @@ test "trim waits a while for a reader of the old file, and never takes it away" 
     load("a=1 b=1")
     clip("b", "z")
     main_host().run_function(() => {
-      reader = store.snapshot(StoreFolder { path: "db" })
+      db = folder.open("db")
+      reader = store.snapshot(db)
       command = start_command("trim db")
       is_stalled = each(false, true)
       _ = tasks.sleep(if is_stalled { 10s } else { 2s })
@@ -173,15 +174,17 @@ test "trim waits a while for a reader of the old file, and never takes it away" 
 
 // Copies the table, and saves it after `meanwhile`.
 fn overtake(file: TableFile, meanwhile: fn()) -> Trimmed? {
-  folder = StoreFolder { path: "db" }
-  main_host().run_function(() => staging.with_staging(folder, stage => {
-    snapshot = store.snapshot(folder)
-    remnant = try trim_plan.remnant(snapshot.manifest.layout, file)
-    made = copy_rows(snapshot, file, remnant, stage.file(0))
-    snapshot.release()
-    meanwhile()
-    save(folder, Rewrite { file, remnant, made }, stage)
-  }))
+  main_host().run_function(() => {
+    db = folder.open("db")
+    staging.with_staging(db, stage => {
+      snapshot = store.snapshot(db)
+      remnant = try trim_plan.remnant(snapshot.manifest.layout, file)
+      made = copy_rows(snapshot, file, remnant, stage)
+      snapshot.release()
+      meanwhile()
+      save(db, Rewrite { file, remnant, made }, stage)
+    })
+  })
 }
 
 fn thinned_tables() -> List<TableFile> {

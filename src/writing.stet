@@ -27,10 +27,13 @@ pub fn write_input(folder: StoreFolder, input: Path?, batch_size: Int?) {
 }
 
 fn write(folder: StoreFolder, batch: Batch, take since: Bookmark?) -> Bookmark? {
+  from folder, since
+
   var turn = store.take_turn(folder, since)
   if batch.row_count > 0 { turn.write(batch) }
   if turn.state.log.size() < turn.state.manifest.memtable_bytes { return turn.into_bookmark() }
   flush(turn) catch e {
+    if folder.is_gone() { fail folder.gone() }
     failures.warn("the write was saved, but the upkeep after it failed: {e}")
   }
 
