@@ -1,4 +1,4 @@
-// Aims loads and builds at the files of a store.
+// Aims loads, builds and new stores at the files of a store.
 import file_details
 import io
 import system
@@ -177,5 +177,18 @@ test "a store's folder that's been moved and linked to is still its own" with sc
       == failure(2, "{name} is in a store's own folders. Load it with --copy")
     expect run_command("build {name}")
       == failure(2, "{name} is in a store's own folders. Build it somewhere else")
+  })
+}
+
+test "init doesn't make a store where another's upkeep would remove it" with scenarios {
+  with_store(() => {
+    path = each("db/staging/000005.staging", "db/tables/000001.sst")
+    expect run_command("init {path}")
+      == failure(2, "{path} is in a store's own folders. Make it somewhere else")
+    for command in ["init db/inner", "put db/inner a 1", "put db b 2", "flush db"] {
+      _ = ok(command)
+    }
+
+    expect ok("scan db/inner") == lines("a=1") and ok("scan db") == lines("b=2")
   })
 }
