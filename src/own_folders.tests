@@ -192,3 +192,40 @@ test "init doesn't make a store where another's upkeep would remove it" with sce
     expect ok("scan db/inner") == lines("a=1") and ok("scan db") == lines("b=2")
   })
 }
+
+// Folders count too, since a refusal mustn't leave any of those behind.
+fn all_names() -> List<Text> {
+  main_host().run_function(() => io.walk(".", _ => true).map(entry => copy entry.name))
+}
+
+test "no store is made in a store's own folders, however they're reached" with scenarios {
+  set_time_limit(120s)
+  with_two_stores(() => {
+    own = each_own_folder()
+    var paths = List<Text>()
+    for at, below in ["", "/new", "/new/deeper", "/new/../other"] {
+      main_host().run_function(
+        () => file_details.make_symlink(system.any_path("{own}{below}"), "./link{at}")
+      )
+
+      for end in ["", "/", "/.", "/x"] { paths.append(["{own}{below}{end}", "link{at}{end}"]) }
+    }
+
+    paths.append(["missing/../link0", "missing/a/../../link1", "db/missing/../tables/x"])
+    before = all_names()
+    for path in paths {
+      expect run_command("init {path}")
+        == failure(2, "{shown(path)} is in a store's own folders. Make it somewhere else")
+    }
+
+    expect all_names() == before
+  })
+}
+
+test "a store is made in any other folder as usual" with scenarios {
+  with_two_stores(() => {
+    path = "{each_other_folder()}/{each("new", "new/tables", "new/")}"
+    _ = ok("init {path}")
+    _ = ok("put {path} a 1")
+  })
+}
