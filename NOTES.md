@@ -18,7 +18,7 @@
 8. Once a load has taken effect, even if it was killed, writing to its files' old names can't harm
    the store.
 9. On a working disk, a load that reports failure has changed no row and taken none of my files.
-10. No load or build harms the files of any store.
+10. No load, build or `init` harms the files of any store.
 11. After a rebuild's load, the store reads exactly as if that replacement had been made at `begin`,
     and every later write and load had followed it.
 12. While a rebuild is open, scanning it always gives the same rows.

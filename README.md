@@ -49,8 +49,8 @@ would load as sequence 3
 - **A load moves its files into the store.** `--copy` leaves them where they are. Your own job can
   write them directly, as [FORMAT.md](FORMAT.md) describes. A load that fails leaves them at their
   names, unless the disk fails too.
-- A store's own folders are manifests, logs, tables and staging. `build` won't write into those of
-  any store, and a load only takes a file from another store's with `--copy`.
+- A store's own folders are manifests, logs, tables and staging. `init` and `build` won't write into
+  those of any store, and a load only takes a file from another store's with `--copy`.
 - **You can swap a store while it's in use,** by `mv` or `ln -sfn`. A command that's running keeps to
   the store that it opened, and exits with 4 if that's removed.
 - **The store can't tell that its log has lost its end.** If a bad disk or a bad restore cuts off or
@@ -219,7 +219,7 @@ The rest is only tested:
   load does the store no harm. NOTES.md says where that ends.
 - That a load which fails gives its files back, and that writing to their names after a kill does the
   store no harm, both in simulation and on real files.
-- That loads and builds keep out of a store's own folders, however the path reaches them.
+- That loads, builds and `init` keep out of a store's own folders, however the path reaches them.
 - That each command keeps to its store, at whatever moment another takes its name.
 - That no command changes anything outside its store and the files that it's given, on real files.
 - That a command's reading and writing grow in step with the data, with a long log, a table that's

@@ -5,6 +5,9 @@ import io
 import system
 import ./failures { Damaged, Refused }
 
+// This is Linux's limit for one path.
+const most_links = 40
+
 // Each kind of file has a subfolder, in which the files are numbered.
 pub table Kind | subfolder: Str | extension: Str {
   manifest     | "manifests"    | ".manifest"
@@ -57,6 +60,11 @@ pub fn open(path: Path, access: Access = :editable) -> StoreFolder {
 
 // Opens a folder that needn't be a store yet, and makes it if it's missing.
 pub fn open_or_create(path: Path) -> StoreFolder {
+  end = destination(path)
+  if passes_through_store(path) or passes_through_store(end) or is_owned(end) {
+    fail Refused { reason: "{path.display()} is in a store's own folders. Make it somewhere else" }
+  }
+
   io.make_folders(path)
   hold(path, io.Folder.open_to_edit(path))
 }
@@ -214,4 +222,40 @@ fn real_folder_above(path: Path) -> Path {
   system.any_path(io.real_path(above)) catch io.Error { reason: :missing | :not_folder, .. } {
     real_folder_above(above)
   }
+}
+
+// Where the path leads, or would if its missing folders were there. The result has no links or
+// dots.
+fn destination(path: Path) -> Path {
+  given = path.display()
+  var rest =
+    names_in_reverse(if given.starts_with("/") { given } else { "{io.real_path(".")}/{given}" })
+  var reached: Path = "/", links = 0
+  while rest.pop() is some(name) {
+    match name {
+      "/" => reached = "/"
+      "" | "." => {}
+      ".." => reached = reached.parent() else "/"
+      else => {
+        next = system.any_path("{reached.display()}/{name}")
+        if file_details.metadata(next, follow: false)?.kind is not some(:link) {
+          reached = next
+          continue
+        }
+
+        links += 1
+        if links > most_links { fail io.error(path, :invalid) }
+        rest += names_in_reverse(system.decode_file_name(file_details.link_target(next)))
+      }
+    }
+  }
+
+  reached
+}
+
+// An absolute path's first name is "/".
+fn names_in_reverse(path: Str) -> List<Text> {
+  var names = path.split('/').map(name => copy name).reversed()
+  if path.starts_with("/") { names.push("/") }
+  names
 }

@@ -60,6 +60,11 @@ expect_refusal load new to_tables/000001.sst
 expect_refusal build to_table
 expect_refusal build to_tables/new.sst
 (cd db/logs; expect_refusal build 000001.log)
+expect_refusal init to_tables/inner
+(cd db/staging; expect_refusal init .; expect_refusal init ../logs/inner)
+odd=$(printf '\377')
+ln -s db/staging/inner "$odd"
+expect_refusal init "$odd"
 "$PROGRAM" load new to_table > /dev/null
 [ ! -L to_table ]
 
