@@ -29,6 +29,7 @@
     one that it first opened, even if another takes that name.
 16. The store reads the same after `trim` as before, even if it fails, is killed or loses power.
 17. `trim` never rewrites a table that still has more than half of its rows.
+18. Unreadable bytes are never discarded from the log without a warning.
 
 ## Other rules
 - "Overlaps" goes by rows. A file is stopped by an older row or deletion between its first and last
@@ -36,8 +37,12 @@
 - A load forces a flush only if the memtable has a key in a file's range, or in the range to replace.
 - A replacement's files have to be inside its range. To clear a range, load a file with no rows.
 - A write that wasn't reported as done may or may not be kept, even if a reader has seen it.
-- Damage to the log's last record can't be told from a torn write, so that record is dropped. So are
-  all the records in an end that's cut off or wiped. Other damage stops every command on the store.
+- Damage to the log with no sound record after it is dropped, from the first damaged record to the
+  end, however many finished writes that holds. A record is sound if it's whole and both of its
+  checksums match. Damage with a sound record after it stops every command that reads the store.
+- `verify` warns of the dropped bytes, and other reads don't. The next command that locks the store
+  to change it warns and discards them, even if it's then refused. A log that's cut exactly between
+  two records, or emptied, has no such bytes, so there's no warning.
 - In rows of text, a CR that ends a line and a byte-order mark that starts the input are dropped.
 - A batch of writes is held in memory, so a large `write` needs `--batch`.
 - A command that's waiting for the store goes ahead of later ones, so readers can't keep a write

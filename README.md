@@ -53,8 +53,12 @@ would load as sequence 3
   those of any store, and a load only takes a file from another store's with `--copy`.
 - **You can swap a store while it's in use,** by `mv` or `ln -sfn`. A command that's running keeps to
   the store that it opened, and exits with 4 if that's removed.
-- **The store can't tell that its log has lost its end.** If a bad disk or a bad restore cuts off or
-  wipes the end of the log, the finished writes there are lost, and `verify` still says "ok".
+- **Damage to the log is dropped if there's no sound record after it,** since it can look just like
+  a torn write. That loses every write from the first damaged record on, even finished ones, and may
+  be the whole log. `verify` warns on standard error, and so does the next command that locks the
+  store to change it, which discards those bytes for good. Each names the log and counts the bytes,
+  and neither fails for it. Damage that has a sound record after it stops every command, with exit
+  code 3. A log that's cut exactly between two records, or emptied, looks whole and gets no warning.
 - `--replace` drops every older row from `--from` up to, but not including, `--to`. An end that's
   left out is open, so `--replace` alone replaces the whole store.
 - A row of text is a key, a tab and a value, with `\D` for the value to delete the key. Keys and
@@ -225,3 +229,5 @@ The rest is only tested:
 - That a command's reading and writing grow in step with the data, with a long log, a table that's
   split many times, or many small files.
 - That unsorted and damaged files are refused.
+- That damage to the log is dropped or refused by the rule above, and never discarded without a
+  warning.

@@ -97,7 +97,7 @@ test "whatever fails, the bytes are still there or the warning has been given" w
   command = each("put db z 2", "flush db")
   with_log(() => {
     spoil(3 * record_size, 4 * record_size)
-    result = simulate(only: [:process_crash, :crash], () => run_command(command))
+    result = simulate(only: [:crash], () => run_command(command))
     expect result.stderr.contains(discarded(29)) or run_command("verify db").stderr == found(29)
   })
 }

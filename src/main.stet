@@ -189,7 +189,13 @@ fn trim(folder: StoreFolder) {
 }
 
 fn verify(folder: StoreFolder) {
-  live_keys = verifying.verify(store.snapshot(folder))
+  snapshot = store.snapshot(folder)
+  if snapshot.log.unreadable_size > 0 {
+    damage = snapshot.log.describe_damage(snapshot.log.unreadable_size)
+    failures.warn("{damage}. Any writes in them are lost")
+  }
+
+  live_keys = verifying.verify(snapshot)
   print("ok: {live_keys.with_noun("key", "keys")}\n")
 }
 

@@ -68,7 +68,10 @@ test "a write goes on after a torn record" with scenarios {
     _ = ok("write db --batch 1", lines("a=1 b=2"))
     log = bytes_of("db/logs/000001.log")
     write_file("db/logs/000001.log", log[..log.size - 1])
-    _ = ok("put db c 3")
+    expect run_command("put db c 3") == CommandResult {
+      stderr: "strata: warning: 000001.log ends with 28 bytes that can't be read, so they're discarded\n",
+    }
+
     expect ok("scan db") == lines("a=1 c=3")
   })
 }

@@ -56,11 +56,8 @@ pub fn snapshot(folder: StoreFolder) -> Snapshot {
 }
 
 // The caller has to hold the store's lock.
-fn read_snapshot(folder: StoreFolder, take since: Bookmark? = none) -> Snapshot {
-  manifest_number = folder.numbers(:manifest).max() else fail folder.gone()
-  if take since is some(bookmark) and bookmark.resume(manifest_number) is some(state) {
-    return state
-  }
+fn read_snapshot(folder: StoreFolder) -> Snapshot {
+  manifest_number = current_number(folder)
 
   // A command that was killed may have left a manifest that shows but isn't synced. Once anyone has
   // seen it, or written after it, a power cut mustn't undo it.
@@ -71,6 +68,10 @@ fn read_snapshot(folder: StoreFolder, take since: Bookmark? = none) -> Snapshot 
   pin.lock(shared: true)
   log = write_log.parse(contents, Kind.log.file_name(current.log_number))
   Snapshot { folder, manifest: current, log, manifest_number, pin }
+}
+
+fn current_number(folder: StoreFolder) -> Size {
+  folder.numbers(:manifest).max() else fail folder.gone()
 }
 
 fn read_manifest(folder: StoreFolder, number: Size) -> Manifest {
@@ -94,14 +95,27 @@ pub unique type Turn { pub readonly state: Snapshot, appender: io.Appender, lock
 
 pub fn take_turn(folder: StoreFolder, take since: Bookmark? = none) -> Turn {
   lock = folder.lock()
-  state = read_snapshot(folder, since)
+  (state, opened) = (if take since is some(bookmark) { bookmark.resume() } else { none })
+    else read_to_append(folder)
 
   // A writer that was killed may have left a torn record, or a whole one that isn't synced. Those
-  // are settled first, so that only the log's last record can ever be torn.
-  var appender = folder.subfolder(:log).open_appender(Kind.log.file_name(state.manifest.log_number))
-  if appender.size > state.log.size() { appender.cut_to(state.log.size()) }
+  // are settled first, so that only the log's last record can ever be torn. The warning comes
+  // before the cut, so that no kill can come between a loss and its report.
+  var appender = opened
+  if appender.size > state.log.size() {
+    damage = state.log.describe_damage(appender.size - state.log.size())
+    failures.warn("{damage}, so they're discarded")
+    appender.cut_to(state.log.size())
+  }
+
   appender.sync()
   Turn { state, appender, lock }
+}
+
+fn read_to_append(folder: StoreFolder) -> (Snapshot, io.Appender) {
+  state = read_snapshot(folder)
+  appender = folder.subfolder(:log).open_appender(state.log.name)
+  (state, appender)
 }
 
 pub fn Turn.write(edit self, batch: Batch) {
@@ -118,27 +132,31 @@ pub fn Turn.write(edit self, batch: Batch) {
 }
 
 // The store as a turn left it, which saves the next turn from reading all of it again.
-pub unique type Bookmark { state: Snapshot }
+pub unique type Bookmark { state: Snapshot, log_file: io.Bookmark? }
 
 pub fn Turn.into_bookmark(take self) -> Bookmark {
   @state.release()
-  Bookmark { state: take @state }
+  Turn { state, appender, lock } = take self
+  log_file = appender.into_bookmark()
+  _ = take lock
+  Bookmark { state, log_file }
 }
 
-// Under one manifest, all that changes is that the log grows. Returns none if more has changed.
-fn Bookmark.resume(take self, manifest_number: Size) -> Snapshot? {
+// Under one manifest, the log only grows, unless it's damaged. Returns none if more has changed.
+fn Bookmark.resume(take self) -> (Snapshot, io.Appender)? {
   var state = take @state
-  current = try file_details.metadata_in(
-    state.folder.subfolder(:manifest),
-    Kind.manifest.file_name(manifest_number),
-  )
+  folder = state.folder
+  name = Kind.manifest.file_name(current_number(folder))
+  current = try file_details.metadata_in(folder.subfolder(:manifest), name)
   if not current.is_same_file(file_details.metadata_of(state.pin)) { return none }
+  if not folder.has_file(:log, state.manifest.log_number) { return none }
 
-  log_file = state.folder.open_file(:log, state.manifest.log_number)
-  added_size = try Size.of(log_file.size() - state.log.size())
-  state.log.read_on(try log_file.read_exact(state.log.size(), added_size))
+  appender = folder.subfolder(:log).open_appender(state.log.name, take @log_file)
+  if appender.change is :other { return none }
+  added_size = try Size.of(appender.size - state.log.size())
+  state.log.read_on(try appender.file.read_exact(state.log.size(), added_size))
   state.pin.lock(shared: true)
-  state
+  (state, appender)
 }
 
 // What a turn changes in the manifest.
@@ -238,10 +256,10 @@ pub fn Turn.sweep(self) {
 
 // Removes the files that neither the current manifest nor any snapshot needs. The caller has to
 // hold the store's lock alone, and the current manifest has to be durable.
-fn sweep(folder: StoreFolder, current: Manifest, current_number: Size) {
-  var manifests = Set.of([current_number]), tables = current.table_numbers()
+fn sweep(folder: StoreFolder, current: Manifest, manifest_number: Size) {
+  var manifests = Set.of([manifest_number]), tables = current.table_numbers()
   for number in folder.numbers(:manifest) {
-    if number != current_number and is_pinned(folder, number) {
+    if number != manifest_number and is_pinned(folder, number) {
       manifests.add(number)
       tables.add_all(read_manifest(folder, number).table_numbers())
     }

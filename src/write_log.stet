@@ -22,8 +22,9 @@ pub fn Batch.add(edit self, row: Row) {
 type Record { sequence: Sequence, start: Size, end: Size, checksum: u32 }
 
 pub type WriteLog {
-  name: Text,
-  contents: List<u8>,  // without any torn end
+  pub readonly name: Text,
+  contents: List<u8>,                      // without any end that can't be read
+  pub readonly unreadable_size: Size = 0,  // the size of that end
   records: List<Record> = [],
   highest_sequence: Sequence = 0,
 }
@@ -43,28 +44,23 @@ pub fn WriteLog.read_on(edit self, added: [u8]) {
   @find_records(start)
 }
 
+// Damage with no sound record after it can't be told from a torn write, so it's left out.
 fn WriteLog.find_records(edit self, start: Size) {
   var at = start
-  while at < @contents.size {
-    record = read_header(@contents, at, @name)
-    if record is some(whole)
-        and crc.crc32c(0, @contents[whole.start..whole.end]) == whole.checksum {
-      @push(whole)
-      at = whole.end
-      continue
-    }
+  while read_record(@contents, at, @name) is some(record) {
+    @push(record)
+    at = record.end
+  }
 
-    is_last = match record {
-      some(torn) => torn.end == @contents.size
-      none => not has_header_after(@contents, at, @name)
-    }
-
-    if not is_last {
+  // A record's rows may hold any bytes, even those of a record.
+  for later in (read_header(@contents, at, @name)?.end else at + 1)..@contents.size {
+    if read_record(@contents, later, @name) is not none {
       fail Damaged { file: @name, problem: "the record at byte {at} is damaged" }
     }
-
-    @contents.truncate(at)
   }
+
+  @unreadable_size = @contents.size - at
+  @contents.truncate(at)
 }
 
 fn WriteLog.push(edit self, record: Record) {
@@ -87,12 +83,13 @@ fn read_header(contents: [u8], at: Size, name: Str) -> Record? {
   Record { sequence: header.load_le64(8), start, end: start + size, checksum: header.load_le32(16) }
 }
 
-fn has_header_after(contents: [u8], at: Size, name: Str) -> Bool {
-  for later in at + 1..contents.size {
-    if read_header(contents, later, name) is not none { return true }
-  }
+fn read_record(contents: [u8], at: Size, name: Str) -> Record? {
+  record = try read_header(contents, at, name)
+  if crc.crc32c(0, contents[record.start..record.end]) == record.checksum { record } else { none }
+}
 
-  false
+pub fn WriteLog.describe_damage(self, size: Size) -> Text {
+  "{@name} ends with {size.with_noun("byte", "bytes")} that can't be read"
 }
 
 pub fn WriteLog.size(self) -> Size { @contents.size }
