@@ -49,7 +49,7 @@
   out.
 - There's no background process. The write that fills the log flushes it, and does any compaction
   that's due, before it exits. A load or a `begin` only compacts if it leaves level 0 more than 32
-  runs deep.
+  runs deep. Each goes down the levels once, and leaves what has arrived behind it to a later flush.
 - If that upkeep fails, or a load can't print its report, or `begin` its number, the command warns
   and exits with 0, since its own change is saved.
 - Clipped rows take up space until their file is trimmed, compacted or wholly dropped. A file that a

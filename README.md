@@ -70,6 +70,15 @@ would load as sequence 3
 On one machine, with the file in the page cache, loading 20 million rows (2 GB) took 0.5 s and 14 MB
 of memory. Writing 3 million rows in random order through the log took 7 s.
 
+### A busy store
+
+Commands take turns, and one that's waiting for its turn says nothing.
+
+- **Loads can't keep a compaction from finishing.** If a load cuts one of its tables, or takes a
+  place that it needs, it starts again once. Every load waits until that second try is done, so it
+  takes about twice as long at most. Reads and puts go on.
+- What arrives after `compact` has started may stay above L6.
+
 ### The nightly job
 
 `--replace` wipes whatever was written in its range while the job ran. A rebuild doesn't, since its
@@ -216,9 +225,8 @@ The rest is only tested:
   failing disks.
 - That commands can run at once, both in simulation and as real processes, and that a compaction
   which loads or flushes overtake changes no read.
-- That each command gets its turn at the store's lock. That doesn't cover compactions: a stream of
-  loads or writes can hold one up without end, and a `trim` or a rebuild's load waits for one that
-  has started. See [REVIEWS.md](REVIEWS.md).
+- That each command gets its turn at the store's lock, and that a compaction finishes while loads
+  keep coming.
 - That a file which is written into, replaced, renamed, linked or held open at any moment of its
   load does the store no harm. NOTES.md says where that ends.
 - That a load which fails gives its files back, and that writing to their names after a kill does the

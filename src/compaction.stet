@@ -1,11 +1,13 @@
 // Merges pieces into a lower level. Only the commit holds the store's lock, so writes and loads go
-// on meanwhile, and a compaction that one of them has overtaken is planned again.
+// on meanwhile. A compaction that a load has overtaken is planned again, and then loads wait for
+// it.
 import io
-import ./compaction_jobs { Job }
+import ./compaction_jobs { Job, Round }
 import ./folder { StoreFolder }
 import ./keys { Range }
 import ./layout { bottom_level }
 import ./locks
+import ./manifest { Manifest }
 import ./reading
 import ./rebuilds { Rebuild }
 import ./rows { Row }
@@ -15,26 +17,59 @@ import ./store { Change, Snapshot, Turn }
 import ./table_writer { Writer }
 import ./tables { Summary }
 
-// Only one compaction runs at a time.
-fn lock(folder: StoreFolder, wait: Duration) -> io.Lock { folder.subfolder(:sorted).lock(wait) }
+// Only one compaction runs at a time, which is the one that has this locked.
+fn right_to_compact(folder: StoreFolder) -> read io.Folder { folder.subfolder(:sorted) }
 
-// On a busy store, another job may always be due. Locking this asks `catch_up` to stop between two.
+// Whoever has this locked is next, and `catch_up` stops for it between two jobs.
 fn gate(folder: StoreFolder) -> read io.Folder { folder.subfolder(:staging) }
+
+// While a compaction has this locked, loads wait.
+fn load_barrier(folder: StoreFolder) -> read io.Folder { folder.subfolder(:log) }
 
 // Waits for any compaction to end, and keeps the next from starting until the lock is dropped.
 pub fn hold_off(folder: StoreFolder) -> io.Lock {
-  _gate = gate(folder).lock(shared: true)
-  lock(folder, forever)
+  _gate = locks.wait_for(gate(folder))
+  locks.wait_for(right_to_compact(folder))
 }
 
-// Compacts until no level is too full, unless another command is compacting already.
+// Waits for any compaction that has been overtaken once already.
+pub fn take_turn_to_load(folder: StoreFolder) -> Turn {
+  loop {
+    // A compaction plans after it has put up the barrier, so it sees any load that gets past here.
+    turn = store.take_turn(folder)
+    if locks.try_for(load_barrier(folder), shared: true) is not none { return turn }
+    _ = take turn
+    _passed = locks.wait_for(load_barrier(folder), shared: true)
+  }
+}
+
+// Does one round of the jobs that are due, unless another command is compacting already.
 pub fn catch_up(folder: StoreFolder) {
-  _lock = lock(folder, 0s) catch io.Error { reason: :busy, .. } { return }
+  _lock = locks.try_for(right_to_compact(folder)) else return
+  var round = Round()
   while not locks.is_taken(gate(folder)) {
+    before = round
+    job = finish(folder, move_down, current => {
+      round = copy before
+      round.next(current.layout, max(current.memtable_bytes, current.table_bytes))
+    })
+
+    if job is none { return }
+  }
+}
+
+// Sees a job through, and returns it. Only a load can overtake one, so it takes two tries at most.
+fn finish<E>(
+  folder: StoreFolder,
+  attempt: fn(Snapshot, Job) -> Bool fails E,
+  choose: fn(Manifest) -> Job?,
+) -> Job? {
+  var barrier: io.Lock? = none
+  loop {
     snapshot = store.snapshot(folder)
-    unit_bytes = max(snapshot.manifest.memtable_bytes, snapshot.manifest.table_bytes)
-    job = compaction_jobs.due(snapshot.manifest.layout, unit_bytes) else return
-    _ = move_down(snapshot, job)
+    job = try choose(snapshot.manifest)
+    if attempt(snapshot, job) { return job }
+    if barrier is none { barrier = locks.wait_for(load_barrier(folder)) }
   }
 }
 
@@ -48,11 +83,10 @@ fn move_down(snapshot: Snapshot, job: Job) -> Bool {
 // Rewrites the whole store into the bottom level, which frees the space of every dead row.
 pub fn compact_all(folder: StoreFolder) {
   store.take_turn(folder).flush()
-  _lock = lock(folder, forever)
+  _lock = locks.wait_for(right_to_compact(folder))
   loop {
-    snapshot = store.snapshot(folder)
-    job = compaction_jobs.toward_bottom(snapshot.manifest.layout)
-    if rewrite(snapshot, job) and job.level == bottom_level { return }
+    job = finish(folder, rewrite, current => compaction_jobs.toward_bottom(current.layout))
+    if job?.level == bottom_level { return }
   }
 }
 

@@ -47,7 +47,8 @@ fn overtake(is_whole_store: Bool, unit_bytes: Size, meanwhile: fn()) -> Bool? {
     job = if is_whole_store {
       compaction_jobs.toward_bottom(layout)
     } else {
-      compaction_jobs.due(layout, unit_bytes) else return none
+      var round = Round()
+      round.next(layout, unit_bytes) else return none
     }
 
     meanwhile()

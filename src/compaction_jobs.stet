@@ -14,21 +14,42 @@ pub data Job { inputs: List<Run>, level: Level }
 
 pub fn Job.pieces(self) -> List<Piece> { @inputs.flat_map(run => run.pieces) }
 
-// The job for the highest level that's too full. Level 1 may hold four times `unit_bytes`.
-pub fn due(layout: Layout, unit_bytes: Size) -> Job? {
-  if layout.level_0_runs() >= level_0_trigger { return out_of_level_0(layout) }
+// One pass down the levels. It never goes back up, and gives a level no more jobs than it could
+// need as the round reached it. So it ends, however fast other commands add to the store.
+pub type Round { level: Size = 0, jobs_left: Int? = none }
 
-  var budget = i128(unit_bytes) * level_0_trigger
-  for level in 1..bottom_level {
-    if bytes_in(layout.level(level).pieces) > budget {
-      chosen = choose_pieces(layout.level(level), layout.level(level + 1), unit_bytes)
-      return job_into(layout, level + 1, [part_of_run(chosen)])
+pub fn Round.new() -> Round { Round {} }
+
+// The job for the highest level that's too full, of those that the round has yet to leave.
+pub fn Round.next(edit self, layout: Layout, unit_bytes: Size) -> Job? {
+  while @level < bottom_level {
+    jobs_left = @jobs_left else most_jobs(layout, @level)
+    if jobs_left > 0 and due_in(layout, @level, unit_bytes) is some(job) {
+      @jobs_left = jobs_left - 1
+      return job
     }
 
-    budget *= level_growth
+    self = Round { level: @level + 1 }
   }
 
   none
+}
+
+fn most_jobs(layout: Layout, level: Size) -> Int {
+  if level > 0 { return layout.level(level).pieces.size }
+  (layout.level_0_runs() - level_0_trigger + 1).ceil_div(most_level_0_runs)
+}
+
+// Level 1 may hold four times `unit_bytes`.
+fn due_in(layout: Layout, level: Size, unit_bytes: Size) -> Job? {
+  if level == 0 {
+    return if layout.level_0_runs() >= level_0_trigger { out_of_level_0(layout) } else { none }
+  }
+
+  budget = i128(unit_bytes) * level_0_trigger * level_growth.pow(level - 1)
+  if bytes_in(layout.level(level).pieces) <= budget { return none }
+  chosen = choose_pieces(layout.level(level), layout.level(level + 1), unit_bytes)
+  job_into(layout, level + 1, [part_of_run(chosen)])
 }
 
 // The piece that's cheapest to move. Each job saves a whole manifest, so a small piece takes along

@@ -1,5 +1,11 @@
 import ./sample_pieces { piece }
 
+// The first job of a round.
+fn due(layout: Layout, unit_bytes: Size) -> Job? {
+  var round = Round()
+  round.next(layout, unit_bytes)
+}
+
 fn with_level_0(count: Size) -> Layout {
   var layout = Layout()
   for number in 1..=count { layout.add_on_top(piece('c', 'e', number)) }
@@ -24,6 +30,13 @@ test "a full level moves down the piece that's cheapest to move" {
   expect due(layout, 2) is none
   job = try due(layout, 1)
   expect job.level == 2 and job.pieces() == [piece('e', 'h', 2)]
+}
+
+test "a round ends, even if every level stays too full" {
+  upper = try with_level_0(36).compacted([], [piece('a', 'h', 37), piece('j', 'p', 38)], 1)
+  var round = Round(), levels = List<Int>()
+  while round.next(upper, 1) is some(job) { levels.push(job.level) }
+  expect levels == [1, 1, 2, 2]
 }
 
 test "a small piece takes its neighbors on both sides, as far as that adds little to the job" {

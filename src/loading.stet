@@ -117,7 +117,7 @@ fn adopt(folder: StoreFolder, request: Request, stage: Staging) -> Effect {
   rebuild = request.purpose.rebuild_number()
   _no_compaction = rebuild.map(_ => compaction.hold_off(folder))
   sifted = rebuild.map(number => prepare_rebuild(folder, number, stage, staged.size))
-  turn = store.take_turn(folder)
+  turn = compaction.take_turn_to_load(folder)
   ensure_unchanged(request.sources, staged, stage)
   plan = make_plan(turn.state, checked, sifted)
   new_tables = staged.size + Int(plan.extract is not none)
