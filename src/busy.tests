@@ -3,6 +3,7 @@ import io
 import tasks
 import server/scenarios { HostProcess, main_host, start_command }
 import ./commands { build_file, lines, ok, with_store }
+import ./load_model
 
 fn key(number: Int) -> Text { "k{number.zero_pad(3)}" }
 
@@ -128,5 +129,34 @@ test "a command that waits its turn, however long, says nothing of it" with scen
     })
 
     expect process.wait_for_exit(1s) == 0 and process.stderr() == ""
+  })
+}
+
+// README.md gives this bound.
+const most_runs = 40
+
+fn level_0_runs() -> Size { load_model.manifest_of("db").layout.level_0_runs() }
+
+// Every batch of this fills the log, and reaches across all of the base rows.
+fn start_writer(name: Int, batches: Int) -> HostProcess {
+  rows = List.filled_by(batches, at => "a{name}.{at}={"1".repeat(1000)} z{name}.{at}=1")
+  start_command("write db --batch 2", piped_input: lines(rows.join(" ")))
+}
+
+// Watches level 0 until the processes have all succeeded.
+fn expect_bounded_until_done(processes: [HostProcess]) {
+  while processes.any(process => process.exit_code() is none) {
+    expect level_0_runs() <= most_runs
+    _ = tasks.sleep(10ms)
+  }
+
+  expect processes.all(process => process.exit_code() == 0 and process.stderr() == "")
+}
+
+test "two busy writers don't outrun the store" with scenarios {
+  set_time_limit(120s)
+  with_large_store(() => {
+    expect_bounded_until_done([start_writer(1, 150), start_writer(2, 150)])
+    expect ok("verify db") == "ok: 700 keys\n"
   })
 }
