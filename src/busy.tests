@@ -3,7 +3,9 @@ import io
 import tasks
 import server/scenarios { HostProcess, main_host, start_command }
 import ./commands { build_file, lines, ok, with_store }
+import ./folder
 import ./load_model
+import ./store
 
 fn key(number: Int) -> Text { "k{number.zero_pad(3)}" }
 
@@ -159,4 +161,97 @@ test "two busy writers don't outrun the store" with scenarios {
     expect_bounded_until_done([start_writer(1, 150), start_writer(2, 150)])
     expect ok("verify db") == "ok: 700 keys\n"
   })
+}
+
+test "compact gets its turn among any number of writers, and puts go on" with scenarios {
+  set_time_limit(120s)
+  with_large_store(() => {
+    writers = List.filled_by(each(2, 5), name => start_writer(name, 150))
+    _ = tasks.sleep(each(1s, 3s))
+    compact = start_command("compact db")
+    while compact.exit_code() is none {
+      expect level_0_runs() <= most_runs and start_command("put db p 1").wait_for_exit(1s) == 0
+      _ = tasks.sleep(500ms)
+    }
+
+    expect compact.exit_code() == 0 and writers.all(writer => writer.exit_code() is none)
+  })
+}
+
+// A store whose level 0 has this many runs, and whose log has a row that overlaps them all.
+fn with_deep_store(runs: Size, scene: fn()) {
+  with_store("--memtable-bytes 1000", () => {
+    build_file("f", "a=2 x=2")
+    build_file("g", "x=3")
+    _ = ok("begin db --from x --to y")
+    for _ in 0..6 { _ = ok("load db f --copy") }
+    for _ in 0..runs {
+      _ = ok("write db", lines("a=1 x=1"))
+      main_host().run_function(() => {
+        db = folder.open("db")
+        store.take_turn(db).flush()
+      })
+    }
+
+    _ = ok("put db a 1")
+    scene()
+  })
+}
+
+// Each way that there is to add a run to level 0.
+type Adder = write | flush | load | begin | load_rebuild | compact
+
+fn Adder.start(self, number: Int) -> List<HostProcess> {
+  match self {
+    :write => [start_writer(number, 3)]
+    :flush => [start_command("put db a 1"), start_command("flush db")]
+    :load => [start_command("put db a 1"), start_command("load db f --copy")]
+    :begin => [
+      start_command("put db a 1"),
+      start_command("begin db --from b{number} --to b{number}0"),
+    ]
+    :load_rebuild => if number == 0 {
+      [start_command("load db g --rebuild 1")]
+    } else {
+      Adder.load.start(number)
+    }
+    :compact => [start_command("put db a 1"), start_command("compact db")]
+  }
+}
+
+test "whatever adds to level 0, and however slow a compaction is, it stays within its bound"
+    with scenarios {
+  set_time_limit(120s)
+  adder = each(Adder.all)
+  with_deep_store(each(31, 36, 37, 38, 39, 40), () => {
+    is_held_up = each(true, false)
+    processes = main_host().run_function(() => {
+      _compaction: io.Lock? = if is_held_up { io.lock("db/tables/") } else { none }
+      var started = List<HostProcess>()
+      for number in 0..10 {
+        started += adder.start(number)
+        for _ in 0..20 {
+          _ = tasks.sleep(10ms)
+          expect level_0_runs() <= most_runs
+        }
+      }
+
+      for arguments in ["put db p 1", "get db p", "scan db", "levels db"] {
+        expect start_command(arguments).wait_for_exit(2s) == 0
+      }
+
+      started
+    })
+
+    expect_bounded_until_done(processes)
+    _ = ok("verify db")
+  })
+}
+
+test "a writer that isn't that far ahead doesn't wait for a compaction" with scenarios {
+  with_deep_store(0, () => main_host().run_function(() => {
+    _compaction = io.lock("db/tables/")
+    expect start_writer(1, 33).wait_for_exit(10s) == 0 and level_0_runs() == 33
+    expect start_command("load db f").wait_for_exit(1s) == 0
+  }))
 }
