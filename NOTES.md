@@ -1,9 +1,13 @@
 # Notes
 
 ## Open questions about the spec
-- How long should `trim` wait for a reader that still needs an old file? The ticket has the file
-  gone when `trim` exits, but removing it would break the read, and a stalled `scan` may never end.
-  For now it waits up to 5 seconds, and then warns and leaves the file.
+- Should damage that's known not to be a torn write still stop the store? If a record's header is
+  sound, its rows aren't, and only unreadable bytes follow it, then that write had finished. For now
+  it's dropped with a warning, by the one rule for damage with no sound record after it.
+- What should a preview say when L0 has no room for the load, at more than 38 runs? The load has to
+  compact first, which may change where its files go. For now the preview begins with `first
+  compact`, and plans for the store as it is (rule 7). An idle store is only that deep if a load's
+  compaction was cut short, or an older version wrote it.
 
 ## Rules that must always hold
 1. I see all of a load or none of it, even if I read during it or the power fails.
@@ -30,11 +34,13 @@
 16. The store reads the same after `trim` as before, even if it fails, is killed or loses power.
 17. `trim` never rewrites a table that still has more than half of its rows.
 18. Unreadable bytes are never discarded from the log without a warning.
+19. However busy the store is, `scan` works within 1,024 open files, and `compact` finishes.
 
 ## Other rules
 - "Overlaps" goes by rows. A file is stopped by an older row or deletion between its first and last
   keys. An older file that only spans those keys is split by reference, and the new one passes.
-- A load forces a flush only if the memtable has a key in a file's range, or in the range to replace.
+- A load forces a flush only if the memtable has a key in a file's range, or in the range to
+  replace.
 - A replacement's files have to be inside its range. To clear a range, load a file with no rows.
 - A write that wasn't reported as done may or may not be kept, even if a reader has seen it.
 - Damage to the log with no sound record after it is dropped, from the first damaged record to the
@@ -50,8 +56,13 @@
 - There's no background process. The write that fills the log flushes it, and does any compaction
   that's due, before it exits. A load or a `begin` only compacts if it leaves level 0 more than 32
   runs deep. Each goes down the levels once, and leaves what has arrived behind it to a later flush.
-- If that upkeep fails, or a load can't print its report, or `begin` its number, the command warns
-  and exits with 0, since its own change is saved.
+- While L0 has no room, the log grows past `--memtable-bytes`. The write that takes it past each
+  multiple of that size waits, and from then on so does each batch of that `write` which finds it
+  full.
+- A command that waits for room compacts if no other is doing so. If that fails, a write warns, and
+  a `flush`, a load or a `begin` fails and changes no row.
+- If the upkeep after a change fails, or a load can't print its report, or `begin` its number, the
+  command warns and exits with 0, since its own change is saved.
 - Clipped rows take up space until their file is trimmed, compacted or wholly dropped. A file that a
   reader still needed is removed by a later flush, load, compaction or `trim`.
 
@@ -69,7 +80,8 @@
 - A `--replace` whose range can hold no key overlaps no rebuild.
 - A deletion in a later load's file counts as a key written since.
 - A rebuild's load waits for a compaction or another rebuild's load that's under way, and `compact`
-  waits for it. Writes, flushes and other loads go on, and leave their compactions to a later flush.
+  waits for it. Writes, flushes and other loads go on while L0 has room, and leave their
+  compactions to a later flush.
 - The kept keys are counted once the load is saved. If that fails, it warns and leaves out that
   line.
 

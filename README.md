@@ -51,8 +51,8 @@ would load as sequence 3
   names, unless the disk fails too.
 - A store's own folders are manifests, logs, tables and staging. `init` and `build` won't write into
   those of any store, and a load only takes a file from another store's with `--copy`.
-- **You can swap a store while it's in use,** by `mv` or `ln -sfn`. A command that's running keeps to
-  the store that it opened, and exits with 4 if that's removed.
+- **You can swap a store while it's in use,** by `mv` or `ln -sfn`. A command that's running keeps
+  to the store that it opened, and exits with 4 if that's removed.
 - **Damage to the log is dropped if there's no sound record after it,** since it can look just like
   a torn write. That loses every write from the first damaged record on, even finished ones, and may
   be the whole log. `verify` warns on standard error, and so does the next command that locks the
@@ -74,10 +74,19 @@ of memory. Writing 3 million rows in random order through the log took 7 s.
 
 Commands take turns, and one that's waiting for its turn says nothing.
 
+- **L0 never gets more than 40 runs deep,** however many commands write or load. A *run* is tables
+  that don't overlap, and a flush makes a run of one table. So `scan` and `verify` work within 1,024
+  open files. A store that an older version left deeper is mended by its next flush, load or
+  `compact`.
+- **Writers wait only when they've got that far ahead.** Once L0 has more than 32 runs, `flush`
+  waits for a compaction, and so does a write that fills the log, after its batch is saved. A `put`
+  or any other write that hasn't filled the log goes on, and so do reads.
 - **Loads can't keep a compaction from finishing.** If a load cuts one of its tables, or takes a
-  place that it needs, it starts again once. Every load waits until that second try is done, so it
-  takes about twice as long at most. Reads and puts go on.
-- What arrives after `compact` has started may stay above L6.
+  place that it needs, it starts again once. So it takes about twice as long at most.
+- **A load waits** during that second try, and for a compaction if L0 has more than 36 runs, as
+  `begin` then does too. A rebuild's load waits for any compaction that's under way.
+- `compact` goes next, once the job of compaction that's under way is done. What arrives after it
+  has started may stay above L6.
 
 ### The nightly job
 
@@ -175,7 +184,7 @@ Proved of a rebuild:
 Proved of every load:
 - Its files don't overlap.
 - It asks to save the whole load as one change. That's exactly the change that the proofs above
-  describe, worked out while it has the store locked.
+  describe, worked out while it has the store locked. A compaction may come before it or after it.
 - Once that's saved, an error in a later step doesn't fail the load. Its report and its exit code
   are only tested.
 - The step that moves your files from their names only runs after the load is planned, and before
@@ -212,8 +221,8 @@ The compiler checks that a preview does nothing to files but read, lock and sync
 
 The rest is only tested:
 - That valid commands succeed, and that the rows which are read, flushed and merged are the right
-  ones, against a plain map. That has empty keys, prefixes, zero and 0xff bytes, open ends and tables
-  of many blocks. Finding a table's neighboring rows is also tested against a plain list.
+  ones, against a plain map. That has empty keys, prefixes, zero and 0xff bytes, open ends and
+  tables of many blocks. Finding a table's neighboring rows is also tested against a plain list.
 - Every line of a preview, each file's exact depth, and that a flush is only forced when it has to
   be, against a model that works them out from the rows on disk. A rebuild's has examples instead.
 - That a rebuild's scan never changes, that its load keeps and counts just the later writes, and
@@ -225,12 +234,12 @@ The rest is only tested:
   failing disks.
 - That commands can run at once, both in simulation and as real processes, and that a compaction
   which loads or flushes overtake changes no read.
-- That each command gets its turn at the store's lock, and that a compaction finishes while loads
-  keep coming.
+- That each command gets its turn at the store's lock, that a compaction finishes while loads and
+  writes keep coming, and that L0 stays within its bound.
 - That a file which is written into, replaced, renamed, linked or held open at any moment of its
   load does the store no harm. NOTES.md says where that ends.
-- That a load which fails gives its files back, and that writing to their names after a kill does the
-  store no harm, both in simulation and on real files.
+- That a load which fails gives its files back, and that writing to their names after a kill does
+  the store no harm, both in simulation and on real files.
 - That loads, builds and `init` keep out of a store's own folders, however the path reaches them.
 - That each command keeps to its store, at whatever moment another takes its name.
 - That no command changes anything outside its store and the files that it's given, on real files.

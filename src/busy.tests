@@ -255,3 +255,31 @@ test "a writer that isn't that far ahead doesn't wait for a compaction" with sce
     expect start_command("load db f").wait_for_exit(1s) == 0
   }))
 }
+
+test "a preview is exact however deep level 0 is, or says that a compaction comes first"
+    with scenarios {
+  (depth, arguments) = (each(33..=40), each("f", "g --rebuild 1"))
+  with_deep_store(depth, () => {
+    previewed = ok("load db {arguments} --preview").replace("would load as", "loaded as")
+    loaded = ok("load db {arguments}")
+    if depth <= 38 {
+      expect previewed == loaded
+    } else {
+      expect previewed.starts_with(
+        "first compact: L0 is {depth} runs deep, so the steps below may change\n"
+      )
+    }
+
+    expect level_0_runs() <= 32
+  })
+}
+
+test "a store that an older version left far too deep is mended by what adds to it" with scenarios {
+  arguments =
+    each("compact db", "flush db", "load db f", "load db g --rebuild 1", "begin db --to b")
+  with_deep_store(110, () => {
+    _ = ok(arguments)
+    expect level_0_runs() <= 32
+    _ = ok("verify db")
+  })
+}

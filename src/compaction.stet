@@ -2,6 +2,7 @@
 // on meanwhile. A compaction that a load has overtaken is planned again, and then loads wait for
 // it.
 import io
+import tasks
 import ./compaction_jobs { Job, Round }
 import ./folder { StoreFolder }
 import ./keys { Range }
@@ -16,6 +17,8 @@ import ./staging { Staging }
 import ./store { Change, Snapshot, Turn }
 import ./table_writer { Writer }
 import ./tables { Summary }
+
+const time_between_looks = 50ms
 
 // Only one compaction runs at a time, which is the one that has this locked.
 fn right_to_compact(folder: StoreFolder) -> read io.Folder { folder.subfolder(:sorted) }
@@ -32,11 +35,47 @@ pub fn hold_off(folder: StoreFolder) -> io.Lock {
   locks.wait_for(right_to_compact(folder))
 }
 
-// Waits for any compaction that has been overtaken once already.
+// The same, and makes room in level 0 for one load. Others leave that room while the lock is held.
+pub fn take_over(folder: StoreFolder) -> io.Lock {
+  lock = hold_off(folder)
+  loop {
+    if finish(folder, move_down, current => compaction_jobs.making_room(current.layout)) is none {
+      return lock
+    }
+  }
+}
+
+// Compacts, or waits while another command does, until the store is ready.
+pub fn wait_until(folder: StoreFolder, is_ready: fn(Manifest) -> Bool fails io.Error) {
+  loop {
+    catch_up(folder)
+    if is_ready(store.current_manifest(folder)) { return }
+    _ = tasks.sleep(time_between_looks)
+  }
+}
+
+// A command that has taken over compactions may be about to load too.
+fn has_room_to_load(folder: StoreFolder, current: Manifest) -> Bool {
+  compaction_jobs.has_room(current.layout, 2)
+    or (compaction_jobs.has_room(current.layout, 1)
+      and not locks.is_taken(right_to_compact(folder)))
+}
+
+// Waits until level 0 has room for what a load or a `begin` adds.
+pub fn take_turn_with_room(folder: StoreFolder) -> Turn {
+  loop {
+    turn = store.take_turn(folder)
+    if has_room_to_load(folder, turn.state.manifest) { return turn }
+    _ = take turn
+    wait_until(folder, current => has_room_to_load(folder, current))
+  }
+}
+
+// The same, and waits for any compaction that has been overtaken once already.
 pub fn take_turn_to_load(folder: StoreFolder) -> Turn {
   loop {
     // A compaction plans after it has put up the barrier, so it sees any load that gets past here.
-    turn = store.take_turn(folder)
+    turn = take_turn_with_room(folder)
     if locks.try_for(load_barrier(folder), shared: true) is not none { return turn }
     _ = take turn
     _passed = locks.wait_for(load_barrier(folder), shared: true)
@@ -82,8 +121,8 @@ fn move_down(snapshot: Snapshot, job: Job) -> Bool {
 
 // Rewrites the whole store into the bottom level, which frees the space of every dead row.
 pub fn compact_all(folder: StoreFolder) {
+  _lock = take_over(folder)
   store.take_turn(folder).flush()
-  _lock = locks.wait_for(right_to_compact(folder))
   loop {
     job = finish(folder, rewrite, current => compaction_jobs.toward_bottom(current.layout))
     if job?.level == bottom_level { return }

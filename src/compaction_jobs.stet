@@ -9,6 +9,12 @@ const level_growth = 10
 // A merge keeps a file open for each run.
 const most_level_0_runs = 32
 
+// Level 0 never gets deeper than this, since whatever would add to it waits for room first.
+const level_0_bound = 40
+
+// A load may add two runs: a flush and its files, or a rebuild's copy of later rows and its files.
+const runs_for_a_load = 2
+
 // Pieces to merge into a level. The runs are from the top down.
 pub data Job { inputs: List<Run>, level: Level }
 
@@ -82,14 +88,22 @@ fn cost_of_moving(piece: Piece, below: Run) -> F64 {
   F64(bytes_in(below.within(piece.range()))) / F64(piece.estimated_bytes())
 }
 
-// Whether level 0 is so deep that even a load should stop to compact it. Without this, a store
-// that's only ever loaded would come to have more runs than a scan can open.
+// Whether level 0 is so deep that flushes wait, and even a load should stop to compact it.
 pub fn is_overdue(layout: Layout) -> Bool { layout.level_0_runs() > most_level_0_runs }
+
+// Whether level 0 is sure to stay within its bound after this many loads.
+pub fn has_room(layout: Layout, loads: Size) -> Bool {
+  layout.level_0_runs() + loads * runs_for_a_load <= level_0_bound
+}
+
+// The job that has to come before a load, if there's no room for one.
+pub fn making_room(layout: Layout) -> Job? {
+  if has_room(layout, 1) { none } else { out_of_level_0(layout) }
+}
 
 // The job that merges everything into the bottom level, or else one that has to come before it.
 pub fn toward_bottom(layout: Layout) -> Job {
-  if is_overdue(layout) { return out_of_level_0(layout) }
-  Job { inputs: layout.runs, level: bottom_level }
+  making_room(layout) else Job { inputs: layout.runs, level: bottom_level }
 }
 
 // If it can't take every run, it takes the oldest, so that no row passes beneath an older one.

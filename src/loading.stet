@@ -13,7 +13,7 @@ import ./reading
 import ./rows { Sequence }
 import ./sifting { Sifted }
 import ./staging { Staging }
-import ./store { Committed, Snapshot }
+import ./store { Committed, Snapshot, Turn }
 import ./tables
 
 pub type Purpose = add | replace(Range) | rebuild(Sequence)
@@ -33,6 +33,8 @@ pub data Effect {
   load: Load,
   plan: Plan,
   kept_keys: Int?,  // for a rebuild, those written since it began
+  // for a preview, the depth of a level 0 that has no room for the load
+  crowded_runs: Size? = none,
 }
 
 // Checks the files where they are, and plans the load as `load` would.
@@ -45,26 +47,22 @@ pub fn preview(folder: StoreFolder, request: Request) -> Effect {
   checked = Load(request.sources.map(source => check(io.open(source), source.display())), replaced)
   snapshot = store.snapshot(folder)
   sifted = request.purpose.rebuild_number().map(number => sift(snapshot, number, _ => {}))
+  layout = snapshot.manifest.layout
   Effect {
     load: checked,
     plan: make_plan(snapshot, checked, sifted),
     kept_keys: sifted.map(found => sifting.count_kept(snapshot, found.rebuild)),
+    crowded_runs: if compaction_jobs.has_room(layout, 1) { none } else { layout.level_0_runs() },
   }
 }
 
 pub fn load(folder: StoreFolder, request: Request) -> Effect {
-  // The files keep their names while they're checked and the load waits for the store, and are
-  // moved away from them before it takes effect.
-  claim before set_aside(_, _, _, _) {
-    (load_plan.plan returned _ or load_plan.plan_rebuild returned _)
-      and store.Turn.commit never called
-  }
-
-  // A name is only removed for good once the load has been saved.
-  claim before remove_original(_, _, _, _, _) { store.Turn.commit returned _ }
+  // The files keep their names while they're checked and the load waits for the store.
+  claim never uses set_aside except [save]
+  claim never uses remove_original except [save]
 
   // A load that has been saved never reports a failure.
-  claim if fails { store.Turn.commit never returned _ }
+  claim if fails { save never returned _ }
 
   done = staging.with_staging(folder, stage => adopt(folder, request, stage))
   if compaction_jobs.is_overdue(done.plan.change.layout) {
@@ -77,30 +75,23 @@ pub fn load(folder: StoreFolder, request: Request) -> Effect {
 }
 
 fn adopt(folder: StoreFolder, request: Request, stage: Staging) -> Effect {
-  // All of a load goes into one change, which is the one that's planned and reported.
-  claim store.Turn.commit.calls.size <= 1
-  claim if fails { store.Turn.commit never returned _ }
-
-  // This has to name the planners themselves, since theirs are the claims about what a load does.
-  // Through a helper, it would allow whatever the helper did to their answer.
-  claim before store.Turn.commit(turn, change) {
-    if request.purpose is :rebuild(_) {
-      last load_plan.plan_rebuild(state, given, _) returned planned
-        and identical(state, turn.state)
-        and last load_plan.Load.new returned checked
-        and identical(given, checked)
-        and identical(planned.change, change)
-    } else {
-      last load_plan.plan(state, given) returned planned
-        and identical(state, turn.state)
-        and last load_plan.Load.new returned checked
-        and identical(given, checked)
-        and identical(planned.change, change)
-    }
+  // The load is saved once, with the files as they were checked. Any other change is a compaction
+  // that makes room for it.
+  claim save.calls.size <= 1
+  claim never uses store.Turn.commit except [
+    save,
+    compaction.take_over,
+    compaction.take_turn_to_load,
+  ]
+  claim before save(_, _, _, given, sifted, _) {
+    last load_plan.Load.new returned checked
+      and identical(given, checked)
+      and (sifted is not none) == (request.purpose is :rebuild(_))
   }
 
+  claim if fails { save never returned _ }
   claim if succeeds {
-    any store.Turn.commit(_, change) returned _ { identical(change, result.plan.change) }
+    any save(_, _, _, _, _, _) returned saved { identical(saved, result) }
   }
 
   replaced = range_to_replace(folder, request.purpose)
@@ -115,9 +106,62 @@ fn adopt(folder: StoreFolder, request: Request, stage: Staging) -> Effect {
 
   checked = Load(files, replaced)
   rebuild = request.purpose.rebuild_number()
-  _no_compaction = rebuild.map(_ => compaction.hold_off(folder))
+  _no_compaction = rebuild.map(_ => compaction.take_over(folder))
   sifted = rebuild.map(number => prepare_rebuild(folder, number, stage, staged.size))
-  turn = compaction.take_turn_to_load(folder)
+  turn = if rebuild is none {
+    compaction.take_turn_to_load(folder)
+  } else {
+    store.take_turn(folder)
+  }
+
+  save(turn, request, TakenIn { found, staged }, checked, sifted, stage)
+}
+
+// For each of a load's files, what was at its name, and what the staged file has to go on matching.
+data TakenIn { found: List<Metadata>, staged: List<Metadata> }
+
+fn save(
+  take turn: Turn,
+  request: Request,
+  taken: TakenIn,
+  checked: Load,
+  sifted: Sifted?,
+  stage: Staging,
+) -> Effect {
+  // The files are moved away from their names once the load is planned, and before it takes effect.
+  claim before set_aside(_, _, _, _) {
+    (load_plan.plan returned _ or load_plan.plan_rebuild returned _)
+      and store.Turn.commit never called
+  }
+
+  // A name is only removed for good once the load has been saved.
+  claim before remove_original(_, _, _, _, _) { store.Turn.commit returned _ }
+
+  // All of a load goes into one change, which is the one that's planned and reported.
+  claim store.Turn.commit.calls.size <= 1
+  claim if fails { store.Turn.commit never returned _ }
+
+  // This has to name the planners themselves, since theirs are the claims about what a load does.
+  // Through a helper, it would allow whatever the helper did to their answer.
+  claim before store.Turn.commit(committing, change) {
+    if sifted is not none {
+      last load_plan.plan_rebuild(state, given, _) returned planned
+        and identical(state, committing.state)
+        and identical(given, checked)
+        and identical(planned.change, change)
+    } else {
+      last load_plan.plan(state, given) returned planned
+        and identical(state, committing.state)
+        and identical(given, checked)
+        and identical(planned.change, change)
+    }
+  }
+
+  claim if succeeds {
+    any store.Turn.commit(_, change) returned _ { identical(change, result.plan.change) }
+  }
+
+  TakenIn { found, staged } = taken
   ensure_unchanged(request.sources, staged, stage)
   plan = make_plan(turn.state, checked, sifted)
   new_tables = staged.size + Int(plan.extract is not none)

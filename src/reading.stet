@@ -9,7 +9,7 @@ import ./runs { Piece, Run }
 import ./store { Snapshot }
 import ./tables { Position, Table }
 
-// This is for each run, and a merge may have 38 of those.
+// This is for each run, and a merge may have 47 of those.
 const most_parked_tables = 4
 
 // A memtable's bytes, and the number that a flush would save them under.

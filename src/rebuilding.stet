@@ -16,7 +16,7 @@ pub fn begin(folder: StoreFolder, range: Range) -> Sequence {
     fail Refused { reason: "the range to rebuild can hold no key" }
   }
 
-  turn = store.take_turn(folder)
+  turn = compaction.take_turn_with_room(folder)
   change = opening(turn.state, range)
   turn.commit(change).unlock()
   if compaction_jobs.is_overdue(change.layout) {

@@ -49,6 +49,10 @@ pub fn trim_line(trimmed: Trimmed) -> Text {
 pub fn steps(effect: Effect) -> Text {
   planned = effect.plan
   var text = ""
+  if effect.crowded_runs is some(depth) {
+    text.add("first compact: L0 is {depth} runs deep, so the steps below may change\n")
+  }
+
   if planned.flush is some(flush) {
     text.add(
       "flush the memtable -> L0 as {name_of(flush.memtable)}, {contents_of(flush.memtable)}\n"

@@ -55,6 +55,12 @@ pub fn snapshot(folder: StoreFolder) -> Snapshot {
   read_snapshot(folder)
 }
 
+// This is far quicker than a snapshot, but doesn't keep the tables on disk.
+pub fn current_manifest(folder: StoreFolder) -> Manifest {
+  _lock = folder.lock(shared: true)
+  read_manifest(folder, current_number(folder))
+}
+
 // The caller has to hold the store's lock.
 fn read_snapshot(folder: StoreFolder) -> Snapshot {
   manifest_number = current_number(folder)

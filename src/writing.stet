@@ -1,5 +1,6 @@
 // Ordinary writes, which go through the log.
 import ./compaction
+import ./compaction_jobs
 import ./failures
 import ./folder { StoreFolder }
 import ./rows { Row }
@@ -7,42 +8,60 @@ import ./store { Bookmark, Turn }
 import ./text_files
 import ./write_log { Batch }
 
+// A command's writes, one batch after another.
+type Writer { folder: read StoreFolder, bookmark: Bookmark? = none, has_filled_log: Bool = false }
+
 pub fn write_row(folder: StoreFolder, row: Row) {
-  var batch = Batch()
+  var batch = Batch(), writer = Writer { folder }
   batch.add(row)
-  _ = write(folder, batch, none)
+  writer.write(batch)
 }
 
 // Commits every `batch_size` rows, or else all of them at the end. The store is free in between.
 pub fn write_input(folder: StoreFolder, input: Path?, batch_size: Int?) {
-  var batch = Batch(), bookmark: Bookmark? = none
+  var batch = Batch(), writer = Writer { folder }
   text_files.each_input_row(input, (row, _) => {
     batch.add(row)
-    if batch.row_count == batch_size {
-      bookmark = write(folder, replace(edit batch, Batch()), bookmark.take())
-    }
+    if batch.row_count == batch_size { writer.write(replace(edit batch, Batch())) }
   })
 
-  _ = write(folder, batch, bookmark)
+  writer.write(batch)
 }
 
-fn write(folder: StoreFolder, batch: Batch, take since: Bookmark?) -> Bookmark? {
-  from folder, since
-
-  var turn = store.take_turn(folder, since)
+fn Writer.write(edit self, batch: Batch) {
+  var turn = store.take_turn(@folder, @bookmark.take())
+  (full_size, size_before) = (turn.state.manifest.memtable_bytes, turn.state.log.size())
   if batch.row_count > 0 { turn.write(batch) }
-  if turn.state.log.size() < turn.state.manifest.memtable_bytes { return turn.into_bookmark() }
-  flush(turn) catch e {
-    if folder.is_gone() { fail folder.gone() }
-    failures.warn("the write was saved, but the upkeep after it failed: {e}")
+
+  // While level 0 has no room, the log grows past its size. Only the commands that fill it, or fill
+  // it again, have to wait. So it grows by little for each writer, and a small write goes on.
+  if turn.state.log.size() / full_size > size_before / full_size { @has_filled_log = true }
+  is_let_off = compaction_jobs.is_overdue(turn.state.manifest.layout) and not @has_filled_log
+  if turn.state.log.size() < full_size or is_let_off {
+    @bookmark = turn.into_bookmark()
+    return
   }
 
-  none
+  flush(turn) catch e {
+    if @folder.is_gone() { fail @folder.gone() }
+    failures.warn("the write was saved, but the upkeep after it failed: {e}")
+  }
 }
 
-// Flushes the log, and then does any compaction that's due.
-pub fn flush(take turn: Turn) {
-  folder = turn.state.folder
+// Flushes the log once level 0 has room, and then does any compaction that's due.
+pub fn flush(take first_turn: Turn) {
+  var turn = first_turn
+  (folder, log_number) = (turn.state.folder, turn.state.manifest.log_number)
+  while turn.state.log.size() > 0 and compaction_jobs.is_overdue(turn.state.manifest.layout) {
+    _ = take turn
+    compaction.wait_until(
+      folder,
+      current => current.log_number != log_number or not compaction_jobs.is_overdue(current.layout),
+    )
+    turn = store.take_turn(folder)
+    if turn.state.manifest.log_number != log_number { return }  // Another command has flushed it.
+  }
+
   turn.flush()
   compaction.catch_up(folder)
 }
