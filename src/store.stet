@@ -25,7 +25,9 @@ pub fn create(path: Path, first: Manifest) {
   }
 
   if not is_unused(found) { fail Refused { reason: "{path.display()} isn't empty" } }
-  for kind in Kind.all { found.top.make_folders(kind.subfolder) }
+
+  // Other commands open these in order, so one that finds the first finds them all.
+  for kind in reverse Kind.all { found.top.make_folders(kind.subfolder) }
   found.open_subfolders()
   found.save(:log, first.log_number, [])
   found.save(:manifest, 1, first.encode())

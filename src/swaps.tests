@@ -2,6 +2,7 @@
 import file_details
 import io
 import sim
+import tasks
 import server/scenarios {
   CommandResult, becomes_true, main_host, run_command, start_command, write_file,
 }
@@ -206,5 +207,15 @@ test "init keeps to the folder that it opened" with scenarios {
     expect files_of("green") == green_files
     expect result == failure(2, "db is a store already")
       or (result.exit_code == 0 and ok("verify blue") == "ok: 0 keys\n")
+  })
+}
+
+test "a read that opens a store as it's being made finds all of it or none" with scenarios {
+  set_time_limit(120s)
+  with_store(() => {
+    (_, found) =
+      simulate(only: [], () => tasks.all(() => ok("init new"), () => run_command("verify new")))
+    expect found == CommandResult { stdout: "ok: 0 keys\n" }
+      or found == failure(2, "new isn't a store. `strata init` makes one")
   })
 }
