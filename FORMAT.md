@@ -42,7 +42,7 @@ order that they were written.
 | Subfolder | What's in it |
 |-|-|
 | manifests/ | The highest number is the current manifest. An older one stays, with its tables, while a reader has it locked. Each is the record in src/manifest.stet, and then a checksum. |
-| logs/ | The write log. A flush starts a new one. |
+| logs/ | The write log. A flush starts a new one. It may have the extended attribute user.stet.log, which only saves a running `write` from reading it again. |
 | tables/ | Sorted files, whether they were flushed, compacted, trimmed or loaded. They never change. |
 | staging/ | A folder for each load, compaction or trim that's under way. |
 

@@ -35,7 +35,7 @@ def use_store():
 resource.setrlimit(resource.RLIMIT_NOFILE, (1024, 1024))
 strata("init", "db", "--memtable-bytes", "65536")
 compaction = os.open("db/tables", os.O_RDONLY)
-fcntl.flock(compaction, fcntl.LOCK_EX)  # This plays a long compaction, whatever the machine's speed.
+fcntl.flock(compaction, fcntl.LOCK_EX)  # This plays a long compaction.
 writers = [start_writer(seed) for seed in range(WRITERS)]
 try:
     use_store()
