@@ -143,3 +143,30 @@ test "tables that don't overlap move down without being rewritten" with scenario
     expect files_in("manifests").size == 1
   })
 }
+
+test "`--` lets a key or a value look like an option" with scenarios {
+  on_machine(() => {
+    _ = ok("init db")
+    expect ok("put db k -h").starts_with("usage: strata put") and ok("scan db") == ""
+    expect ok("put db -- y -h") == "" and ok("scan db") == lines("y=-h")
+  })
+}
+
+test "a preview counts just the batches that were saved, and leaves its file" with scenarios {
+  on_machine(() => {
+    _ = ok("init db")
+    expect run_command("write db --batch 2", lines("a=1 z=2 m=3") + "oops\n")
+      == failure(2, "line 4: expected a key, a tab and a value")
+    _ = ok("compact db")
+    _ = ok("put db -- y -h")
+    build_file("f.sst", `k=\x41\tb m`)
+    expect ok("load db f.sst --preview").lines() == [
+      "no flush: the memtable has no key in the load's range",
+      `place f.sst -> L6 as 000003.sst, "k" to "m", 2 rows`,
+      "  000002.sst in L6 has no row in its range, and is split around it",
+      "  nothing older overlaps it, so it goes to the bottom",
+      "would load as sequence 3",
+    ]
+    expect ok("dump f.sst") == lines(`k=A\tb m`) and ok("scan db") == lines("a=1 y=-h z=2")
+  })
+}
