@@ -5,6 +5,7 @@ import server/scenarios { HostProcess, main_host, start_command }
 import ./commands { build_file, lines, ok, with_store }
 import ./folder
 import ./load_model
+import ./locks { StoreLock }
 import ./store
 
 fn key(number: Int) -> Text { "k{number.zero_pad(3)}" }
@@ -114,7 +115,7 @@ test "whatever loads keep coming, a compaction takes a few times as long at most
 }
 
 test "a command that waits its turn, however long, says nothing of it" with scenarios {
-  held: Path = each("db/", "db/manifests/", "db/tables/", "db/staging/")
+  held = each(StoreLock.all)
   arguments = each("put db a 1", "scan db", "compact db", "trim db", "load db f --rebuild 3")
   with_store(() => {
     for (rows, options) in [("a=1 b=1", ""), ("", "--replace --from b")] {
@@ -124,7 +125,7 @@ test "a command that waits its turn, however long, says nothing of it" with scen
 
     _ = ok("begin db --from x")
     process = main_host().run_function(() => {
-      _lock = io.lock(held)
+      _lock = held.wait(folder.open("db"))
       started = start_command(arguments)
       _ = tasks.sleep(15s)
       started
@@ -138,6 +139,9 @@ test "a command that waits its turn, however long, says nothing of it" with scen
 const most_runs = 40
 
 fn level_0_runs() -> Size { load_model.manifest_of("db").layout.level_0_runs() }
+
+// Plays a compaction that lasts until the lock is dropped.
+fn hold_up_compactions() -> io.Lock { StoreLock.compaction.wait(folder.open("db")) }
 
 // Every batch of this fills the log, and reaches across all of the base rows.
 fn start_writer(name: Int, batches: Int) -> HostProcess {
@@ -226,7 +230,7 @@ test "whatever adds to level 0, and however slow a compaction is, it stays withi
   with_deep_store(each(31, 36, 37, 38, 39, 40), () => {
     is_held_up = each(true, false)
     processes = main_host().run_function(() => {
-      _compaction: io.Lock? = if is_held_up { io.lock("db/tables/") } else { none }
+      _compaction: io.Lock? = if is_held_up { hold_up_compactions() } else { none }
       var started = List<HostProcess>()
       for number in 0..10 {
         started += adder.start(number)
@@ -250,7 +254,7 @@ test "whatever adds to level 0, and however slow a compaction is, it stays withi
 
 test "a writer that isn't that far ahead doesn't wait for a compaction" with scenarios {
   with_deep_store(0, () => main_host().run_function(() => {
-    _compaction = io.lock("db/tables/")
+    _compaction = hold_up_compactions()
     expect start_writer(1, 33).wait_for_exit(10s) == 0 and level_0_runs() == 33
     expect start_command("load db f").wait_for_exit(1s) == 0
   }))

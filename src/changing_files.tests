@@ -5,6 +5,8 @@ import sim
 import tasks
 import server/scenarios { CommandResult, main_host, power_loss, run_command }
 import ./commands { build_file, failure, files_in, lines, ok, with_store }
+import ./folder
+import ./locks { StoreLock }
 
 const most_operations = 260
 
@@ -197,7 +199,7 @@ test "a load that's killed as it checks or waits leaves its files" with scenario
       () => run_command("load db g f --replace --to z"),
       load => main_host().run_function(() => {
         // While this lock is held, the load can get no further than waiting for it.
-        _lock = io.lock("db/", 0s) catch io.Error { reason: :busy, .. } { return false }
+        _lock = StoreLock.state.try_now(folder.open("db")) else return false
         _ = tasks.sleep(delay)
         sim.kill(load)
         true

@@ -7,7 +7,7 @@ import ./compaction_jobs { Job, Round }
 import ./folder { StoreFolder }
 import ./keys { Range }
 import ./layout { bottom_level }
-import ./locks
+import ./locks { StoreLock }
 import ./manifest { Manifest }
 import ./reading
 import ./rebuilds { Rebuild }
@@ -20,24 +20,10 @@ import ./tables { Summary }
 
 const time_between_looks = 50ms
 
-// Only one compaction runs at a time, which is the one that has this locked.
-fn right_to_compact(folder: StoreFolder) -> read io.Folder { folder.subfolder(:sorted) }
-
-// Whoever has this locked is next, and `catch_up` stops for it between two jobs.
-fn gate(folder: StoreFolder) -> read io.Folder { folder.subfolder(:staging) }
-
-// While a compaction has this locked, loads wait.
-fn load_barrier(folder: StoreFolder) -> read io.Folder { folder.subfolder(:log) }
-
-// Waits for any compaction to end, and keeps the next from starting until the lock is dropped.
-pub fn hold_off(folder: StoreFolder) -> io.Lock {
-  _gate = locks.wait_for(gate(folder))
-  locks.wait_for(right_to_compact(folder))
-}
-
-// The same, and makes room in level 0 for one load. Others leave that room while the lock is held.
+// Takes the compaction lock, and makes room in level 0 for one load. Others leave that room while
+// the lock is held.
 pub fn take_over(folder: StoreFolder) -> io.Lock {
-  lock = hold_off(folder)
+  lock = locks.queue_for_compaction(folder)
   loop {
     if finish(folder, move_down, current => compaction_jobs.making_room(current.layout)) is none {
       return lock
@@ -57,8 +43,7 @@ pub fn wait_until(folder: StoreFolder, is_ready: fn(Manifest) -> Bool fails io.E
 // A command that has taken over compactions may be about to load too.
 fn has_room_to_load(folder: StoreFolder, current: Manifest) -> Bool {
   compaction_jobs.has_room(current.layout, 2)
-    or (compaction_jobs.has_room(current.layout, 1)
-      and not locks.is_taken(right_to_compact(folder)))
+    or (compaction_jobs.has_room(current.layout, 1) and not StoreLock.compaction.is_taken(folder))
 }
 
 // Waits until level 0 has room for what a load or a `begin` adds.
@@ -76,17 +61,17 @@ pub fn take_turn_to_load(folder: StoreFolder) -> Turn {
   loop {
     // A compaction plans after it has put up the barrier, so it sees any load that gets past here.
     turn = take_turn_with_room(folder)
-    if locks.try_for(load_barrier(folder), shared: true) is not none { return turn }
+    if StoreLock.load_barrier.try_now(folder, shared: true) is not none { return turn }
     _ = take turn
-    _passed = locks.wait_for(load_barrier(folder), shared: true)
+    _passed = StoreLock.load_barrier.wait(folder, shared: true)
   }
 }
 
 // Does one round of the jobs that are due, unless another command is compacting already.
 pub fn catch_up(folder: StoreFolder) {
-  _lock = locks.try_for(right_to_compact(folder)) else return
+  _lock = StoreLock.compaction.try_now(folder) else return
   var round = Round()
-  while not locks.is_taken(gate(folder)) {
+  while not StoreLock.compaction_queue.is_taken(folder) {
     before = round
     job = finish(folder, move_down, current => {
       round = copy before
@@ -108,7 +93,7 @@ fn finish<E>(
     snapshot = store.snapshot(folder)
     job = try choose(snapshot.manifest)
     if attempt(snapshot, job) { return job }
-    if barrier is none { barrier = locks.wait_for(load_barrier(folder)) }
+    if barrier is none { barrier = StoreLock.load_barrier.wait(folder) }
   }
 }
 

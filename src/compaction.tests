@@ -155,7 +155,7 @@ test "a rebuild's load waits for one compaction, and not for all that are due" w
         () => catch_up(db),
         () => {
           _ = tasks.sleep(20ms)
-          _lock = hold_off(db)
+          _lock = locks.queue_for_compaction(db)
           expect store.snapshot(db).manifest.layout.level_0_runs() == 8
         },
       )

@@ -4,7 +4,6 @@ import file_trees
 import io
 import system
 import ./failures { Damaged, Refused }
-import ./locks
 
 // This is Linux's limit for one path.
 const most_links = 40
@@ -133,20 +132,6 @@ pub fn StoreFolder.keep_only(self, kind: Kind, kept: Set<Size>) {
 
   for name in unused { subfolder.remove(name, durable: false) }
   if not unused.is_empty() { subfolder.sync() }
-}
-
-// Every command holds this lock only briefly: alone to change the store, or shared to read it.
-pub fn StoreFolder.lock(self, shared: Bool = false) -> io.Lock {
-  // Locks don't serve their waiters in order. So a command holds a gate while it waits, which keeps
-  // later ones from getting in ahead of it. There's none until the store has been made.
-  _gate: io.Lock? = locks.wait_for(@subfolder(:manifest), shared) catch io.Error {
-    reason: :missing | :not_folder,
-    ..,
-  } {
-    none
-  }
-
-  locks.wait_for(@top, shared)
 }
 
 fn StoreFolder.has_manifest(self) -> Bool {

@@ -1,9 +1,10 @@
 // Compares the whole program with a plain map, which is written from the spec's words.
-import io
 import random
 import server/scenarios { CommandResult, main_host, run_command, write_file }
 import ./commands { all_files, ok, with_store }
+import ./folder
 import ./load_model { Bounds, listed_pieces, manifest_of }
+import ./locks { StoreLock }
 import ./notation
 import ./table_writer { Writer }
 import ./trim_model
@@ -166,7 +167,7 @@ fn load_uncompacted_copy(name: Str, options: Str) {
   }
 
   main_host().run_function(() => {
-    _lock = io.lock("./{name}/tables/")
+    _lock = StoreLock.compaction.wait(folder.open("./{name}"))
     _ = ok("load {name} g f --copy {options}")
   })
 }

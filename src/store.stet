@@ -16,7 +16,7 @@ import ./write_log { Batch, WriteLog }
 
 pub fn create(path: Path, first: Manifest) {
   var found = folder.open_or_create(path)
-  _lock = found.lock()
+  _lock = locks.queue_for_state(found)
   found.open_subfolders()  // Another `create` may have had the lock first.
   if not found.numbers(:manifest).is_empty() {
     // An earlier `create` may have stopped just short of this.
@@ -53,13 +53,13 @@ pub type Snapshot {
 }
 
 pub fn snapshot(folder: StoreFolder) -> Snapshot {
-  _lock = folder.lock(shared: true)
+  _lock = locks.queue_for_state(folder, shared: true)
   read_snapshot(folder)
 }
 
 // This is far quicker than a snapshot, but doesn't keep the tables on disk.
 pub fn current_manifest(folder: StoreFolder) -> Manifest {
-  _lock = folder.lock(shared: true)
+  _lock = locks.queue_for_state(folder, shared: true)
   read_manifest(folder, current_number(folder))
 }
 
@@ -102,7 +102,7 @@ pub fn Snapshot.last_sequence(self) -> Sequence {
 pub unique type Turn { pub readonly state: Snapshot, appender: io.Appender, lock: io.Lock }
 
 pub fn take_turn(folder: StoreFolder, take since: Bookmark? = none) -> Turn {
-  lock = folder.lock()
+  lock = locks.queue_for_state(folder)
   (state, opened) = (if take since is some(bookmark) { bookmark.resume() } else { none })
     else read_to_append(folder)
 
@@ -292,5 +292,5 @@ fn is_pinned(folder: StoreFolder, manifest_number: Size) -> Bool {
 
 // Its owner may be removing it.
 fn is_in_use(staging: io.Folder, name: Str) -> Bool {
-  locks.is_taken(staging.subfolder(name)) catch io.Error { reason: :missing, .. } { false }
+  locks.is_locked(staging.subfolder(name)) catch io.Error { reason: :missing, .. } { false }
 }

@@ -6,7 +6,7 @@ import ./commands { build_file, bytes_of, lines, ok, with_store }
 fn keep_busy(shared: Bool, delay: Duration) {
   _ = tasks.sleep(delay)
   for _ in 0..100 {
-    _lock = folder.open("db").lock(shared)
+    _lock = locks.queue_for_state(folder.open("db"), shared)
     _ = tasks.sleep(100ms)
   }
 }

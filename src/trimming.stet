@@ -1,11 +1,11 @@
 // Rewrites the tables that have lost half or more of their rows. Each is copied while every other
 // command goes on, and the store is only locked to save it.
 import tasks
-import ./compaction
 import ./failures
 import ./folder { Kind, StoreFolder }
 import ./keys { Range }
 import ./layout { bottom_level }
+import ./locks
 import ./reading
 import ./rebuilds { Rebuild }
 import ./rows { Row }
@@ -96,7 +96,7 @@ fn trim_table(folder: StoreFolder, file: TableFile, stage: Staging) -> Trimmed? 
 
 fn save(folder: StoreFolder, rewrite: Rewrite, stage: Staging) -> Trimmed? {
   // A rebuild's load chooses the tables to replace before it locks the store, and by their numbers.
-  _no_rebuild_load = compaction.hold_off(folder)
+  _no_rebuild_load = locks.queue_for_compaction(folder)
   turn = store.take_turn(folder)
   current = turn.state.manifest
   if trim_plan.pieces_of(current.layout, rewrite.file).is_empty() { return none }
