@@ -3,6 +3,10 @@ import random
 import tasks
 import server/scenarios { check_concurrent, main_host }
 import ./commands { build_file, lines, ok, with_store }
+import ./compaction_jobs { Round }
+import ./folder { StoreFolder }
+import ./locks
+import ./scheduling
 
 // Does the work on the simulated machine, with db open.
 fn in_db<T: Owned>(work: fn(StoreFolder) -> T) -> T {
@@ -152,7 +156,7 @@ test "a rebuild's load waits for one compaction, and not for all that are due" w
     for _ in 0..40 { add_run("a=1") }
     in_db(db => {
       _ = tasks.all(
-        () => catch_up(db),
+        () => scheduling.catch_up(db),
         () => {
           _ = tasks.sleep(20ms)
           _lock = locks.queue_for_compaction(db)

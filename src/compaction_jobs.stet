@@ -1,19 +1,14 @@
 // Chooses what to compact.
 import ./keys
 import ./layout { Layout, Level, bottom_level }
+import ./level_0
 import ./runs { Piece, Run }
 
 const level_0_trigger = 4
 const level_growth = 10
 
-// A merge keeps a file open for each run.
-const most_level_0_runs = 32
-
-// Level 0 never gets deeper than this, since whatever would add to it waits for room first.
-const level_0_bound = 40
-
-// A load may add two runs: a flush and its files, or a rebuild's copy of later rows and its files.
-const runs_for_a_load = 2
+// A merge keeps files open for each run, so one job takes no more than this from level 0.
+const most_runs_in_a_job = 32
 
 // Pieces to merge into a level. The runs are from the top down.
 pub data Job { inputs: List<Run>, level: Level }
@@ -43,7 +38,7 @@ pub fn Round.next(edit self, layout: Layout, unit_bytes: Size) -> Job? {
 
 fn most_jobs(layout: Layout, level: Size) -> Int {
   if level > 0 { return layout.level(level).pieces.size }
-  (layout.level_0_runs() - level_0_trigger + 1).ceil_div(most_level_0_runs)
+  (layout.level_0_runs() - level_0_trigger + 1).ceil_div(most_runs_in_a_job)
 }
 
 // Level 1 may hold four times `unit_bytes`.
@@ -88,17 +83,9 @@ fn cost_of_moving(piece: Piece, below: Run) -> F64 {
   F64(bytes_in(below.within(piece.range()))) / F64(piece.estimated_bytes())
 }
 
-// Whether level 0 is so deep that flushes wait, and even a load should stop to compact it.
-pub fn is_overdue(layout: Layout) -> Bool { layout.level_0_runs() > most_level_0_runs }
-
-// Whether level 0 is sure to stay within its bound after this many loads.
-pub fn has_room(layout: Layout, loads: Size) -> Bool {
-  layout.level_0_runs() + loads * runs_for_a_load <= level_0_bound
-}
-
 // The job that has to come before a load, if there's no room for one.
 pub fn making_room(layout: Layout) -> Job? {
-  if has_room(layout, 1) { none } else { out_of_level_0(layout) }
+  if level_0.has_room_for_one_load(layout) { none } else { out_of_level_0(layout) }
 }
 
 // The job that merges everything into the bottom level, or else one that has to come before it.
@@ -108,7 +95,7 @@ pub fn toward_bottom(layout: Layout) -> Job {
 
 // If it can't take every run, it takes the oldest, so that no row passes beneath an older one.
 fn out_of_level_0(layout: Layout) -> Job {
-  job_into(layout, 1, layout.runs[..layout.level_0_runs()].last_items(most_level_0_runs))
+  job_into(layout, 1, layout.runs[..layout.level_0_runs()].last_items(most_runs_in_a_job))
 }
 
 // Takes in every piece of the level between the first and last keys that move down to it.

@@ -3,18 +3,19 @@
 import file_details
 import io
 import unix { Metadata }
-import ./compaction
-import ./compaction_jobs
 import ./failures { Damaged, Refused }
 import ./folder { Kind, StoreFolder, is_in_a_store }
 import ./keys { Range }
+import ./level_0
 import ./load_plan { Incoming, Load, Plan }
 import ./reading
 import ./rows { Sequence }
+import ./scheduling
 import ./sifting { Sifted }
 import ./staging { Staging }
 import ./store { Committed, Snapshot, Turn }
 import ./tables
+import ./upkeep
 
 pub type Purpose = add | replace(Range) | rebuild(Sequence)
 
@@ -52,7 +53,7 @@ pub fn preview(folder: StoreFolder, request: Request) -> Effect {
     load: checked,
     plan: make_plan(snapshot, checked, sifted),
     kept_keys: sifted.map(found => sifting.count_kept(snapshot, found.rebuild)),
-    crowded_runs: if compaction_jobs.has_room(layout, 1) { none } else { layout.level_0_runs() },
+    crowded_runs: if level_0.has_room_for_one_load(layout) { none } else { layout.level_0_runs() },
   }
 }
 
@@ -65,12 +66,7 @@ pub fn load(folder: StoreFolder, request: Request) -> Effect {
   claim if fails { save never returned _ }
 
   done = staging.with_staging(folder, stage => adopt(folder, request, stage))
-  if compaction_jobs.is_overdue(done.plan.change.layout) {
-    compaction.catch_up(folder) catch e {
-      failures.warn("the load is done, but the compaction after it failed: {e}")
-    }
-  }
-
+  upkeep.after_load(folder, done.plan.change.layout)
   done
 }
 
@@ -80,8 +76,8 @@ fn adopt(folder: StoreFolder, request: Request, stage: Staging) -> Effect {
   claim save.calls.size <= 1
   claim never uses store.Turn.commit except [
     save,
-    compaction.take_over,
-    compaction.take_turn_to_load,
+    scheduling.take_over_compactions,
+    scheduling.turn_to_load,
   ]
   claim before save(_, _, _, given, sifted, _) {
     last load_plan.Load.new returned checked
@@ -106,13 +102,9 @@ fn adopt(folder: StoreFolder, request: Request, stage: Staging) -> Effect {
 
   checked = Load(files, replaced)
   rebuild = request.purpose.rebuild_number()
-  _no_compaction = rebuild.map(_ => compaction.take_over(folder))
+  _no_compaction = rebuild.map(_ => scheduling.take_over_compactions(folder))
   sifted = rebuild.map(number => prepare_rebuild(folder, number, stage, staged.size))
-  turn = if rebuild is none {
-    compaction.take_turn_to_load(folder)
-  } else {
-    store.take_turn(folder)
-  }
+  turn = if rebuild is none { scheduling.turn_to_load(folder) } else { store.take_turn(folder) }
 
   save(turn, request, TakenIn { found, staged }, checked, sifted, stage)
 }

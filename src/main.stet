@@ -2,7 +2,6 @@
 import cli
 import io
 import system
-import ./compaction
 import ./failures { Damaged, Refused }
 import ./folder { StoreFolder }
 import ./keys { Range }
@@ -13,9 +12,11 @@ import ./reading
 import ./rebuilding
 import ./reports
 import ./rows { Row, Sequence }
+import ./scheduling
 import ./store
 import ./text_files
 import ./trimming
+import ./upkeep
 import ./verifying
 import ./writing
 
@@ -214,8 +215,8 @@ fn run(command: Command) -> Outcome {
     :begin(folder, bounds) => begin(at(folder), range_of(bounds.start, bounds.end))
     :abandon(folder, number) => rebuilding.abandon(at(folder), number)
     :levels(folder) => print(reports.levels(store.snapshot(to_read(folder))))
-    :flush(folder) => writing.flush(store.take_turn(at(folder)))
-    :compact(folder) => compaction.compact_all(at(folder))
+    :flush(folder) => upkeep.flush(store.take_turn(at(folder)))
+    :compact(folder) => scheduling.compact_all(at(folder))
     :trim(folder) => trim(at(folder))
     :verify(folder) => verify(to_read(folder))
     :build(output, input) => text_files.build(output.path(), input?.path())

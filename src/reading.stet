@@ -9,7 +9,9 @@ import ./runs { Piece, Run }
 import ./store { Snapshot }
 import ./tables { Position, Table }
 
-// This is for each run, and a merge may have 47 of those.
+// This is for each run, on top of the table that it's reading. A merge has 47 runs at most: the
+// memtable, the 40 that level 0 may have, and levels 1 to 6. So it needs far fewer than 1,024
+// files.
 const most_parked_tables = 4
 
 // A memtable's bytes, and the number that a flush would save them under.

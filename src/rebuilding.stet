@@ -1,13 +1,13 @@
 // Opens and abandons rebuilds.
-import ./compaction
-import ./compaction_jobs
 import ./failures { Refused }
 import ./folder { StoreFolder }
 import ./keys { Range }
 import ./reading
 import ./rebuilds { Rebuild }
 import ./rows { Sequence }
+import ./scheduling
 import ./store { Change, Snapshot }
+import ./upkeep
 import ./versions { Probe }
 
 // Returns the rebuild's number.
@@ -16,16 +16,10 @@ pub fn begin(folder: StoreFolder, range: Range) -> Sequence {
     fail Refused { reason: "the range to rebuild can hold no key" }
   }
 
-  turn = compaction.take_turn_with_room(folder)
+  turn = scheduling.turn_with_room(folder)
   change = opening(turn.state, range)
   turn.commit(change).unlock()
-  if compaction_jobs.is_overdue(change.layout) {
-    compaction.catch_up(folder) catch e {
-      if folder.is_gone() { fail folder.gone() }
-      failures.warn("the rebuild is open, but the compaction after it failed: {e}")
-    }
-  }
-
+  upkeep.after_begin(folder, change.layout)
   change.last_sequence
 }
 

@@ -1,6 +1,6 @@
 // What the commands say about the store.
-import ./compaction_jobs
 import ./folder { Kind }
+import ./level_0
 import ./load_plan { Blocker, Clip, Lift, Located, PlacedExtract, Placement }
 import ./loading { Effect }
 import ./notation { quoted }
@@ -76,7 +76,7 @@ pub fn steps(effect: Effect) -> Text {
   }
 
   layout = planned.change.layout
-  if compaction_jobs.is_overdue(layout) {
+  if level_0.is_overdue(layout) {
     text.add("then compact: L0 is {layout.level_0_runs()} runs deep\n")
   }
 

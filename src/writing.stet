@@ -1,11 +1,10 @@
 // Ordinary writes, which go through the log.
-import ./compaction
-import ./compaction_jobs
-import ./failures
 import ./folder { StoreFolder }
+import ./level_0
 import ./rows { Row }
-import ./store { Bookmark, Turn }
+import ./store { Bookmark }
 import ./text_files
+import ./upkeep
 import ./write_log { Batch }
 
 // A command's writes, one batch after another.
@@ -36,32 +35,11 @@ fn Writer.write(edit self, batch: Batch) {
   // While level 0 has no room, the log grows past its size. Only the commands that fill it, or fill
   // it again, have to wait. So it grows by little for each writer, and a small write goes on.
   if turn.state.log.size() / full_size > size_before / full_size { @has_filled_log = true }
-  is_let_off = compaction_jobs.is_overdue(turn.state.manifest.layout) and not @has_filled_log
+  is_let_off = level_0.is_overdue(turn.state.manifest.layout) and not @has_filled_log
   if turn.state.log.size() < full_size or is_let_off {
     @bookmark = turn.into_bookmark()
     return
   }
 
-  flush(turn) catch e {
-    if @folder.is_gone() { fail @folder.gone() }
-    failures.warn("the write was saved, but the upkeep after it failed: {e}")
-  }
-}
-
-// Flushes the log once level 0 has room, and then does any compaction that's due.
-pub fn flush(take first_turn: Turn) {
-  var turn = first_turn
-  (folder, log_number) = (turn.state.folder, turn.state.manifest.log_number)
-  while turn.state.log.size() > 0 and compaction_jobs.is_overdue(turn.state.manifest.layout) {
-    _ = take turn
-    compaction.wait_until(
-      folder,
-      current => current.log_number != log_number or not compaction_jobs.is_overdue(current.layout),
-    )
-    turn = store.take_turn(folder)
-    if turn.state.manifest.log_number != log_number { return }  // Another command has flushed it.
-  }
-
-  turn.flush()
-  compaction.catch_up(folder)
+  upkeep.after_write(turn)
 }
