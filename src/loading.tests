@@ -1,3 +1,4 @@
+import file_details
 import server/scenarios { main_host, read_file_bytes, run_command, start_command, write_file }
 import ./commands { all_files, build_file, bytes_of, failure, files_in, lines, ok, with_store }
 
@@ -195,6 +196,10 @@ test "a file passes through an older one that has no row in its range" with scen
   })
 }
 
+fn inode_of(path: Path) -> Int? {
+  main_host().run_function(() => file_details.metadata(path, follow: false)?.inode)
+}
+
 test "a load that's run again after a crash still moves its file, and doesn't copy it"
     with scenarios {
   with_store(() => {
@@ -204,9 +209,9 @@ test "a load that's run again after a crash still moves its file, and doesn't co
       file_details.make_hard_link("f", "db/staging/000001.staging/0")
     })
 
-    inode = main_host().run_function(() => metadata("f").inode)
+    inode = inode_of("f") else panic("f is missing")
     _ = ok("load db f")
-    expect main_host().run_function(() => metadata("db/tables/000001.sst").inode) == inode
+    expect inode_of("db/tables/000001.sst") == inode
   })
 }
 

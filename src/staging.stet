@@ -40,12 +40,6 @@ fn Staging.remove(self, from: StoreFolder) {
 // Staged tables are numbered from 0, and each has to be synced before it's installed.
 pub fn staged(index: Size) -> Text { "{index}" }
 
-// Where a loaded file's old name is moved to, so that it's removed with the folder.
-pub fn aside(index: Size) -> Text { "{index}.old" }
-
-// Where a staged table is copied to, before the copy takes its place.
-pub fn spare(index: Size) -> Text { "{index}.copy" }
-
 // Where one of the store's tables is linked to, so that its space is freed with the folder.
 pub fn retired(number: Size) -> Text { "{number}.retired" }
 
