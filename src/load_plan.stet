@@ -112,8 +112,6 @@ pub data Plan {
   lifts: List<Lift> = [],
 }
 
-pub fn Plan.sequence(self) -> Sequence { @change.closed else @change.last_sequence }
-
 // The key's versions in the files that have been placed.
 spec fn loaded_versions(placements: [Placement?], probe: Probe) -> [Version] {
   if placements.size == 0 { return [] }

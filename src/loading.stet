@@ -8,6 +8,7 @@ import ./keys { Range }
 import ./level_0
 import ./load_plan { Incoming, Load, Plan }
 import ./reading
+import ./rebuilds { Rebuild }
 import ./rows { Sequence }
 import ./scheduling
 import ./sifting { Sifted }
@@ -18,10 +19,6 @@ import ./upkeep
 
 pub type Purpose = add | replace(Range) | rebuild(Sequence)
 
-fn Purpose.rebuild_number(self) -> Sequence? {
-  if self is :rebuild(number) { number } else { none }
-}
-
 pub data Request {
   sources: List<Path>,
   purpose: Purpose,
@@ -30,11 +27,16 @@ pub data Request {
 
 // What a load has done, or would do.
 pub data Effect {
+  purpose: Purpose,
   load: Load,
   plan: Plan,
   kept_keys: Int?,  // for a rebuild, those written since it began
   // for a preview, the depth of a level 0 that has no room for the load
   crowded_runs: Size? = none,
+}
+
+pub fn Effect.sequence(self) -> Sequence {
+  if @purpose is :rebuild(number) { number } else { @plan.change.last_sequence }
 }
 
 // Checks the files where they are, and plans the load as `load` would.
@@ -46,20 +48,31 @@ pub fn preview(folder: StoreFolder, request: Request) -> Effect {
   for source in request.sources { _ = handover.inspect(folder, source, request.keeps_sources) }
   checked = Load(request.sources.map(source => check(io.open(source), source.display())), replaced)
   snapshot = store.snapshot(folder)
-  sifted = request.purpose.rebuild_number().map(number => sift(snapshot, number, _ => {}))
-  layout = snapshot.manifest.layout
-  Effect {
-    load: checked,
-    plan: make_plan(snapshot, checked, sifted),
-    kept_keys: sifted.map(found => sifting.count_kept(snapshot, found.rebuild)),
-    crowded_runs: if level_0.has_room_for_one_load(layout) { none } else { layout.level_0_runs() },
+  (plan, kept_keys): (Plan, Int?) = match request.purpose {
+    :add | :replace(_) => (load_plan.plan(snapshot, checked), none)
+    :rebuild(number) => {
+      sifted = sift(snapshot, number, _ => {})
+      (
+        load_plan.plan_rebuild(snapshot, checked, sifted),
+        sifting.count_kept(snapshot, sifted.rebuild),
+      )
+    }
   }
+
+  layout = snapshot.manifest.layout
+  crowded_runs: Size? = if level_0.has_room_for_one_load(layout) {
+    none
+  } else {
+    layout.level_0_runs()
+  }
+
+  Effect { purpose: request.purpose, load: checked, plan, kept_keys, crowded_runs }
 }
 
 pub fn load(folder: StoreFolder, request: Request) -> Effect {
   // The files keep their names while they're checked and the load waits for the store.
   claim never uses handover.StagedFile.set_aside except [save]
-  claim never uses handover.StagedFile.remove_original except [save]
+  claim never uses handover.StagedFile.remove_original except [adopt]
 
   // A load that has been saved never reports a failure.
   claim if fails { save never returned _ }
@@ -70,23 +83,39 @@ pub fn load(folder: StoreFolder, request: Request) -> Effect {
 }
 
 fn adopt(folder: StoreFolder, request: Request, stage: Staging) -> Effect {
-  // The load is saved once, with the files as they were checked. Any other change is a compaction
-  // that makes room for it.
+  // The load is saved once. Any other change is a compaction that makes room for it.
   claim save.calls.size <= 1
   claim never uses store.Turn.commit except [
     save,
     scheduling.take_over_compactions,
     scheduling.turn_to_load,
   ]
-  claim before save(_, _, given, sifted, _) {
+
+  // What's saved is what was planned, for the files as they were checked and the store as it's
+  // locked. This has to name the planners themselves, since theirs are the claims about what a load
+  // does. Through a helper, it would allow whatever the helper did to their answer.
+  claim before save(turn, saved, _, _) {
     last load_plan.Load.new returned checked
-      and identical(given, checked)
-      and (sifted is not none) == (request.purpose is :rebuild(_))
+      and if request.purpose is :rebuild(_) {
+        last load_plan.plan_rebuild(state, given, _) returned planned
+          and identical(state, turn.state)
+          and identical(given, checked)
+          and identical(planned, saved)
+      } else {
+        last load_plan.plan(state, given) returned planned
+          and identical(state, turn.state)
+          and identical(given, checked)
+          and identical(planned, saved)
+      }
   }
 
+  // A name is only removed for good once the load has been saved.
+  claim before handover.StagedFile.remove_original(_, _) { save returned _ }
+
+  // It succeeds just if it's saved, and then reports the plan that it saved.
   claim if fails { save never returned _ }
   claim if succeeds {
-    any save(_, _, _, _, _) returned saved { identical(saved, result) }
+    any save(_, saved, _, _) returned _ { identical(saved, result.plan) }
   }
 
   replaced = range_to_replace(folder, request.purpose)
@@ -96,58 +125,48 @@ fn adopt(folder: StoreFolder, request: Request, stage: Staging) -> Effect {
   var files = Handover(stage, request.keeps_sources)
   checked =
     Load(sources.map(source => check(files.take_in(source), source.path.display())), replaced)
-  rebuild = request.purpose.rebuild_number()
-  _no_compaction = rebuild.map(_ => scheduling.take_over_compactions(folder))
-  sifted = rebuild.map(number => prepare_rebuild(folder, number, stage, sources.size))
-  turn = if rebuild is none { scheduling.turn_to_load(folder) } else { store.take_turn(folder) }
 
-  save(turn, edit files, checked, sifted, stage)
-}
-
-fn save(
-  take turn: Turn,
-  edit files: Handover,
-  checked: Load,
-  sifted: Sifted?,
-  stage: Staging,
-) -> Effect {
-  // The files are moved away from their names once the load is planned, and before it takes effect.
-  claim before handover.StagedFile.set_aside(_, _) {
-    (load_plan.plan returned _ or load_plan.plan_rebuild returned _)
-      and store.Turn.commit never called
-  }
-
-  // A name is only removed for good once the load has been saved.
-  claim before handover.StagedFile.remove_original(_, _) { store.Turn.commit returned _ }
-
-  // All of a load goes into one change, which is the one that's planned and reported.
-  claim store.Turn.commit.calls.size <= 1
-  claim if fails { store.Turn.commit never returned _ }
-
-  // This has to name the planners themselves, since theirs are the claims about what a load does.
-  // Through a helper, it would allow whatever the helper did to their answer.
-  claim before store.Turn.commit(committing, change) {
-    if sifted is not none {
-      last load_plan.plan_rebuild(state, given, _) returned planned
-        and identical(state, committing.state)
-        and identical(given, checked)
-        and identical(planned.change, change)
-    } else {
-      last load_plan.plan(state, given) returned planned
-        and identical(state, committing.state)
-        and identical(given, checked)
-        and identical(planned.change, change)
+  (plan, kept_keys): (Plan, Int?) = match request.purpose {
+    :add | :replace(_) => {
+      turn = scheduling.turn_to_load(folder)
+      files.ensure_unchanged()
+      planned = load_plan.plan(turn.state, checked)
+      save(turn, planned, edit files, stage).unlock()
+      (planned, none)
+    }
+    :rebuild(number) => {
+      // A compaction would undo the sifting.
+      _no_compaction = scheduling.take_over_compactions(folder)
+      sifted = prepare_rebuild(folder, number, stage, sources.size)
+      turn = store.take_turn(folder)
+      files.ensure_unchanged()
+      planned = load_plan.plan_rebuild(turn.state, checked, sifted)
+      kept = unlock_and_count(save(turn, planned, edit files, stage), sifted.rebuild)
+      (planned, kept)
     }
   }
 
-  claim if succeeds {
-    any store.Turn.commit(_, change) returned _ { identical(change, result.plan.change) }
+  files.remove_originals()
+  Effect { purpose: request.purpose, load: checked, plan, kept_keys }
+}
+
+fn save(take turn: Turn, plan: Plan, edit files: Handover, stage: Staging) -> Committed {
+  proved require plan.change.follows(turn.state)
+
+  // The files are moved away from their names before the load takes effect.
+  claim before handover.StagedFile.set_aside(_, _) { store.Turn.commit never called }
+
+  // All of a load goes into one change, which is the plan's. It succeeds just if that's committed.
+  claim store.Turn.commit.calls.size <= 1
+  claim before store.Turn.commit(committing, change) {
+    identical(committing.state, turn.state) and identical(change, plan.change)
   }
 
-  files.ensure_unchanged()
-  plan = make_plan(turn.state, checked, sifted)
-  new_tables = checked.files.size + Int(plan.extract is not none)
-  committed = {
+  claim if fails { store.Turn.commit never returned _ }
+  claim if succeeds { store.Turn.commit returned _ }
+
+  new_tables = plan.placements.size + Int(plan.extract is not none)
+  {
     files.take_away()
     stage.install(turn, new_tables, plan.change.next_table_number - new_tables)
     turn.commit(plan.change)
@@ -160,16 +179,11 @@ fn save(
 
     fail e
   }
-
-  kept_keys = unlock_and_count(committed, sifted)
-  files.remove_originals()
-  Effect { load: checked, plan, kept_keys }
 }
 
 // Keys may be written right up to the commit, and be too many to count while writers wait. So
 // they're counted afterward, when it's too late to fail.
-fn unlock_and_count(take committed: Committed, sifted: Sifted?) -> Int? {
-  rebuild = (try sifted).rebuild
+fn unlock_and_count(take committed: Committed, rebuild: Rebuild) -> Int? {
   sifting.count_kept(committed.into_snapshot(), rebuild) catch e {
     failures.warn("the load is done, but the keys that it kept weren't counted: {e}")
     return none
@@ -204,15 +218,6 @@ fn prepare_rebuild(folder: StoreFolder, number: Sequence, stage: Staging, index:
   }
 
   sifted
-}
-
-fn make_plan(snapshot: Snapshot, checked: Load, sifted: Sifted?) -> Plan {
-  claim if succeeds { result.change.follows(snapshot) }
-
-  match sifted {
-    some(found) => load_plan.plan_rebuild(snapshot, checked, found)
-    none => load_plan.plan(snapshot, checked)
-  }
 }
 
 fn check(take file: io.File, name: Str) -> Incoming {

@@ -159,12 +159,12 @@ fn load(folder: StoreFolder, files: [cli.File], options: LoadOptions) {
 
   if options.preview {
     effect = loading.preview(folder, request)
-    print(reports.steps(effect) + "would load as sequence {effect.plan.sequence()}\n")
+    print(reports.steps(effect) + "would load as sequence {effect.sequence()}\n")
     return
   }
 
   effect = loading.load(folder, request)
-  summary = reports.steps(effect) + "loaded as sequence {effect.plan.sequence()}\n"
+  summary = reports.steps(effect) + "loaded as sequence {effect.sequence()}\n"
 
   // Unlike `print`, this doesn't change the exit code if the output is lost.
   io.write_stdout(summary) catch e {

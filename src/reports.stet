@@ -59,7 +59,7 @@ pub fn steps(effect: Effect) -> Text {
     )
     reach = if flush.cause is some(name) { "of {name}" } else { "to replace" }
     text.add("  it has an earlier write to {quoted(flush.key)}, in the range {reach}\n")
-  } else if planned.change.closed is not none {
+  } else if effect.purpose is :rebuild(_) {
     text.add("no flush: the memtable has no earlier write\n")
   } else {
     text.add("no flush: the memtable has no key in the load's range\n")
@@ -81,7 +81,7 @@ pub fn steps(effect: Effect) -> Text {
   }
 
   if effect.kept_keys is some(count) {
-    text.add("keep {count.with_noun("key", "keys")} written since sequence {planned.sequence()}\n")
+    text.add("keep {count.with_noun("key", "keys")} written since sequence {effect.sequence()}\n")
   }
 
   text
