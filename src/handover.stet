@@ -7,23 +7,18 @@
 import file_details
 import io
 import unix { Metadata }
-import ./failures { Refused }
-import ./folder { StoreFolder, is_in_a_store }
+import ./failures
+import ./folder { StoreFolder }
+import ./own_folders
 import ./staging { Staging }
 
 // A name that the load was given, and what was there.
 pub type Source { pub readonly path: Path, found: Metadata }
 
 pub fn inspect(folder: StoreFolder, path: Path, keeps_source: Bool) -> Source {
-  if folder.owns(path) {
-    fail Refused { reason: "{path.display()} is one of the store's own files" }
-  }
-
+  own_folders.ensure_is_foreign(path, folder.path)
   found = file_details.metadata(path, follow: false) else fail io.error(path, :missing)
-  if not keeps_source and is_in_a_store(path) {
-    fail Refused { reason: "{path.display()} is in a store's own folders. Load it with --copy" }
-  }
-
+  if not keeps_source { own_folders.ensure_can_move(path) }
   Source { path, found }
 }
 

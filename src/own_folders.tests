@@ -1,7 +1,4 @@
 // Aims loads, builds and new stores at the files of a store.
-import file_details
-import io
-import system
 import server/scenarios { main_host, run_command }
 import ./commands { all_files, build_file, failure, lines, ok, with_store }
 
@@ -161,6 +158,18 @@ test "a build over a hard link to a table leaves the table as it was" with scena
     main_host().run_function(() => file_details.make_hard_link("old/tables/000001.sst", "f"))
     build_file("f", "x=9")
     expect ok("dump f") == lines("x=9")
+  })
+}
+
+test "a link that leads out of a store's own folders is only written through" with scenarios {
+  with_two_stores(() => {
+    link = "old/tables/link"
+    main_host().run_function(() => file_details.make_symlink("../../f", "old/tables/link"))
+    build_file(link, "x=9")
+    expect ok("dump f") == lines("x=9")
+    for command in ["load db {link}", "init {link}"] {
+      expect run_command(command).stderr.contains("is in a store's own folders")
+    }
   })
 }
 

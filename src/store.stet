@@ -8,6 +8,7 @@ import ./keys
 import ./layout { Layout }
 import ./locks
 import ./manifest { Manifest }
+import ./own_folders
 import ./reading { Unflushed }
 import ./rebuilds { Rebuild }
 import ./rows { Sequence }
@@ -15,6 +16,7 @@ import ./runs { Run }
 import ./write_log { Batch, WriteLog }
 
 pub fn create(path: Path, first: Manifest) {
+  own_folders.ensure_can_init(path)
   var found = folder.open_or_create(path)
   _lock = locks.queue_for_state(found)
   found.open_subfolders()  // Another `create` may have had the lock first.

@@ -1,9 +1,8 @@
 // Converts between lines of text and sorted files.
-import file_details
 import io
 import ./failures { Refused }
-import ./folder
 import ./notation { quoted }
+import ./own_folders
 import ./rows { Row }
 import ./table_writer { Writer }
 import ./tables
@@ -32,12 +31,7 @@ pub fn print_rows<E>(produce: fn(fn(Row) fails io.Error) fails E | io.Error) {
 }
 
 pub fn build(output: Path, input: Path?) {
-  if folder.is_in_a_store(file_details.resolve_link(output)) {
-    fail Refused {
-      reason: "{output.display()} is in a store's own folders. Build it somewhere else",
-    }
-  }
-
+  own_folders.ensure_can_build(output)
   if input is some(path) and io.is_same_file(path, output) {
     fail Refused { reason: "the output would overwrite the input" }
   }
