@@ -1,7 +1,9 @@
 // Works out what a load does to a snapshot. It reads tables, and changes nothing.
 part rebuild_plan
 
-import ./failures { Refused }
+import io
+import ./failures { Damaged, Refused }
+import ./gaps { FoundGaps, gap_at }
 import ./keys { Range }
 import ./layout { Layout, bottom_level }
 import ./notation { quoted }
@@ -10,8 +12,8 @@ import ./rows { Sequence }
 import ./runs { Piece, Run }
 import ./sifting { Sifted }
 import ./store { Change, Snapshot }
-import ./tables { Gap, Summary, Table }
-import ./versions { FoundGap, Probe, Version }
+import ./tables { Summary, Table }
+import ./versions { Probe, Version }
 
 const most_open_tables = 64
 
@@ -107,7 +109,7 @@ pub data Plan {
   clips: List<Clip>,
   placements: List<Placement?>,  // for each file of the load, or none if it has no rows
   change: Change,
-  gaps: ProofOnly<List<FoundGap>>,  // all that the planner read from the tables
+  gaps: FoundGaps,  // all that the planner read from the tables
   extract: PlacedExtract? = none,
   lifts: List<Lift> = [],
 }
@@ -285,12 +287,17 @@ pub fn plan(snapshot: Snapshot, load: Load) -> Plan {
   Plan { flush, clips, placements, change, gaps: planner.gaps }
 }
 
-// The store as the plan so far would leave it.
-type Planner {
-  view: View,
-  open_tables: Map<Size, Table> = Map(),
-  gaps: ProofOnly<List<FoundGap>> = proof_only([]),
+// Opening a table reads its whole index, and many files may have to pass through the same one.
+type OpenTables { by_number: Map<Size, Table> = Map() }
+
+fn OpenTables.get(edit self, view: View, piece: Piece) -> edit Table fails Damaged | io.Error {
+  number = piece.file.number
+  if @by_number.size == most_open_tables and not @by_number.has(number) { @by_number.clear() }
+  @by_number.get_or_insert_by(number, () => view.open(piece))
 }
+
+// The store as the plan so far would leave it.
+type Planner { view: View, tables: OpenTables = OpenTables {}, gaps: FoundGaps = proof_only([]) }
 
 spec fn Planner.versions(self, probe: Probe) -> [Version] { probe.versions(@view.layout.runs) }
 
@@ -301,27 +308,6 @@ spec fn Planner.reads_like(self, earlier: Planner) -> Bool {
       probe.agrees_with(earlier.gaps) and @versions(probe) == earlier.versions(probe)
     }
   }
-}
-
-// This is the only way that the planner learns of a table's rows.
-fn Planner.gap_at(edit self, piece: Piece, boundary: [u8]) -> Gap {
-  claim identical(@view, old @view)
-  claim if succeeds {
-    every probe: Probe {
-      probe.agrees_with(@gaps)
-        == (probe.agrees_with(old @gaps) and not probe.is_in_gap(piece.file, result))
-    }
-  }
-
-  gap = @read_gap(piece, boundary)
-  @gaps = proof_only(@gaps + [FoundGap { file: piece.file, gap }])
-  gap
-}
-
-fn Planner.read_gap(edit self, piece: Piece, boundary: [u8]) -> Gap {
-  if @open_tables.get(piece.file.number) is some(source) { return source.gap_at(boundary) }
-  if @open_tables.size == most_open_tables { @open_tables.clear() }
-  @open_tables.get_or_insert(piece.file.number, @view.open(piece)).gap_at(boundary)
 }
 
 // The key of the piece's first row in the range.
@@ -338,7 +324,12 @@ fn Planner.first_key_in(edit self, piece: Piece, range: Range) -> List<u8>? {
     }
   }
 
-  first = if piece.straddles(range.start) { @gap_at(piece, range.start).after } else { piece.first }
+  first = if piece.straddles(range.start) {
+    gap_at(@tables.get(@view, piece), piece.file, range.start, edit @gaps).after
+  } else {
+    piece.first
+  }
+
   if range.has(first.key) { first.key } else { none }
 }
 
@@ -377,7 +368,7 @@ fn Planner.split(edit self, depth: Size, boundary: [u8]) {
   claim if succeeds { @reads_like(old self) }
 
   piece = copy (@view.layout.runs[depth].find_straddling(boundary) else return)
-  gap = @gap_at(piece, boundary)
+  gap = gap_at(@tables.get(@view, piece), piece.file, boundary, edit @gaps)
   @view.layout.split(depth, boundary, gap)
 }
 

@@ -1,5 +1,6 @@
 // Works out which tables to trim, and what trimming one does to a snapshot. It reads tables, and
 // changes nothing.
+import ./gaps { FoundGaps, gap_at }
 import ./keys { Range }
 import ./layout { Layout }
 import ./reading { View }
@@ -7,8 +8,8 @@ import ./rebuilds { Rebuild }
 import ./rows { Sequence }
 import ./runs { Piece, Run, TableFile }
 import ./store { Change, Snapshot }
-import ./tables { Gap, Summary, Table }
-import ./versions { FoundGap, Probe, Version }
+import ./tables { Summary, Table }
+import ./versions { Probe, Version }
 
 // The tables that have lost half or more of their rows, in order of number.
 pub fn thinned_tables(stack: Layout) -> List<TableFile> {
@@ -46,9 +47,6 @@ fn rows_in(pieces: [Piece]) -> Int { pieces.sum(piece => piece.row_count()) }
 
 // A table's remnant, and the new table that it was copied to. There's none if no row was needed.
 pub data Rewrite { file: TableFile, remnant: Run, made: Summary? }
-
-// All that was read from the tables.
-pub type FoundGaps = ProofOnly<List<FoundGap>>
 
 pub data Plan { change: Change, kept_rows: Int, gaps: FoundGaps }
 
@@ -265,20 +263,4 @@ fn part_within(source: Table, piece: Piece, range: Range, edit gaps: FoundGaps) 
   }
 
   if range.has(first.key) { Piece { ..piece, first, last } } else { none }
-}
-
-fn gap_at(source: Table, file: TableFile, boundary: [u8], edit gaps: FoundGaps) -> Gap {
-  claim if succeeds {
-    result.before.key < boundary and boundary <= result.after.key
-  }
-
-  claim if succeeds {
-    every probe: Probe {
-      probe.agrees_with(gaps) == (probe.agrees_with(old gaps) and not probe.is_in_gap(file, result))
-    }
-  }
-
-  gap = source.gap_at(boundary)
-  gaps = proof_only(gaps + [FoundGap { file, gap }])
-  gap
 }
