@@ -33,14 +33,8 @@ pub fn rewrite(snapshot: Snapshot, job: Job) -> Bool {
 }
 
 fn commit(take turn: Turn, job: Job, outputs: [Piece], new_tables: Size) -> Bool {
-  current = turn.state.manifest
-  change = Change {
-    layout: current.layout.compacted(job.pieces(), outputs, job.level) else return false,
-    next_table_number: current.next_table_number + new_tables,
-    last_sequence: current.last_sequence,
-    flushed: none,
-  }
-
+  after = turn.state.manifest.layout.compacted(job.pieces(), outputs, job.level) else return false
+  change = Change(turn.state, after, new_tables)
   turn.commit(change).unlock()
   true
 }

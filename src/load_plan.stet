@@ -277,14 +277,9 @@ pub fn plan(snapshot: Snapshot, load: Load) -> Plan {
     )
   }
 
-  change = Change {
-    layout: planner.view.layout,
-    next_table_number: first_number + load.files.size,
-    last_sequence: sequence,
-    flushed: planner.view.unflushed,
-  }
-
-  Plan { flush, clips, placements, change, gaps: planner.gaps }
+  Planner { view, gaps, .. } = take planner
+  change = Change.of_view(snapshot, view, sequence, load.files.size)
+  Plan { flush, clips, placements, change, gaps }
 }
 
 // Opening a table reads its whole index, and many files may have to pass through the same one.

@@ -91,28 +91,15 @@ pub fn plan_rebuild(snapshot: Snapshot, load: Load, sifted: Sifted) -> Plan {
 
   after.add_beneath(loaded)
 
-  change = Change {
-    layout: after,
-    next_table_number: extract_number + Int(sifted.extract is not none),
-    last_sequence: current.last_sequence,
-    flushed: none,
-    closed: sequence,
-  }
-
   extract = sifted.extract.map(made => PlacedExtract {
     placed: locate(levels_of(after), runs.whole_table(extract_number, made.summary)),
     sources: made.sources,
   })
 
-  Plan {
-    flush: none,
-    clips,
-    placements,
-    change,
-    gaps: planner.gaps,
-    extract,
-    lifts: lifts_between(cleared, after),
-  }
+  lifts = lifts_between(cleared, after)
+  new_tables = load.files.size + Int(extract is not none)
+  change = Change { ..Change(snapshot, after, new_tables), closed: sequence }
+  Plan { flush: none, clips, placements, change, gaps: planner.gaps, extract, lifts }
 }
 
 spec fn surviving_versions(snapshot: Snapshot, sifted: Sifted, probe: Probe) -> [Version] {

@@ -44,23 +44,15 @@ fn opening(state: Snapshot, range: Range) -> Change {
   state.manifest.ensure_no_rebuild_in(range)
   view = reading.flushed_view(state)
   sequence = state.last_sequence() + 1
-  Change {
-    layout: view.layout,
-    next_table_number: state.manifest.next_table_number + Int(view.unflushed is not none),
-    last_sequence: sequence,
-    flushed: view.unflushed,
-    opened: Rebuild { sequence, range, runs: view.layout.runs.map(run => run.part_within(range)) },
-  }
+  opened = Rebuild { sequence, range, runs: view.layout.runs.map(run => run.part_within(range)) }
+  Change { ..Change.of_view(state, view, sequence), opened }
 }
 
 pub fn abandon(folder: StoreFolder, sequence: Sequence) {
   turn = store.take_turn(folder)
   current = turn.state.manifest
   change = Change {
-    layout: current.layout,
-    next_table_number: current.next_table_number,
-    last_sequence: current.last_sequence,
-    flushed: none,
+    ..Change(turn.state, current.layout),
     closed: current.rebuild(sequence).sequence,
   }
 

@@ -9,7 +9,7 @@ import ./layout { Layout }
 import ./locks
 import ./manifest { Manifest }
 import ./own_folders
-import ./reading { Unflushed }
+import ./reading { Unflushed, View }
 import ./rebuilds { Rebuild }
 import ./rows { Sequence }
 import ./runs { Run }
@@ -174,10 +174,35 @@ pub data Change {
   layout: Layout,
   next_table_number: Size,
   last_sequence: Sequence,
-  flushed: Unflushed?,  // the whole memtable, if the layout has taken it in
+  flushed: Unflushed? = none,  // the whole memtable, if the layout has taken it in
   opened: Rebuild? = none,
   closed: Sequence? = none,                      // the rebuild that's loaded or abandoned
   redirected: Map<Sequence, List<Run>> = Map(),  // new runs for these open rebuilds to read
+}
+
+// A change to this layout, which takes the next numbers for its new tables. All else stays.
+pub fn Change.new(state: Snapshot, take layout: Layout, new_tables: Size = 0) -> Change {
+  Change {
+    layout,
+    next_table_number: state.manifest.next_table_number + new_tables,
+    last_sequence: state.manifest.last_sequence,
+  }
+}
+
+// The same for a view's layout. If that has taken in the memtable, the change flushes it, under the
+// number before the new tables'.
+pub fn Change.of_view(
+  state: Snapshot,
+  take view: View,
+  last_sequence: Sequence,
+  new_tables: Size = 0,
+) -> Change {
+  View { layout, unflushed, .. } = take view
+  Change {
+    ..Change(state, layout, Int(unflushed is not none) + new_tables),
+    last_sequence,
+    flushed: unflushed,
+  }
 }
 
 // Whether no sequence number or table number could be given out again after the change, and any
@@ -249,14 +274,8 @@ pub fn Committed.into_snapshot(take self) -> Snapshot { read_snapshot(@folder) }
 
 pub fn Turn.flush(take self) {
   view = reading.flushed_view(@state)
-  memtable = view.unflushed else return
-  change = Change {
-    layout: view.layout,
-    next_table_number: memtable.number + 1,
-    last_sequence: @state.last_sequence(),
-    flushed: memtable,
-  }
-
+  if view.unflushed is none { return }
+  change = Change.of_view(@state, view, @state.last_sequence())
   @commit(change).unlock()
 }
 

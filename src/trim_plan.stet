@@ -89,17 +89,9 @@ pub fn plan(snapshot: Snapshot, rewrite: Rewrite) -> Plan {
 
   var after = Layout.of(redirect(current.layout.runs, rewrite.file, target, edit gaps))
   after.drop_empty_runs()
-  Plan {
-    change: Change {
-      layout: after,
-      next_table_number: current.next_table_number + Int(whole is not none),
-      last_sequence: current.last_sequence,
-      flushed: none,
-      redirected,
-    },
-    kept_rows: if whole is some(piece) { rows_in(pieces_of(after, piece.file)) } else { 0 },
-    gaps,
-  }
+  kept_rows = if whole is some(piece) { rows_in(pieces_of(after, piece.file)) } else { 0 }
+  change = Change { ..Change(snapshot, after, Int(whole is not none)), redirected }
+  Plan { change, kept_rows, gaps }
 }
 
 // The new table has a row for the key only if the old one has.
