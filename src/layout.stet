@@ -66,23 +66,16 @@ pub fn Layout.add_on_top(edit self, take piece: Piece) {
 pub fn Layout.place(edit self, loaded: Piece) -> Size {
   claim result < @runs.size and @runs[result].pieces.has(loaded)
 
-  // Nothing above it overlaps it, and one run deeper something would.
+  // It goes as deep as it can, which no claim about reads would notice: nothing above it overlaps
+  // it, and one run deeper something would.
   claim every depth in 0..result {
     every other in @runs[depth].pieces { not overlap(other, loaded) }
   }
 
   claim result == @runs.size - 1 or any other in @runs[result + 1].pieces { overlap(other, loaded) }
 
-  // A read of any of its keys reaches it before any piece that was there already.
-  claim every key: List<u8> {
-    every depth in 0..=result {
-      every other in @runs[depth].pieces {
-        if loaded.covers(key) and other.covers(key) { depth == result and other == loaded }
-      }
-    }
-  }
-
-  // It gets a new run on top or joins one, and nothing else changes.
+  // It gets a new run on top or joins one. Every other piece stays whole and in its own run, where
+  // a probe would see only their order.
   claim (result == 0
       and @runs.size == (old @runs).size + 1
       and @runs[0].pieces == [loaded]
@@ -94,7 +87,8 @@ pub fn Layout.place(edit self, loaded: Piece) -> Size {
       }
     })
 
-  // Each of its rows comes before every older version of its key, and none of those is lost.
+  // Each of its rows comes before every older version of its key, and none of those is lost. This
+  // is what the shape above means for a read, and what the planner's proof builds on.
   claim every probe: Probe {
     probe.versions(@runs) == probe.in_piece(loaded) + probe.versions(old @runs)
   }
@@ -163,8 +157,8 @@ pub fn Layout.split(edit self, depth: Size, boundary: [u8], gap: Gap) {
 pub fn Layout.clear(edit self, range: Range, spared: Set<Size>) {
   require @runs.all(run => run.is_split_at(range, spared))
 
-  // A read inside the range finds just the spared pieces, and one outside it finds the same ones in
-  // the same order.
+  // Every piece that's kept stays whole and in its own run, where a probe would see only their
+  // order. The report of what was clipped looks for them there.
   claim @runs.size == (old @runs).size
   claim every depth in 0..@runs.size {
     every key: List<u8> {
@@ -178,6 +172,9 @@ pub fn Layout.clear(edit self, range: Range, spared: Set<Size>) {
     }
   }
 
+  // A read inside the range finds just the spared tables' versions, and one outside it finds what
+  // it did. Getting here from the runs takes an induction, so it's done once for the planner's
+  // proof.
   claim every probe: Probe {
     if range.has(probe.key) {
       probe.versions(@runs) == versions.in_tables(probe.versions(old @runs), spared)

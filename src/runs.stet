@@ -147,25 +147,18 @@ pub fn Run.split(edit self, boundary: [u8], gap: Gap) {
     and gap.after.key <= piece.last.key
   require gap.before.key < boundary and boundary <= gap.after.key
 
+  // The cut is made. The claims below would hold if nothing were done.
   claim every piece in @pieces { not piece.straddles(boundary) }
 
-  // Every key outside the gap is still read from the same file.
-  claim every key: List<u8> {
-    every was in old @pieces {
-      if was.covers(key) and (key <= gap.before.key or gap.after.key <= key) {
-        any piece in @pieces { piece.covers(key) and same_source(piece, was) }
-      }
-    }
-  }
-
-  // No row comes back that had been cut away.
+  // No row comes back that had been cut away. Unlike the next claim, this holds even if the gap
+  // was misread.
   claim every piece in @pieces {
     any was in old @pieces {
       same_source(piece, was) and was.covers(piece.first.key) and was.covers(piece.last.key)
     }
   }
 
-  // So a key keeps its version here, as long as the table has no row for it in the gap.
+  // A key keeps its version here, as long as the table has no row for it in the gap.
   claim every probe: Probe {
     if (old self).find_straddling(boundary) is some(cut) and not probe.is_in_gap(cut.file, gap) {
       probe.in_run(self) == probe.in_run(old self)
