@@ -2,11 +2,10 @@
 import io
 import tasks
 import server/scenarios { HostProcess, main_host, start_command }
-import ./commands { build_file, lines, ok, with_store }
-import ./folder
+import ./commands { add_run, build_file, in_db, lines, load_rows, ok, preview_load, with_store }
+import ./folder { StoreFolder }
 import ./load_model
 import ./locks { StoreLock }
-import ./store
 
 fn key(number: Int) -> Text { "k{number.zero_pad(3)}" }
 
@@ -24,10 +23,7 @@ fn with_large_store(scene: fn()) {
 test "small loads don't keep compact from finishing" with scenarios {
   with_large_store(() => {
     compact = start_command("compact db")
-    for number in 0..30 {
-      build_file("f", "{key(number)}a=2")
-      _ = ok("load db f")
-    }
+    for number in 0..30 { _ = load_rows("{key(number)}a=2") }
 
     expect compact.exit_code() == 0
   })
@@ -119,13 +115,12 @@ test "a command that waits its turn, however long, says nothing of it" with scen
   arguments = each("put db a 1", "scan db", "compact db", "trim db", "load db f --rebuild 3")
   with_store(() => {
     for (rows, options) in [("a=1 b=1", ""), ("", "--replace --from b")] {
-      build_file("f", rows)
-      _ = ok("load db f --copy {options}")
+      _ = load_rows(rows, "--copy {options}")
     }
 
     _ = ok("begin db --from x")
-    process = main_host().run_function(() => {
-      _lock = held.wait(folder.open("db"))
+    process = in_db(db => {
+      _lock = held.wait(db)
       started = start_command(arguments)
       _ = tasks.sleep(15s)
       started
@@ -141,7 +136,7 @@ const most_runs = 40
 fn level_0_runs() -> Size { load_model.manifest_of("db").layout.level_0_runs() }
 
 // Plays a compaction that lasts until the lock is dropped.
-fn hold_up_compactions() -> io.Lock { StoreLock.compaction.wait(folder.open("db")) }
+fn hold_up_compactions(db: StoreFolder) -> io.Lock { StoreLock.compaction.wait(db) }
 
 // Every batch of this fills the log, and reaches across all of the base rows.
 fn start_writer(name: Int, batches: Int) -> HostProcess {
@@ -189,14 +184,7 @@ fn with_deep_store(runs: Size, scene: fn()) {
     build_file("g", "x=3")
     _ = ok("begin db --from x --to y")
     for _ in 0..6 { _ = ok("load db f --copy") }
-    for _ in 0..runs {
-      _ = ok("write db", lines("a=1 x=1"))
-      main_host().run_function(() => {
-        db = folder.open("db")
-        store.take_turn(db).flush()
-      })
-    }
-
+    for _ in 0..runs { add_run("a=1 x=1") }
     _ = ok("put db a 1")
     scene()
   })
@@ -229,8 +217,8 @@ test "whatever adds to level 0, and however slow a compaction is, it stays withi
   adder = each(Adder.all)
   with_deep_store(each(31, 36, 37, 38, 39, 40), () => {
     is_held_up = each(true, false)
-    processes = main_host().run_function(() => {
-      _compaction: io.Lock? = if is_held_up { hold_up_compactions() } else { none }
+    processes = in_db(db => {
+      _compaction: io.Lock? = if is_held_up { hold_up_compactions(db) } else { none }
       var started = List<HostProcess>()
       for number in 0..10 {
         started += adder.start(number)
@@ -253,8 +241,8 @@ test "whatever adds to level 0, and however slow a compaction is, it stays withi
 }
 
 test "a writer that isn't that far ahead doesn't wait for a compaction" with scenarios {
-  with_deep_store(0, () => main_host().run_function(() => {
-    _compaction = hold_up_compactions()
+  with_deep_store(0, () => in_db(db => {
+    _compaction = hold_up_compactions(db)
     expect start_writer(1, 33).wait_for_exit(10s) == 0 and level_0_runs() == 33
     expect start_command("load db f").wait_for_exit(1s) == 0
   }))
@@ -264,14 +252,14 @@ test "a preview is exact however deep level 0 is, or says that a compaction come
     with scenarios {
   (depth, arguments) = (each(33..=40), each("f", "g --rebuild 1"))
   with_deep_store(depth, () => {
-    previewed = ok("load db {arguments} --preview").replace("would load as", "loaded as")
-    loaded = ok("load db {arguments}")
+    previewed = preview_load(arguments)
     if depth <= 38 {
-      expect previewed == loaded
+      _ = previewed.confirm()
     } else {
-      expect previewed.starts_with(
+      expect previewed.report.starts_with(
         "first compact: L0 is {depth} runs deep, so the steps below may change\n"
       )
+      _ = ok("load db {arguments}")
     }
 
     expect level_0_runs() <= 32

@@ -4,8 +4,7 @@ import io
 import sim
 import tasks
 import server/scenarios { CommandResult, main_host, power_loss, run_command }
-import ./commands { build_file, failure, files_in, lines, ok, with_store }
-import ./folder
+import ./commands { build_file, failure, files_in, in_db, lines, ok, with_store }
 import ./locks { StoreLock }
 
 const most_operations = 260
@@ -197,9 +196,9 @@ test "a load that's killed as it checks or waits leaves its files" with scenario
       each(1..=most_operations),
       500ms,
       () => run_command("load db g f --replace --to z"),
-      load => main_host().run_function(() => {
+      load => in_db(db => {
         // While this lock is held, the load can get no further than waiting for it.
-        _lock = StoreLock.state.try_now(folder.open("db")) else return false
+        _lock = StoreLock.state.try_now(db) else return false
         _ = tasks.sleep(delay)
         sim.kill(load)
         true

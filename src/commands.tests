@@ -1,7 +1,8 @@
 // Helpers for the tests that run the real main on a simulated machine.
 import server/scenarios { CommandResult, main_host, read_file_bytes, run_command }
-import ./folder { Kind }
+import ./folder { Kind, StoreFolder }
 import ./main as program
+import ./store
 
 // Runs the scene on a machine that has an empty store named db.
 pub fn with_store(options: Str = "", scene: fn()) {
@@ -34,6 +35,44 @@ pub fn lines(rows: Str) -> Text {
 }
 
 pub fn build_file(name: Str, rows: Str) { _ = ok("build {name}", lines(rows)) }
+
+// Builds the file f and loads it, and returns the report.
+pub fn load_rows(rows: Str, options: Str = "") -> Text {
+  build_file("f", rows)
+  ok("load db f {options}")
+}
+
+// What a load says that it would do.
+pub data Preview { arguments: Text, report: Text }
+
+// Previews a load into db, which mustn't change a file.
+pub fn preview_load(arguments: Str) -> Preview {
+  before = all_files()
+  report = ok("load db {arguments} --preview")
+  expect all_files() == before
+  Preview { arguments, report }
+}
+
+// Runs the load, which has to do what was foretold, and returns its report.
+pub fn Preview.confirm(self) -> Text {
+  report = ok("load db {@arguments}")
+  expect report == @report.replace("would load as", "loaded as")
+  report
+}
+
+// Does the work on the simulated machine, with db open.
+pub fn in_db<T: Owned>(work: fn(StoreFolder) -> T) -> T {
+  main_host().run_function(() => {
+    db = folder.open("db")
+    work(db)
+  })
+}
+
+// Adds a run to level 0, without the compaction that `strata flush` would do.
+pub fn add_run(rows: Str) {
+  _ = ok("write db", lines(rows))
+  in_db(db => store.take_turn(db).flush())
+}
 
 pub fn bytes_of(path: Str) -> List<u8> { read_file_bytes(path) else panic("{path} is missing") }
 

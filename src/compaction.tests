@@ -2,38 +2,18 @@
 import random
 import tasks
 import server/scenarios { check_concurrent, main_host }
-import ./commands { build_file, lines, ok, with_store }
+import ./commands { add_run, build_file, in_db, load_rows, ok, with_store }
 import ./compaction_jobs { Round }
-import ./folder { StoreFolder }
 import ./locks
 import ./scheduling
-
-// Does the work on the simulated machine, with db open.
-fn in_db<T: Owned>(work: fn(StoreFolder) -> T) -> T {
-  main_host().run_function(() => {
-    db = folder.open("db")
-    work(db)
-  })
-}
-
-// Adds a run to level 0, without the compaction that `strata flush` would do.
-fn add_run(rows: Str) {
-  _ = ok("write db", lines(rows))
-  in_db(db => store.take_turn(db).flush())
-}
-
-fn load(rows: Str, options: Str = "") -> Text {
-  build_file("f", rows)
-  ok("load db f {options}")
-}
 
 type JobKind = rewrite_level_0 | move_level_0 | rewrite_all
 
 // Level 0 has nothing from "f" to "s", level 1 is empty, and every other level has "m".
 fn with_gapped_store(kind: JobKind, scene: fn()) {
   with_store(() => {
-    _ = load("e=0 m=0")
-    for _ in 0..4 { _ = load("m=0") }
+    _ = load_rows("e=0 m=0")
+    for _ in 0..4 { _ = load_rows("m=0") }
     add_run("a=1 c=1")
     add_run("t=2 v=2")
     add_run(if kind is :move_level_0 { "e" } else { "c=3 e" })
@@ -87,7 +67,7 @@ test "a compaction that a load overtakes is dropped just when it has to be" with
   (overtaker, kind) = (each(Overtaker.all), each(JobKind.all))
   with_gapped_store(kind, () => {
     is_committed = overtake(kind is :rewrite_all, 1, () => {
-      expect load(overtaker.rows, overtaker.options).contains(overtaker.says)
+      expect load_rows(overtaker.rows, overtaker.options).contains(overtaker.says)
     })
 
     expect is_committed == stands(overtaker, kind)
@@ -129,8 +109,8 @@ fn random_change(edit rng: random.Rng) {
   rows = random_rows(edit rng, low, high)
   match rng.below(5) {
     0..=1 => add_run(rows)
-    2..=3 => _ = load(rows)
-    else => _ = load(rows, "--replace --from {letter(low)} --to {letter(high)}")
+    2..=3 => _ = load_rows(rows)
+    else => _ = load_rows(rows, "--replace --from {letter(low)} --to {letter(high)}")
   }
 }
 

@@ -1,6 +1,8 @@
 import file_details
 import server/scenarios { main_host, read_file_bytes, run_command, start_command, write_file }
-import ./commands { all_files, build_file, bytes_of, failure, files_in, lines, ok, with_store }
+import ./commands {
+  all_files, build_file, bytes_of, failure, files_in, lines, ok, preview_load, with_store,
+}
 
 test "a load moves its files to the bottom, byte for byte, under one number" with scenarios {
   with_store(() => {
@@ -104,11 +106,9 @@ test "a preview says what the load then does, and changes no file" with scenario
     _ = ok("put db x 1")
     build_file("f", "a=2 b=2")
     build_file("g", each("y=2", "x=2"))
-    before = all_files()
-    previewed = ok("load db f g --preview")
-    expect all_files() == before
-    expect previewed.contains("place f -> L5")
-    expect previewed.replace("would load as", "loaded as") == ok("load db f g")
+    previewed = preview_load("f g")
+    expect previewed.report.contains("place f -> L5")
+    _ = previewed.confirm()
   })
 }
 

@@ -1,7 +1,7 @@
 // Compares the whole program with a plain map, which is written from the spec's words.
 import random
 import server/scenarios { CommandResult, main_host, run_command, write_file }
-import ./commands { all_files, ok, with_store }
+import ./commands { all_files, ok, preview_load, with_store }
 import ./folder
 import ./load_model { Bounds, listed_pieces, manifest_of }
 import ./locks { StoreLock }
@@ -136,12 +136,12 @@ fn Model.load(edit self, replaced: Bounds?, options: Str) {
   @sequence += 1
   logged = @logged.keys().sorted().map(slot => key_at(slot))
   var expected = load_model.expected_load(["g", "f"], replaced, logged, @sequence)
-  previewed = ok("load db g f --preview {options}")
+  previewed = preview_load("g f {options}")
 
   // A compaction would move the pieces before they could be checked, so then a copy is checked.
-  store = if previewed.contains("then compact") { "copy{@sequence}" } else { "db" }
+  store = if previewed.report.contains("then compact") { "copy{@sequence}" } else { "db" }
   if store != "db" { load_uncompacted_copy(store, options) }
-  expect ok("load db g f {options}") == previewed.replace("would load as", "loaded as")
+  _ = previewed.confirm()
   expect Set.of(listed_pieces(store)) == Set.of(expected.pieces)
 
   depth = manifest_of(store).layout.level_0_runs()
@@ -149,7 +149,7 @@ fn Model.load(edit self, replaced: Bounds?, options: Str) {
     expected.report.add("then compact: L0 is {depth} runs deep\n")
   }
 
-  expect previewed == expected.report + "would load as sequence {@sequence}\n"
+  expect previewed.report == expected.report + "would load as sequence {@sequence}\n"
   expect manifest_of("db").layout.level_0_runs() <= 32
 
   // Nothing that's above a new file has a row in its range.

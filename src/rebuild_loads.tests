@@ -1,5 +1,7 @@
 import server/scenarios { read_file_bytes, run_command }
-import ./commands { all_files, build_file, bytes_of, failure, files_in, lines, ok, with_store }
+import ./commands {
+  all_files, build_file, bytes_of, failure, files_in, lines, ok, preview_load, with_store,
+}
 
 // Rebuild 2 is of "f" to "m", and the log has writes that were made since it began.
 fn with_night(scene: fn()) {
@@ -17,11 +19,7 @@ const rebuilt = "apple=1 fig=7 guava=8 kiwi=40 lime=50 m=10 plum=9"
 
 // Returns the lines of the report, which a preview has to foretell without changing a file.
 fn load_night() -> List<Text> {
-  before = all_files()
-  previewed = ok("load db night.sst --rebuild 2 --preview")
-  expect all_files() == before
-  report = ok("load db night.sst --rebuild 2")
-  expect report == previewed.replace("would load as", "loaded as")
+  report = preview_load("night.sst --rebuild 2").confirm()
   _ = ok("verify db")
   report.lines().map(line => copy line)
 }
@@ -112,23 +110,23 @@ test "a load that's refused changes nothing, and leaves the rebuild open" with s
   with_night(() => {
     build_file("wide", "m=1")
     before = all_files()
-    preview = each("", "--preview")
+    mode = each("", "--preview")
     for (arguments, reason) in [
       ("night.sst --rebuild 3", "3 isn't an open rebuild"),
       ("night.sst wide --rebuild 2", `wide has "m", which is outside the range to replace`),
       ("night.sst night.sst --rebuild 2", `night.sst and night.sst overlap at "fig"`),
     ] {
-      expect run_command("load db {arguments} {preview}") == failure(2, reason)
+      expect run_command("load db {arguments} {mode}") == failure(2, reason)
     }
 
     for option in ["--replace", "--from f", "--to m", "--replace --from f --to m"] {
-      result = run_command("load db night.sst --rebuild 2 {option} {preview}")
+      result = run_command("load db night.sst --rebuild 2 {option} {mode}")
       expect result.exit_code == 2 and result.stderr.contains("--rebuild can't go with")
     }
 
     expect all_files() == before
     _ = ok("load db night.sst --rebuild 2 --copy")
-    expect run_command("load db night.sst --rebuild 2 {preview}")
+    expect run_command("load db night.sst --rebuild 2 {mode}")
       == failure(2, "2 isn't an open rebuild")
     expect ok("scan db") == lines(rebuilt) and read_file_bytes("night.sst") is not none
   })

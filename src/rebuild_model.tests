@@ -2,7 +2,7 @@
 // where its `begin` did. It's written from the rules' words, and shares no code with the program.
 import random { Rng }
 import server/scenarios { run_command }
-import ./commands { build_file, files_in, lines, ok, with_store }
+import ./commands { build_file, files_in, lines, load_rows, ok, preview_load, with_store }
 import ./load_model { listed_pieces }
 
 // In order, and as they're printed.
@@ -100,8 +100,7 @@ pub fn Model.take_step(edit self, edit rng: Rng, choices: Int) {
       if not rows.is_empty() { @history.push(Event { rows }) }
     }
     7..=10 => {
-      build_file("f", spelled(rows))
-      _ = ok("load db f")
+      _ = load_rows(spelled(rows))
       @history.push(Event { rows })
     }
     11 => {
@@ -134,9 +133,7 @@ fn Model.load(edit self, rebuild: Open, edit rng: Rng) {
   @history[number - 1] = Event { cleared: span, rows }
 
   before = listed_pieces("db")
-  previewed = ok("load db g f --rebuild {number} --preview")
-  report = ok("load db g f --rebuild {number}")
-  expect report == previewed.replace("would load as", "loaded as")
+  report = preview_load("g f --rebuild {number}").confirm()
 
   written = @history[number..].flat_map(event => event.rows).map(row => row.slot)
   kept = Set.of(written.filter(slot => span.has(slot))).size.with_noun("key", "keys")

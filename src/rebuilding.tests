@@ -1,6 +1,8 @@
 import codec
 import server/scenarios { main_host, run_command, start_command, write_file }
-import ./commands { all_files, build_file, bytes_of, failure, files_in, lines, ok, with_store }
+import ./commands {
+  all_files, build_file, bytes_of, failure, files_in, in_db, lines, ok, with_store,
+}
 
 test "begin flushes, takes the next number and changes no row" with scenarios {
   with_store(() => {
@@ -108,8 +110,7 @@ test "a closed rebuild's tables last just until the scans that are under way end
     _ = ok("compact db")
     _ = ok("begin db")
     _ = ok("write db", lines("a b c"))
-    main_host().run_function(() => {
-      db = folder.open("db")
+    in_db(db => {
       snapshot = store.snapshot(db)
       var seen = List<u8>()
       reading.scan_rebuild(snapshot, snapshot.manifest.rebuild(2), Range {}, row => {

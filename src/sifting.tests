@@ -1,6 +1,5 @@
 import server/scenarios { main_host, write_file }
-import ./commands { build_file, lines, ok, with_store }
-import ./folder
+import ./commands { in_db, lines, load_rows, ok, with_store }
 import ./store
 
 // Table 2 is at the bottom, and rebuild 2 is of "f" to "m".
@@ -18,16 +17,10 @@ fn flush(rows: Str) {
   _ = ok("flush db")
 }
 
-fn load(rows: Str) {
-  build_file("f", rows)
-  _ = ok("load db f")
-}
-
 // The tables that are replaced, those that are copied from, and the rows of the copy.
 fn sifted() -> (List<Size>, List<Size>, Text) {
   var contents = List<u8>()
-  result = main_host().run_function(() => {
-    db = folder.open("db")
+  result = in_db(db => {
     snapshot = store.snapshot(db)
     sift(
       reading.table_view(snapshot),
@@ -43,7 +36,7 @@ fn sifted() -> (List<Size>, List<Size>, Text) {
 test "a table with only later rows in the range stays, and nothing is copied" with scenarios {
   with_rebuild(() => {
     flush("a=2 g h=2")
-    load("k=3")
+    _ = load_rows("k=3")
     expect sifted() == ([2], [], "")
   })
 }
@@ -68,7 +61,7 @@ test "a later table is copied too if it's beneath one that is, however indirectl
   with_store(() => {
     flush("a=1")
     _ = ok("begin db")
-    for rows in ["x=2", "d=2 e=2", "b=3 d=3"] { load(rows) }
+    for rows in ["x=2", "d=2 e=2", "b=3 d=3"] { _ = load_rows(rows) }
     for rows in ["b=4", "b=5", "b=6"] { flush(rows) }
     expect ok("levels db").contains(`L1 000008.sst  "a" to "b"`)
     expect sifted() == ([3, 4, 8], [3, 4, 8], lines("b=6 d=3 e=2"))

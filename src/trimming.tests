@@ -1,15 +1,12 @@
 import random
 import server/scenarios { CommandResult, main_host, run_command, start_command, write_file }
-import ./commands { all_files, build_file, bytes_of, failure, files_in, lines, ok, with_store }
+import ./commands {
+  all_files, bytes_of, failure, files_in, in_db, lines, load_rows, ok, with_store,
+}
 import ./load_model
 import ./rebuild_model { Model, any_step, sizes }
 
-fn load(rows: Str, options: Str = "") {
-  build_file("f", rows)
-  _ = ok("load db f {options}")
-}
-
-fn clip(start: Str, end: Str) { load("", "--replace --from {start} --to {end}") }
+fn clip(start: Str, end: Str) { _ = load_rows("", "--replace --from {start} --to {end}") }
 
 // Returns what `trim` prints. It mustn't change a read.
 fn trim_db() -> Text {
@@ -21,8 +18,8 @@ fn trim_db() -> Text {
 
 test "a table's listed rows go into a new one, in the same places" with scenarios {
   with_store(() => {
-    load("a=1 b c=3 d=4 e=5 f=6 g=7 h=8")
-    load("d=40 e=50", "--replace --from d --to h")
+    _ = load_rows("a=1 b c=3 d=4 e=5 f=6 g=7 h=8")
+    _ = load_rows("d=40 e=50", "--replace --from d --to h")
     expect trim_db() == "trim 000001.sst, keeping 3 of 8 rows\n"
     expect ok("levels db").lines() == [
       "sequence 2",
@@ -38,7 +35,7 @@ test "a table's listed rows go into a new one, in the same places" with scenario
 
 test "a table with more than half of its rows is left, even if they're deletions" with scenarios {
   with_store(() => {
-    load("a b c d=1 e=1")
+    _ = load_rows("a b c d=1 e=1")
     clip("d", "z")
     before = all_files()
     expect trim_db() == "nothing to trim\n" and all_files() == before
@@ -49,8 +46,8 @@ test "a table with more than half of its rows is left, even if they're deletions
 
 test "a line with no rows left goes, and a table with none takes no number" with scenarios {
   with_store(() => {
-    load("a b=1 c=1 d")
-    load("m n=1 o=1 p=1 q=1 r=1 s t=1 u v=1")
+    _ = load_rows("a b=1 c=1 d")
+    _ = load_rows("m n=1 o=1 p=1 q=1 r=1 s t=1 u v=1")
     for (start, end) in [("b", "d"), ("n", "s"), ("v", "w")] { clip(start, end) }
     expect trim_db().lines()
       == ["trim 000001.sst, keeping 0 of 4 rows", "trim 000002.sst, keeping 1 of 10 rows"]
@@ -62,7 +59,7 @@ test "a line with no rows left goes, and a table with none takes no number" with
 
 test "tables go in order of number, and keep their deletions above the bottom" with scenarios {
   with_store(() => {
-    load("a=1 b=1 c=1 d=1")
+    _ = load_rows("a=1 b=1 c=1 d=1")
     _ = ok("write db", lines("a b=2 c=2 d=2"))
     _ = ok("flush db")
     clip("c", "z")
@@ -81,18 +78,18 @@ test "tables go in order of number, and keep their deletions above the bottom" w
 test "a deletion at the bottom stays if it has yet to hide a rebuild's row" with scenarios {
   with_store(() => {
     expect ok("begin db --from b --to c") == "1\n"
-    load("a b x=1 y=1")
+    _ = load_rows("a b x=1 y=1")
     clip("x", "z")
     expect trim_db() == "trim 000001.sst, keeping 1 of 4 rows\n"
-    load("b=9 bb=9", "--rebuild 1")
+    _ = load_rows("b=9 bb=9", "--rebuild 1")
     expect ok("scan db") == lines("bb=9")
   })
 }
 
 test "a damaged table isn't copied, and those before it stay trimmed" with scenarios {
   with_store(() => {
-    load("a=1 b=1")
-    load("c=1 d=1")
+    _ = load_rows("a=1 b=1")
+    _ = load_rows("c=1 d=1")
     clip("b", "d")
     var damaged = bytes_of("db/tables/000002.sst")
     damaged[4] ^= 1
@@ -107,17 +104,17 @@ test "a damaged table isn't copied, and those before it stay trimmed" with scena
 
 test "an open rebuild goes over to the new table, so the old file is gone" with scenarios {
   with_store(() => {
-    load("a=1 b c=1 e=1 g=1 h=1 i=1 j=1 k=1 l=1")
+    _ = load_rows("a=1 b c=1 e=1 g=1 h=1 i=1 j=1 k=1 l=1")
     expect ok("begin db --from b --to f") == "2\n"
     expect ok("begin db --from gg --to h") == "3\n"
-    load("d=2")
+    _ = load_rows("d=2")
     clip("f", "gg")
     clip("h", "z")
     expect trim_db() == "trim 000001.sst, keeping 3 of 10 rows\n"
     expect not files_in("tables").has("000001.sst")
     expect ok("scan db --rebuild 2") == lines("c=1 e=1") and ok("scan db --rebuild 3") == ""
 
-    load("b=9 d=9", "--rebuild 2")
+    _ = load_rows("b=9 d=9", "--rebuild 2")
     expect ok("scan db") == lines("a=1 b=9 d=2")
   })
 }
@@ -133,7 +130,7 @@ test "the old file stays for a rebuild that needs rows which are no longer liste
     expect ok("begin db --to m") == "5\n"
 
     // The table is in level 1. This splits it, and the next compaction takes just its first half.
-    load("m=2")
+    _ = load_rows("m=2")
     for _ in 0..4 { _ = ok("put db a 3") }
     expect ok("levels db").count("000001.sst") == 1
     expect run_command("trim db") == CommandResult {
@@ -151,10 +148,9 @@ test "the old file stays for a rebuild that needs rows which are no longer liste
 
 test "trim waits a while for a reader of the old file, and never takes it away" with scenarios {
   with_store(() => {
-    load("a=1 b=1")
+    _ = load_rows("a=1 b=1")
     clip("b", "z")
-    main_host().run_function(() => {
-      db = folder.open("db")
+    in_db(db => {
       reader = store.snapshot(db)
       command = start_command("trim db")
       is_stalled = each(false, true)
@@ -174,8 +170,7 @@ test "trim waits a while for a reader of the old file, and never takes it away" 
 
 // Copies the table, and saves it after `meanwhile`.
 fn overtake(file: TableFile, meanwhile: fn()) -> Trimmed? {
-  main_host().run_function(() => {
-    db = folder.open("db")
+  in_db(db => {
     staging.with_staging(db, stage => {
       snapshot = store.snapshot(db)
       remnant = try trim_plan.remnant(snapshot.manifest.layout, file)
@@ -193,7 +188,7 @@ fn thinned_tables() -> List<TableFile> {
 
 test "rows that are clipped during the copy don't come back" with scenarios {
   with_store(() => {
-    load("a=1 b=1 c=1 d=1 e=1 f=1")
+    _ = load_rows("a=1 b=1 c=1 d=1 e=1 f=1")
     clip("d", "z")
     (start, end, left, kept_rows): (Str, Str, Str, Int?) =
       each(("b", "c", "a=1 c=1", 2), ("aa", "b", "a=1 b=1 c=1", 3), ("a", "d", "", none))

@@ -1,13 +1,10 @@
 import server/scenarios { CommandResult, remove_file, run_command, write_file }
-import ./commands { build_file, bytes_of, failure, files_in, ok, with_store }
+import ./commands { build_file, bytes_of, failure, files_in, load_rows, ok, with_store }
 import ./layout { Layout }
 import ./manifest
 
 fn load_twice() {
-  for rows in ["a=1 b=1", "b=2 c=2"] {
-    build_file("f", rows)
-    _ = ok("load db f")
-  }
+  for rows in ["a=1 b=1", "b=2 c=2"] { _ = load_rows(rows) }
 
   expect ok("verify db") == "ok: 3 keys\n"
 }
