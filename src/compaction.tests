@@ -1,10 +1,11 @@
 // Lets a load overtake a compaction, between its plan and its commit.
 import random
 import tasks
-import server/scenarios { check_concurrent, main_host }
+import server/scenarios
 import ./commands { add_run, build_file, in_db, load_rows, ok, with_store }
 import ./compaction_jobs { Round }
 import ./locks
+import ./races { Command, race }
 import ./scheduling
 
 type JobKind = rewrite_level_0 | move_level_0 | rewrite_all
@@ -79,10 +80,9 @@ test "each of those loads may come at any moment of the compaction" with scenari
   (overtaker, kind) = (each(Overtaker.all), each(JobKind.all))
   with_gapped_store(kind, () => {
     build_file("f", overtaker.rows)
-    check_concurrent(
-      if kind is :rewrite_all { "compact db" } else { "flush db" },
-      "load db f {overtaker.options}",
-      reads: ["scan db", "verify db"],
+    race(
+      Command(if kind is :rewrite_all { "compact db" } else { "flush db" }),
+      Command("load db f {overtaker.options}"),
     )
   })
 }

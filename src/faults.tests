@@ -1,11 +1,12 @@
 // Runs commands through kills, power cuts and failing disks, and at the same time as each other.
 import io
 import server/scenarios {
-  check_all_or_nothing, check_concurrent, main_host, power_loss, read_file_bytes, run_command,
+  check_all_or_nothing, main_host, power_loss, read_file_bytes, run_command,
 }
 import sim
 import tasks
 import ./commands { build_file, files_in, lines, numbered_files, ok, with_store }
+import ./races { Command, filling_log, race }
 
 // A store with rows at the bottom, in level 0 and in the log, and two files that overlap them all.
 fn with_busy_store(scene: fn()) {
@@ -27,19 +28,18 @@ fn with_busy_store(scene: fn()) {
 
 const before = "a=1 b=2 c=3 g=3 h=1"
 
-table Command | arguments: Str | input: Str = "" {
-  put         | "put db d 5"
-  full_log    | "write db"     | "a\t5\nd\ta value that is long enough to fill up the log, and flush it\n"
-  flush       | "flush db"
-  compact     | "compact db"
-  add         | "load db f g --copy"
-  replace     | "load db f g --copy --replace --from b --to h"
-  scan        | "scan db"
-}
+const changes: List<Command> = [
+  Command("put db d 5"),
+  filling_log("d"),
+  Command("flush db"),
+  Command("compact db"),
+  Command("load db f g --copy"),
+  Command("load db f g --copy --replace --from b --to h"),
+]
 
 test "whatever fails, a command happens completely or not at all" with scenarios {
   set_time_limit(120s)
-  command = each(Command.all.filter(command => command is not :scan))
+  command = each(changes)
   with_busy_store(
     () => check_all_or_nothing(
       command.arguments,
@@ -148,14 +148,7 @@ test "a write, a load and a compaction at once leave a result of some order" wit
 
 test "two commands at once act as if one ran after the other" with scenarios {
   set_time_limit(120s)
-  (first, second) = (each(Command.all), each(Command.all))
-  with_busy_store(
-    () => check_concurrent(
-      first.arguments,
-      second.arguments,
-      reads: ["scan db", "verify db"],
-      first_input: first.input,
-      second_input: second.input,
-    )
-  )
+  all = changes + [Command("scan db")]
+  (first, second) = (each(all), each(all))
+  with_busy_store(() => race(first, second))
 }

@@ -1,11 +1,11 @@
 // Runs rebuilds through kills, power cuts and failing disks, and at the same time as other
 // commands.
 import server/scenarios {
-  check_all_or_nothing, check_concurrent, main_host, power_loss, run_command, start_command,
-  write_file,
+  check_all_or_nothing, main_host, power_loss, run_command, start_command, write_file,
 }
 import tasks
 import ./commands { build_file, bytes_of, failure, files_in, lines, numbered_files, ok, with_store }
+import ./races { Command, filling_log, race }
 
 // Rebuild 2 is of "b" to "p", and rebuild 3 of the rest. Table 1 has the rows that they began with.
 // Their later rows are mixed with those in table 3, alone in table 4, and in the log.
@@ -63,52 +63,43 @@ test "whatever fails, begin and abandon happen completely or not at all" with sc
   })
 }
 
-table Command  | arguments: Str | input: Str = "" {
-  load_rebuild | "load db night --copy --rebuild 2"
-  abandon      | "abandon db 2"
-  scan_rebuild | "scan db --rebuild 2"
-  load_other   | "load db rest --copy --rebuild 3"
-  begin        | "begin db --to b"
-  delete       | "delete db n"
-  full_log     | "write db"     | "a\t5\ng\ta value that is long enough to fill up the log, and flush it\n"
-  split        | "load db between --copy"
-  replace      | "load db empty --copy --replace --to b"
-  compact      | "compact db"
-}
+const load_rebuild = Command("load db night --copy --rebuild 2")
+const abandon = Command("abandon db 2")
+const scan_rebuild = Command("scan db --rebuild 2")
+const begin = Command("begin db --to b")
+const replace_range = Command("load db empty --copy --replace --to b")
 
-fn check_both(first: Command, second: Command) {
-  with_rebuilds(
-    () => check_concurrent(
-      first.arguments,
-      second.arguments,
-      reads: ["scan db", "verify db"],
-      first_input: first.input,
-      second_input: second.input,
-    )
-  )
-}
+const others: List<Command> = [
+  load_rebuild,
+  abandon,
+  scan_rebuild,
+  Command("load db rest --copy --rebuild 3"),
+  begin,
+  Command("delete db n"),
+  filling_log("g"),
+  Command("load db between --copy"),
+  replace_range,
+  Command("compact db"),
+]
 
 test "a rebuild's load and any other command act as if one ran after the other" with scenarios {
   set_time_limit(120s)
-  other = each(Command.all)
-  if each(true, false) {
-    check_both(:load_rebuild, other)
-  } else {
-    check_both(other, :load_rebuild)
-  }
+  other = each(others)
+  (first, second) = each((load_rebuild, other), (other, load_rebuild))
+  with_rebuilds(() => race(first, second))
 }
 
 test "so do the commands that race for a range, or to close a rebuild" with scenarios {
   set_time_limit(120s)
-  (first, second): (Command, Command) = each(
-    (:begin, :begin),
-    (:begin, :replace),
-    (:replace, :begin),
-    (:begin, :full_log),
-    (:abandon, :abandon),
-    (:scan_rebuild, :abandon),
+  (first, second) = each(
+    (begin, begin),
+    (begin, replace_range),
+    (replace_range, begin),
+    (begin, filling_log("g")),
+    (abandon, abandon),
+    (scan_rebuild, abandon),
   )
-  check_both(first, second)
+  with_rebuilds(() => race(first, second))
 }
 
 test "writers go on while a rebuild's load reads the range, and begin reads none of it"

@@ -1,9 +1,8 @@
 // Runs trim through kills, power cuts and failing disks, and at the same time as other commands.
-import server/scenarios {
-  check_all_or_nothing, check_concurrent, main_host, power_loss, run_command, start_command,
-}
+import server/scenarios { check_all_or_nothing, main_host, power_loss, run_command, start_command }
 import tasks
 import ./commands { build_file, files_in, lines, numbered_files, ok, with_store }
+import ./races { Command, filling_log, race }
 
 // Table 1 has lost half of its rows. Rebuild 3 reads it, and rebuild 4 doesn't.
 fn with_clipped_table(scene: fn()) {
@@ -56,32 +55,24 @@ test "whatever stops a trim of two tables, reads are the same and the next one f
   })
 }
 
-table Command  | arguments: Str | input: Str = "" {
-  trim         | "trim db"
-  scan         | "scan db"
-  scan_rebuild | "scan db --rebuild 3"
-  load_rebuild | "load db night --copy --rebuild 3"
-  abandon      | "abandon db 3"
-  begin        | "begin db --from e --to h"
-  full_log     | "write db"     | "a\t5\ng\ta value that is long enough to fill up the log, and flush it\n"
-  split        | "load db between --copy"
-  clip         | "load db empty --copy --replace --from f --to h"
-  compact      | "compact db"
-}
+const others: List<Command> = [
+  Command("trim db"),
+  Command("scan db"),
+  Command("scan db --rebuild 3"),
+  Command("load db night --copy --rebuild 3"),
+  Command("abandon db 3"),
+  Command("begin db --from e --to h"),
+  filling_log("g"),
+  Command("load db between --copy"),
+  Command("load db empty --copy --replace --from f --to h"),
+  Command("compact db"),
+]
 
 test "a trim and any other command act as if one ran after the other" with scenarios {
   set_time_limit(120s)
-  other = each(Command.all)
-  (first, second) = each((Command.trim, other), (other, Command.trim))
-  with_clipped_table(
-    () => check_concurrent(
-      first.arguments,
-      second.arguments,
-      reads: ["scan db", "levels db", "verify db"],
-      first_input: first.input,
-      second_input: second.input,
-    )
-  )
+  (trim, other) = (Command("trim db"), each(others))
+  (first, second) = each((trim, other), (other, trim))
+  with_clipped_table(() => race(first, second, more_reads: ["levels db"]))
 }
 
 test "writes, reads and every kind of load go on while trim copies" with scenarios {
