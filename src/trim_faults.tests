@@ -1,6 +1,6 @@
 // Runs trim through kills, power cuts and failing disks, and at the same time as other commands.
-import server/scenarios { check_all_or_nothing, main_host, power_loss, run_command, start_command }
 import tasks
+import server/scenarios { check_all_or_nothing, main_host, power_loss, run_command, start_command }
 import ./commands { build_file, files_in, lines, numbered_files, ok, with_store }
 import ./races { Command, filling_log, race }
 

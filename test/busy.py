@@ -6,22 +6,18 @@ import resource
 import subprocess
 import time
 
-PROGRAM = os.environ["PROGRAM"]
+from harness import start, strata
+
 WRITERS, SECONDS, MOST_RUNS = 3, 3, 40
+COMPACTION_LOCK = "db/tables"  # See src/locks.stet.
 ROWS = 'BEGIN { srand(seed); for (;;) printf "k%08d\\t%090d\\n", rand() * 1e8, 0 }'
-
-
-def strata(*arguments):
-    result = subprocess.run([PROGRAM, *arguments], capture_output=True, text=True, timeout=120)
-    assert (result.returncode, result.stderr) == (0, ""), (arguments, result.stderr)
-    return result.stdout
 
 
 def start_writer(seed):
     """The rows stop once the writer has gone."""
     rows = subprocess.Popen(["awk", "-v", f"seed={seed}", ROWS], stdout=subprocess.PIPE)
     with rows.stdout:
-        return subprocess.Popen([PROGRAM, "write", "db", "--batch", "1000"], stdin=rows.stdout)
+        return start("write", "db", "--batch", "1000", stdin=rows.stdout)
 
 
 def use_store():
@@ -34,7 +30,7 @@ def use_store():
 
 resource.setrlimit(resource.RLIMIT_NOFILE, (1024, 1024))
 strata("init", "db", "--memtable-bytes", "65536")
-compaction = os.open("db/tables", os.O_RDONLY)
+compaction = os.open(COMPACTION_LOCK, os.O_RDONLY)
 fcntl.flock(compaction, fcntl.LOCK_EX)  # This plays a long compaction.
 writers = [start_writer(seed) for seed in range(WRITERS)]
 try:

@@ -11,16 +11,11 @@ import subprocess
 import time
 from pathlib import Path
 
-PROGRAM = os.environ["PROGRAM"]
+from harness import kill_after, start, strata
+
 RUNS, KILLS = 1000, 300
 
-BEFORE, TONIGHT, TOMORROW = b"a\t0\n", b"a\t1\nb\t1\n", b"a\t2\nb\t1\n"
-
-
-def strata(*arguments, input=b""):
-    result = subprocess.run([PROGRAM, *arguments], input=input, capture_output=True)
-    assert (result.returncode, result.stderr) == (0, b""), (arguments, result.stderr)
-    return result.stdout
+BEFORE, TONIGHT, TOMORROW = "a\t0\n", "a\t1\nb\t1\n", "a\t2\nb\t1\n"
 
 
 def built(rows):
@@ -37,7 +32,7 @@ def identity(path):
     return (status.st_ino, status.st_mode, status.st_nlink, status.st_mtime_ns, contents(path))
 
 
-OLD_A, NEW_A, OLD_B = built(b"a\t1\n"), built(b"a\t2\n"), built(b"b\t1\n")
+OLD_A, NEW_A, OLD_B = built("a\t1\n"), built("a\t2\n"), built("b\t1\n")
 FOLDERS = [Path("."), Path("in"), Path("in").absolute(), Path("db")]
 strata("init", "start")
 strata("write", "start", input=BEFORE)
@@ -60,15 +55,13 @@ def set_up(folder, make_b):
 
 
 def start_load(a, b):
-    return subprocess.Popen(
-        [PROGRAM, "load", "db", a, b], stdout=subprocess.DEVNULL, stderr=subprocess.PIPE, text=True
-    )
+    return start("load", "db", a, b, stderr=subprocess.PIPE, text=True)
 
 
 def time_load():
-    load, start = start_load(*set_up(Path("in"), os.rename)), time.monotonic()
+    load, began = start_load(*set_up(Path("in"), os.rename)), time.monotonic()
     assert load.communicate()[1] == "" and strata("scan", "db") == TONIGHT
-    return time.monotonic() - start
+    return time.monotonic() - began
 
 
 LOAD_SECONDS = min(time_load() for _ in range(5))
@@ -123,10 +116,7 @@ def check_load_during(job, folder, make_b):
 
 def check_killed_load():
     a, b = set_up(Path("in"), os.rename)
-    load = start_load(a, b)
-    time.sleep(random.uniform(0, LOAD_SECONDS))
-    load.kill()
-    load.communicate()
+    kill_after(random.uniform(0, LOAD_SECONDS), "load", "db", a, b)
     for path in [a, b]:
         rewrite(path)
     assert strata("scan", "db") in [BEFORE, TONIGHT]

@@ -8,10 +8,10 @@ import os
 import re
 import resource
 import shutil
-import subprocess
 from pathlib import Path
 
-PROGRAM = os.environ["PROGRAM"]
+from harness import run
+
 WORLD = Path("world").absolute()
 WORK = WORLD / "work"
 ENVIRONMENT = {**os.environ, "HOME": str(WORLD / "home"), "TMPDIR": str(WORLD / "tmp")}
@@ -55,9 +55,8 @@ CASES = [
 ]
 
 
-def strata(command, **options):
-    arguments = [PROGRAM, *command.split()]
-    return subprocess.run(arguments, cwd=WORK, env=ENVIRONMENT, capture_output=True, **options)
+def run_in_world(command, **options):
+    return run(*command.split(), cwd=WORK, env=ENVIRONMENT, **options)
 
 
 def every_path(path=WORLD):
@@ -80,7 +79,7 @@ def set_up():
         *["build in/empty", "begin db --to x", "put db b 2", "compact db", "put db c 2"],
         "load other in/empty --copy --replace --to c",
     ]:
-        strata(command, input=b"", check=True)
+        run_in_world(command, check=True)
     os.link(WORLD / "away/twin", WORK / "in/hard")
     os.symlink(WORLD / "away/target", WORK / "in/soft")
 
@@ -111,7 +110,7 @@ def check(command, exit_code, changed, **options):
     set_up()
     allowed = [WORK / name for name in changed.split()]
     before = state_outside(allowed)
-    result = strata(command, **options)
+    result = run_in_world(command, **options)
     assert result.returncode == exit_code, result
     differences = before.items() ^ state_outside(allowed).items()
     assert not differences, (command, differences)
@@ -127,5 +126,5 @@ for case in CASES:
 # This load fails as it commits, and gives its file back, which is what needs the wide limits.
 check("load db in/f", 4, "db in/f", preexec_fn=forbid_writes)
 
-listed = re.findall(r"^  (\w+) ", strata("--help").stdout.decode(), re.MULTILINE)
+listed = re.findall(r"^  (\w+) ", run("--help").stdout, re.MULTILINE)
 assert set(listed) == {command.split()[0] for command, _, _ in CASES}, "a command has no case"

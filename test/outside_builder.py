@@ -1,8 +1,8 @@
 #!/usr/bin/env python3
 """Writes a sorted file from FORMAT.md alone, as a data team's own job would, and loads it."""
-import os
 import struct
-import subprocess
+
+from harness import run, strata
 
 
 def crc32c(data):
@@ -36,22 +36,17 @@ def write_sorted_file(path, rows, rows_per_block=100):
         file.write(blocks + index + struct.pack("<Q", len(blocks)) + crc32c(index) + b"STRATA01")
 
 
-def strata(*arguments, code=0):
-    result = subprocess.run([os.environ["PROGRAM"], *arguments], capture_output=True)
-    assert result.returncode == code, result
-    return result.stdout + result.stderr
-
-
 rows = [(b"%04d" % n, None if n % 7 == 0 else b"v" * (n % 200)) for n in range(1000)]
 expected = b"".join(key + b"\t" + value + b"\n" for key, value in rows if value is not None)
 strata("init", "db")
 strata("put", "db", "0007", "deleted by the load")
 write_sorted_file("good.sst", rows)
 strata("load", "db", "good.sst")
-assert strata("scan", "db") == expected
+assert strata("scan", "db").encode() == expected
 
 # The two rows are in different blocks, and each block is in order.
 rows[99], rows[100] = rows[100], rows[99]
 write_sorted_file("unsorted.sst", rows)
-assert b"row 101 is out of order" in strata("load", "db", "unsorted.sst", "--replace", code=2)
-assert strata("scan", "db") == expected
+refusal = run("load", "db", "unsorted.sst", "--replace")
+assert refusal.returncode == 2 and "row 101 is out of order" in refusal.stderr, refusal
+assert strata("scan", "db").encode() == expected

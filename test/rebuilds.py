@@ -1,27 +1,18 @@
 #!/usr/bin/env python3
 """Rebuilds a range night after night, while real processes write into it and loads are killed."""
-import os
 import random
-import subprocess
-import time
-from concurrent.futures import ThreadPoolExecutor
+from functools import partial
 
-PROGRAM = os.environ["PROGRAM"]
+from harness import kill_after, meanwhile, strata
+
 NIGHTS, ROWS, WRITERS = 8, 200_000, 2
-is_over = False
-
-
-def strata(*arguments, input=""):
-    result = subprocess.run([PROGRAM, *arguments], input=input, capture_output=True, text=True)
-    assert (result.returncode, result.stderr) == (0, ""), (arguments, result.stderr)
-    return result.stdout
 
 
 def text_of(rows):
     return "".join(f"{key}\t{value}\n" for key, value in rows.items())
 
 
-def rebuild(night, kill_after):
+def rebuild(night, lifetime):
     """The job carries a writer's value over as it is, so each one has to last to the end."""
     number = strata("begin", "db", "--from", "m", "--to", "n").strip()
     rows = strata("scan", "db", "--rebuild", number)
@@ -29,12 +20,9 @@ def rebuild(night, kill_after):
     if night % 3 == 0:
         strata("compact", "db")
     load = ["load", "db", "night.sst", "--rebuild", number]
-    if kill_after is not None:
+    if lifetime is not None:
         strata("build", "night.sst", input=new_rows)
-        process = subprocess.Popen([PROGRAM, *load], stdout=subprocess.DEVNULL)
-        time.sleep(kill_after)
-        process.kill()
-        process.wait()
+        kill_after(lifetime, *load)
         is_open = f"rebuild {number} " in strata("levels", "db")
         assert is_open == (f"night {night}" not in strata("scan", "db"))
         if not is_open:
@@ -44,11 +32,11 @@ def rebuild(night, kill_after):
     strata(*load)
 
 
-def keep_writing(keys):
+def keep_writing(keys, over):
     """Puts or deletes each key once, so that nothing can make up for a write that's lost."""
     written = {}
     for key in random.sample(keys, len(keys) // 2):
-        if is_over:
+        if over.is_set():
             break
         written[key] = random.choice(["written", "\\D"])
         strata("write", "db", input=text_of({key: written[key]}))
@@ -58,13 +46,10 @@ def keep_writing(keys):
 expected = {f"m{n:08}": "night 0" for n in range(ROWS)}
 strata("init", "db", "--memtable-bytes", "500", "--table-bytes", "1000000")
 strata("write", "db", input=text_of(expected))
-with ThreadPoolExecutor(WRITERS) as pool:
-    writers = [pool.submit(keep_writing, list(expected)[n::WRITERS]) for n in range(WRITERS)]
-    try:
-        for night in range(1, NIGHTS + 1):
-            rebuild(night, kill_after=0.006 * night if night % 2 else None)
-    finally:
-        is_over = True
+jobs = [partial(keep_writing, list(expected)[n::WRITERS]) for n in range(WRITERS)]
+with meanwhile(*jobs) as writers:
+    for night in range(1, NIGHTS + 1):
+        rebuild(night, lifetime=0.006 * night if night % 2 else None)
 
 expected = dict.fromkeys(expected, f"night {NIGHTS}")
 for writer in writers:

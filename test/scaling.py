@@ -5,10 +5,10 @@ Work is the bytes that a command reads and writes, which doesn't depend on the m
 """
 import os
 import shutil
-import subprocess
 import sys
 
-PROGRAM = os.environ["PROGRAM"]
+from harness import strata
+
 SMALL, LARGE = 100, 400
 MOST_GROWTH = 6
 
@@ -24,11 +24,9 @@ def bytes_moved():
         return sum(int(line.split()[1]) for line in counts if line.startswith(("rchar", "wchar")))
 
 
-def strata(*arguments, input=b""):
-    """Runs a command that has to succeed, and returns its work."""
+def work_of(arguments, input):
     before = bytes_moved()
-    result = subprocess.run([PROGRAM, *arguments], input=input, capture_output=True)
-    assert (result.returncode, result.stderr) == (0, b""), (arguments, result.stderr)
+    strata(*arguments, input=input)
     return bytes_moved() - before
 
 
@@ -38,7 +36,7 @@ def key(number, suffix):
 
 
 def rows(size, suffix):
-    return [f"{key(n, suffix)}\tvalue\n".encode() for n in range(size)]
+    return [f"{key(n, suffix)}\tvalue\n" for n in range(size)]
 
 
 def files(size):
@@ -48,12 +46,12 @@ def files(size):
 # Each of these makes a store whose parts are many in one way.
 def long_log(store, size):
     strata("init", store)
-    strata("write", store, "--batch", "1", input=b"".join(rows(size, "x")))
+    strata("write", store, "--batch", "1", input="".join(rows(size, "x")))
 
 
 def split_table(store, size):
     strata("init", store)
-    strata("build", "old", input=b"".join(sorted(sum((rows(size, m) for m in range(10)), []))))
+    strata("build", "old", input="".join(sorted(sum((rows(size, m) for m in range(10)), []))))
     strata("load", store, "old")
     strata("load", store, "--copy", *files(size))
 
@@ -74,7 +72,7 @@ def open_rebuild(store, size):
     strata("init", store, "--table-bytes", "2000")
     strata("load", store, "--copy", *files(size))
     strata("begin", store)
-    strata("write", store, input=b"".join(rows(size, "y")))
+    strata("write", store, input="".join(rows(size, "y")))
     strata("compact", store)
 
 
@@ -85,13 +83,13 @@ def commands(store, size):
         replace = ["--rebuild", "2"]
     batch = "1" if store is not small_files else str(size)  # There, every batch is a flush.
     return {
-        "get": (["get", "db", key(0, "x")], b""),
-        "write": (["write", "db", "--batch", batch], b"".join(rows(size, "y"))),
-        "load": (["load", "db", "--copy", *files(size)], b""),
-        "replace": (["load", "db", "--copy", *files(size), *replace], b""),
-        "preview": (["load", "db", "--preview", *files(size)], b""),
-        "trim": (["trim", "db"], b""),
-        **{name: ([name, "db"], b"") for name in ["scan", "levels", "verify", "flush", "compact"]},
+        "get": (["get", "db", key(0, "x")], ""),
+        "write": (["write", "db", "--batch", batch], "".join(rows(size, "y"))),
+        "load": (["load", "db", "--copy", *files(size)], ""),
+        "replace": (["load", "db", "--copy", *files(size), *replace], ""),
+        "preview": (["load", "db", "--preview", *files(size)], ""),
+        "trim": (["trim", "db"], ""),
+        **{name: ([name, "db"], "") for name in ["scan", "levels", "verify", "flush", "compact"]},
     }
 
 
@@ -103,7 +101,7 @@ def work_by_case(size):
         store("start", size)
         for name, (arguments, input) in commands(store, size).items():
             shutil.copytree("start", "db")
-            work[f"{name} of {store.__name__}"] = strata(*arguments, input=input)
+            work[f"{name} of {store.__name__}"] = work_of(arguments, input)
             shutil.rmtree("db")
         shutil.rmtree("start")
     return work
