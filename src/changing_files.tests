@@ -34,7 +34,7 @@ fn load_during(
 ) -> CommandResult? {
   (result, done) = sim.pause_at_file_operation(
     operation,
-    500ms,  // A command that waited much longer for the lock would say so.
+    500ms,  // The load goes on after this long, since the job may be waiting for its lock.
     () => run_command("load db g f --replace --to z {options}"),
     _ => main_host().run_function(() => job() catch e { panic("the job failed: {e}") }),
   )

@@ -9,7 +9,7 @@ import ./rows { Row }
 import ./runs { Piece, Run }
 import ./staging { Staging }
 import ./store { Change, Snapshot, Turn }
-import ./table_writer { Writer }
+import ./table_writer { TableWriter }
 import ./tables { Summary }
 
 // Pieces that don't overlap move as they are. Returns false if the job was overtaken.
@@ -40,7 +40,7 @@ fn commit(take turn: Turn, job: Job, outputs: [Piece], new_tables: Size) -> Bool
 }
 
 // A table that's being written.
-type Output { file: io.File, writer: Writer }
+type Output { file: io.File, writer: TableWriter }
 
 fn Output.finish(take self) -> Summary {
   Output { file, writer } = take self
@@ -58,7 +58,7 @@ fn merge(snapshot: Snapshot, job: Job, stage: Staging) -> List<Summary> {
   view.each_version(job.inputs, Range {}, (row, is_hidden) => {
     if is_hidden or not is_needed(row, beneath, snapshot.manifest.rebuilds) { return }
 
-    var output = open.take() else Output { file: stage.create(written.size), writer: Writer() }
+    var output = open.take() else Output { file: stage.create(written.size), writer: TableWriter() }
     output.writer.add(row, bytes => output.file.add(bytes))
     if output.writer.size() < snapshot.manifest.table_bytes {
       open = output

@@ -11,5 +11,5 @@ Damaged is Shown {
 // The user asked for something that can't be done.
 pub data Refused { reason: Text }
 
-// Reports a failure in the upkeep that follows a change. The change itself stands.
+// Tells the user of a problem that doesn't change the command's exit code.
 pub fn warn(message: Str) { io.print_error("strata: warning: {message}") }

@@ -9,7 +9,7 @@ import ./loading { Purpose, Request }
 import ./manifest { ByteCount, Manifest }
 import ./notation
 import ./reading
-import ./rebuilding
+import ./rebuild_commands
 import ./reports
 import ./rows { Row, Sequence }
 import ./scheduling
@@ -173,7 +173,7 @@ fn load(folder: StoreFolder, files: [cli.File], options: LoadOptions) {
 }
 
 fn begin(folder: StoreFolder, range: Range) {
-  sequence = rebuilding.begin(folder, range)
+  sequence = rebuild_commands.begin(folder, range)
   io.write_stdout("{sequence}\n") catch e {
     failures.warn("rebuild {sequence} is open, but its number wasn't printed: {e}")
   }
@@ -213,7 +213,7 @@ fn run(command: Command) -> Outcome {
     :load(folder, files, options) =>
       load(if options.preview { to_read(folder) } else { at(folder) }, files, options)
     :begin(folder, bounds) => begin(at(folder), range_of(bounds.start, bounds.end))
-    :abandon(folder, number) => rebuilding.abandon(at(folder), number)
+    :abandon(folder, number) => rebuild_commands.abandon(at(folder), number)
     :levels(folder) => print(reports.levels(store.snapshot(to_read(folder))))
     :flush(folder) => upkeep.flush(store.take_turn(at(folder)))
     :compact(folder) => scheduling.compact_all(at(folder))

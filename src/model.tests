@@ -6,7 +6,7 @@ import ./folder
 import ./load_model { Bounds, listed_pieces, manifest_of }
 import ./locks { StoreLock }
 import ./notation
-import ./table_writer { Writer }
+import ./table_writer { TableWriter }
 import ./trim_model
 
 // In order, and as they're printed. Some are prefixes of the next, and some have no key at all
@@ -67,7 +67,7 @@ fn Model.rows(self, low: Int, high: Int) -> Text {
 
 // Builds a file from the cells from `low` up to `high`, and applies them to the model.
 fn Model.build(edit self, name: Str, files: Files, low: Int, high: Int, value: Str) {
-  var contents = List<u8>(), writer = Writer(files.blocks.bytes)
+  var contents = List<u8>(), writer = TableWriter(files.blocks.bytes)
   for slot in low..high {
     if files.cells[slot] is :untouched { continue }
     @values[slot] = if files.cells[slot] is :set { value } else { none }

@@ -5,7 +5,7 @@ import ./reading { View }
 import ./rebuilds { Rebuild }
 import ./runs { Piece, Run }
 import ./store { Snapshot }
-import ./table_writer { Writer }
+import ./table_writer { TableWriter }
 import ./tables { Summary }
 
 // A new table of later rows, and the numbers of the tables that they were copied from.
@@ -36,7 +36,7 @@ pub fn sift<E>(view: View, rebuild: Rebuild, write: fn([u8]) fails E) -> Sifted 
     copied.add_all(passed)
   }
 
-  var writer = Writer()
+  var writer = TableWriter()
   sources = newer.map(run => run.part_where(piece => copied.has(piece.file.number)))
   view.each_version(sources, rebuild.range, (row, is_hidden) => {
     if not is_hidden and rebuild.keeps(row) { writer.add(row, write) }

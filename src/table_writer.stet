@@ -7,7 +7,7 @@ import ./tables { Identity, Mark, Summary }
 
 const default_block_size = 16 * 1024
 
-pub type Writer {
+pub type TableWriter {
   block_size: Size,
   block: List<u8> = [],
   rows_in_block: Size = 0,
@@ -18,16 +18,18 @@ pub type Writer {
   written_bytes: Size = 0,
 }
 
-pub fn Writer.new(block_size: Size = default_block_size) -> Writer { Writer { block_size } }
+pub fn TableWriter.new(block_size: Size = default_block_size) -> TableWriter {
+  TableWriter { block_size }
+}
 
 // The size of the rows so far.
-pub fn Writer.size(self) -> Size { @written_bytes + @block.size }
+pub fn TableWriter.size(self) -> Size { @written_bytes + @block.size }
 
 // Whether a row with this key may come next.
-pub fn Writer.accepts(self, key: [u8]) -> Bool { @row_count == 0 or @last_key < key }
+pub fn TableWriter.accepts(self, key: [u8]) -> Bool { @row_count == 0 or @last_key < key }
 
 // Adds a row, and passes each finished piece of the file to `write`.
-pub fn Writer.add<E>(edit self, row: Row, write: fn([u8]) fails E) {
+pub fn TableWriter.add<E>(edit self, row: Row, write: fn([u8]) fails E) {
   require @accepts(row.key)
 
   if @row_count == 0 { @first_key = row.key }
@@ -39,7 +41,7 @@ pub fn Writer.add<E>(edit self, row: Row, write: fn([u8]) fails E) {
   if @block.size >= @block_size { @end_block(write) }
 }
 
-fn Writer.end_block<E>(edit self, write: fn([u8]) fails E) {
+fn TableWriter.end_block<E>(edit self, write: fn([u8]) fails E) {
   write(@block)
   leb128.put(edit @index, u64(@block.size))
   leb128.put(edit @index, u64(@rows_in_block))
@@ -51,7 +53,7 @@ fn Writer.end_block<E>(edit self, write: fn([u8]) fails E) {
 }
 
 // Writes the rest of the file. Returns none if it has no rows.
-pub fn Writer.finish<E>(edit self, write: fn([u8]) fails E) -> Summary? {
+pub fn TableWriter.finish<E>(edit self, write: fn([u8]) fails E) -> Summary? {
   if @rows_in_block > 0 { @end_block(write) }
   checksum = crc.crc32c(0, @index)
   write(concat([@index, u64(@written_bytes).le_bytes(), checksum.le_bytes(), tables.magic]))

@@ -1,9 +1,9 @@
 import leb128
-import ./table_writer { Writer }
+import ./table_writer { TableWriter }
 
 // Writes the keys with blocks of about `block_size` bytes. Every third row is a deletion.
 fn build(keys: [List<u8>], block_size: Size) -> (List<u8>, Summary?) {
-  var contents = List<u8>(), writer = Writer(block_size)
+  var contents = List<u8>(), writer = TableWriter(block_size)
   for at, key in keys {
     value: [u8]? = if at % 3 == 2 { none } else { key[..] }
     writer.add(Row { key, value }, piece => contents.extend(piece))

@@ -4,7 +4,7 @@ import ./failures { Refused }
 import ./notation { quoted }
 import ./own_folders
 import ./rows { Row }
-import ./table_writer { Writer }
+import ./table_writer { TableWriter }
 import ./tables
 
 // Passes on each line's row and number. Reads standard input if there's no path.
@@ -37,7 +37,7 @@ pub fn build(output: Path, input: Path?) {
   }
 
   io.save_with(output, write => {
-    var writer = Writer()
+    var writer = TableWriter()
     each_input_row(input, (row, line_number) => {
       if not writer.accepts(row.key) {
         fail Refused {

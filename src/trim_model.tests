@@ -1,5 +1,5 @@
-// Works out what `trim` has to do and say, from the rows on disk and the ticket's words. It shares
-// no code with the program, and is meant to stay that way.
+// Works out what `trim` has to do and say, from the rows on disk and the rules in README.md. It
+// shares no code with the program, and is meant to stay that way.
 import ./commands { files_in, ok }
 import ./load_model { Listed, listed_pieces, manifest_of }
 import ./notation

@@ -12,7 +12,7 @@ import ./rows { Row }
 import ./runs { Run, TableFile }
 import ./staging { Staging }
 import ./store { Snapshot }
-import ./table_writer { Writer }
+import ./table_writer { TableWriter }
 import ./tables { Summary }
 import ./trim_plan { Rewrite }
 
@@ -39,7 +39,7 @@ pub fn trim(folder: StoreFolder, report: fn(Trimmed)) -> Size {
 fn remove_old_files(folder: StoreFolder, numbers: [Size]) {
   deadline = Clock.monotonic() + longest_wait_for_readers
   loop {
-    needed = sweep(folder)
+    needed = needed_after_sweeping(folder)
     left = numbers.filter(number => folder.has_file(:sorted, number))
     is_being_read = left.any(number => not needed.has(number))
     if is_being_read and Clock.monotonic() < deadline and tasks.sleep(100ms) is :woke { continue }
@@ -54,7 +54,7 @@ fn remove_old_files(folder: StoreFolder, numbers: [Size]) {
 }
 
 // Returns the numbers of the tables that the current manifest needs.
-fn sweep(folder: StoreFolder) -> Set<Size> {
+fn needed_after_sweeping(folder: StoreFolder) -> Set<Size> {
   turn = store.take_turn(folder)
   turn.sweep()
 
@@ -110,7 +110,7 @@ fn copy_rows(snapshot: Snapshot, file: TableFile, remnant: Run, stage: Staging) 
   view = reading.table_view(snapshot)
   at_bottom = view.layout.level(bottom_level).part_where(piece => piece.file == file)
   output = stage.create(0)
-  var writer = Writer()
+  var writer = TableWriter()
   view.each_version([remnant], Range {}, (row, _) => {
     if is_kept(row, at_bottom, snapshot.manifest.rebuilds) {
       writer.add(row, bytes => output.add(bytes))

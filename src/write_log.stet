@@ -4,7 +4,7 @@ import crc
 import ./failures { Damaged }
 import ./keys { Range }
 import ./rows { Row, Sequence }
-import ./table_writer { Writer }
+import ./table_writer { TableWriter }
 import ./tables { Summary }
 
 const header_size = 24
@@ -138,7 +138,7 @@ pub fn WriteLog.memtable(self, range: Range = Range {}) -> Memtable? {
   }
 
   written.sort_by(row => row.key)  // The sort is stable, so a key's latest row is its last.
-  var contents = List<u8>(), writer = Writer()
+  var contents = List<u8>(), writer = TableWriter()
   for at, row in written {
     if written.get(at + 1)?.key != row.key { writer.add(row, piece => contents.extend(piece)) }
   }

@@ -8,26 +8,30 @@ import ./upkeep
 import ./write_log { Batch }
 
 // A command's writes, one batch after another.
-type Writer { folder: read StoreFolder, bookmark: Bookmark? = none, has_filled_log: Bool = false }
+type WriteSession {
+  folder: read StoreFolder,
+  bookmark: Bookmark? = none,
+  has_filled_log: Bool = false,
+}
 
 pub fn write_row(folder: StoreFolder, row: Row) {
-  var batch = Batch(), writer = Writer { folder }
+  var batch = Batch(), session = WriteSession { folder }
   batch.add(row)
-  writer.write(batch)
+  session.write(batch)
 }
 
 // Commits every `batch_size` rows, or else all of them at the end. The store is free in between.
 pub fn write_input(folder: StoreFolder, input: Path?, batch_size: Int?) {
-  var batch = Batch(), writer = Writer { folder }
+  var batch = Batch(), session = WriteSession { folder }
   text_files.each_input_row(input, (row, _) => {
     batch.add(row)
-    if batch.row_count == batch_size { writer.write(replace(edit batch, Batch())) }
+    if batch.row_count == batch_size { session.write(replace(edit batch, Batch())) }
   })
 
-  writer.write(batch)
+  session.write(batch)
 }
 
-fn Writer.write(edit self, batch: Batch) {
+fn WriteSession.write(edit self, batch: Batch) {
   var turn = store.take_turn(@folder, @bookmark.take())
   (full_size, size_before) = (turn.state.manifest.memtable_bytes, turn.state.log.size())
   if batch.row_count > 0 { turn.write(batch) }

@@ -1,4 +1,4 @@
-// Opens and abandons rebuilds.
+// The commands that open and abandon a rebuild. loading.stet has its load.
 import ./failures { Refused }
 import ./folder { StoreFolder }
 import ./keys { Range }
