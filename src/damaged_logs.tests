@@ -60,6 +60,26 @@ test "damage is dropped with a warning just if there's no sound record after it"
   })
 }
 
+test "a write goes on after a torn record" with scenarios {
+  with_store(() => {
+    _ = ok("write db --batch 1", lines("a=1 b=2"))
+    write_file(log, bytes_of(log)[..2 * record_size - 1])
+    expect run_command("put db c 3") == CommandResult { stderr: discarded(28) }
+    expect ok("scan db") == lines("a=1 c=3")
+  })
+}
+
+test "a log that can't be read is dropped with a warning, from verify and as it's cut"
+    with scenarios {
+  with_store(() => {
+    write_file(log, "these bytes are not a record of writes\n")
+    expect run_command("verify db") == CommandResult { stdout: "ok: 0 keys\n", stderr: found(39) }
+    expect run_command("put db a 1") == CommandResult { stderr: discarded(39) }
+    _ = ok("flush db")
+    expect ok("levels db") == "sequence 1\nL0 000001.sst  \"a\" to \"a\", 1 row\n"
+  })
+}
+
 const command_lines: List<Text> = [
   "init db",
   "put db z 2",

@@ -62,20 +62,6 @@ test "only init makes a store, and only in an empty folder" with scenarios {
   })
 }
 
-test "a write goes on after a torn record" with scenarios {
-  on_machine(() => {
-    _ = ok("init db")
-    _ = ok("write db --batch 1", lines("a=1 b=2"))
-    log = bytes_of("db/logs/000001.log")
-    write_file("db/logs/000001.log", log[..log.size - 1])
-    expect run_command("put db c 3") == CommandResult {
-      stderr: "strata: warning: 000001.log ends with 28 bytes that can't be read, so they're discarded\n",
-    }
-
-    expect ok("scan db") == lines("a=1 c=3")
-  })
-}
-
 test "reads merge the memtable and the flushed tables, and the newest row wins" with scenarios {
   on_machine(() => {
     _ = ok("init db")

@@ -1,11 +1,10 @@
-import server/scenarios { CommandResult, remove_file, run_command, write_file }
-import ./commands { build_file, bytes_of, failure, files_in, load_rows, ok, with_store }
+import server/scenarios { remove_file, run_command, write_file }
+import ./commands { bytes_of, failure, files_in, load_rows, ok, with_store }
 import ./layout { Layout }
 import ./manifest
 
 fn load_twice() {
   for rows in ["a=1 b=1", "b=2 c=2"] { _ = load_rows(rows) }
-
   expect ok("verify db") == "ok: 3 keys\n"
 }
 
@@ -69,23 +68,5 @@ test "verify finds a rebuild's runs out of order" with scenarios {
     write_file(path, swapped.encode())
     expect run_command("verify db")
       == failure(3, `manifests: a row for "b" from sequence 2 is beneath one from sequence 1`)
-  })
-}
-
-const cant_be_read = "strata: warning: 000001.log ends with 39 bytes that can't be read"
-
-test "a log that can't be read is dropped with a warning, from verify and as it's cut"
-    with scenarios {
-  with_store(() => {
-    write_file("db/logs/000001.log", "these bytes are not a record of writes\n")
-    expect run_command("verify db") == CommandResult {
-      stdout: "ok: 0 keys\n",
-      stderr: "{cant_be_read}. Any writes in them are lost\n",
-    }
-
-    expect run_command("put db a 1")
-      == CommandResult { stderr: "{cant_be_read}, so they're discarded\n" }
-    _ = ok("flush db")
-    expect ok("levels db") == "sequence 1\nL0 000001.sst  \"a\" to \"a\", 1 row\n"
   })
 }
