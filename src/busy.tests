@@ -1,7 +1,7 @@
 // Keeps a store busy, and checks that each command still gets its work done.
 import io
 import tasks
-import server/scenarios { HostProcess, main_host, start_command }
+import server/scenarios { HostProcess, start_command }
 import ./commands { add_run, build_file, in_db, lines, load_rows, ok, preview_load, with_store }
 import ./folder { StoreFolder }
 import ./load_model

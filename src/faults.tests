@@ -1,8 +1,6 @@
 // Runs commands through kills, power cuts and failing disks, and at the same time as each other.
 import io
-import server/scenarios {
-  check_all_or_nothing, main_host, power_loss, read_file_bytes, run_command,
-}
+import server/scenarios { check_all_or_nothing, main_host, power_loss, run_command }
 import sim
 import tasks
 import ./commands { build_file, files_in, lines, numbered_files, ok, with_store }

@@ -1,8 +1,6 @@
 import file_details
 import server/scenarios { main_host, read_file_bytes, run_command, start_command, write_file }
-import ./commands {
-  all_files, build_file, bytes_of, failure, files_in, lines, ok, preview_load, with_store,
-}
+import ./commands { build_file, bytes_of, failure, files_in, lines, ok, preview_load, with_store }
 
 test "a load moves its files to the bottom, byte for byte, under one number" with scenarios {
   with_store(() => {

@@ -1,5 +1,5 @@
 import codec
-import server/scenarios { main_host, run_command, start_command, write_file }
+import server/scenarios { run_command, start_command, write_file }
 import ./commands {
   all_files, build_file, bytes_of, failure, files_in, in_db, lines, ok, with_store,
 }

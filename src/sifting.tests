@@ -1,4 +1,4 @@
-import server/scenarios { main_host, write_file }
+import server/scenarios { write_file }
 import ./commands { in_db, lines, load_rows, ok, with_store }
 import ./store
 

@@ -1,7 +1,7 @@
 // Works out what `trim` has to do and say, from the rows on disk and the rules in README.md. It
 // shares no code with the program, and is meant to stay that way.
 import ./commands { files_in, ok }
-import ./load_model { Listed, listed_pieces, manifest_of }
+import ./load_model { listed_pieces, manifest_of }
 import ./notation
 
 // Whether each key of the table has a value.

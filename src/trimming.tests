@@ -1,5 +1,5 @@
 import random
-import server/scenarios { CommandResult, main_host, run_command, start_command, write_file }
+import server/scenarios { CommandResult, run_command, start_command, write_file }
 import ./commands {
   all_files, bytes_of, failure, files_in, in_db, lines, load_rows, ok, with_store,
 }
