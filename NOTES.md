@@ -38,12 +38,11 @@
 
 ### Writes and the log
 - In rows of text, a CR that ends a line and a byte-order mark that starts the input are dropped.
-- A batch of writes is held in memory, so a large `write` needs `--batch`.
 - A write that wasn't reported as done may or may not be kept, even if a reader has seen it.
 - A record of the log is sound if it's whole and both of its checksums match. Damage with no sound
   record after it is dropped, even where a sound header shows that the write had finished.
-- `verify` is the only read that warns of the dropped bytes. The next command that locks the store
-  to change it warns and discards them, even if it's then refused.
+- `verify` is the only read that warns of the dropped bytes. A command that would change the store
+  warns and discards them even if it's then refused.
 
 ### Waiting and upkeep
 - A command that's waiting for the store goes ahead of later ones, so readers can't keep a write
@@ -79,10 +78,10 @@
 - A deletion in a later load's file counts as a key written since.
 
 ### Trimming
-- A deletion in L6 stays if it was made in an open rebuild's range since that began. It has yet to
-  hide the rebuild's row (rule 2).
-- An open rebuild goes over to the new table. If it needs rows that `levels` no longer lists, the
-  old file stays until it's closed (rule 11), and `trim` warns.
+- An open rebuild needs a deletion in L6 if that was made in its range since it began. The deletion
+  has yet to hide the rebuild's row (rule 2).
+- An open rebuild goes over to the new table, unless it needs rows that `levels` no longer lists.
+  Then the old file stays until the rebuild is closed (rule 11).
 - Each table is saved by itself, so a `trim` that fails keeps those that it has finished.
 - A `trim` that can't remove an old file exits with 4, though its tables are saved.
 - Rows that are clipped or compacted while it copies aren't listed or counted, but take up space in
@@ -95,11 +94,8 @@
   removed. Other commands wait for that copy, which `--copy` avoids. If the copy fails, so does the
   load.
 - A load fails, and changes nothing, if a file is written into while the load still relies on it.
-  That goes by size and time, so a write that keeps both, as `cp -p` can, may damage the table.
 - A file stays at its name if it's written into after it's been copied, or if a job opens it for
   writing during the load and still has it open.
-- That a file is open shows only on Linux, on a local disk, and to its owner or root. Elsewhere,
-  close it first or use `--copy`.
 - The files are away from their names while a load commits, even one that then fails. It warns of
   any that it can't put back, as when the disk fails or their folder has gone.
 - A new file that takes a loaded file's name stays there. It can be lost if it arrives just as the
