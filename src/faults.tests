@@ -1,8 +1,8 @@
 // Runs commands through kills, power cuts and failing disks, and at the same time as each other.
 import io
-import server/scenarios { check_all_or_nothing, main_host, power_loss, run_command }
 import sim
 import tasks
+import server/scenarios { check_all_or_nothing, main_host, power_loss, run_command }
 import ./commands { build_file, files_in, lines, numbered_files, ok, with_store }
 import ./races { Command, filling_log, race }
 
